@@ -1,0 +1,33 @@
+// Helpers for the scenes, which run the real main on a simulated network, disk and clock.
+import server/scenarios { write_bytes }
+import ./protocol { Reply, Request }
+
+pub const lab_rules: [u8] = embed "../lab.json"
+
+pub const flags: [Str] = ["--listen", "127.0.0.1:8090", "--rules", "rules.json"]
+
+pub fn request_frame(request: Request) -> List<u8> {
+  protocol.frame(protocol.encode_request(request))
+}
+
+pub fn reply_frame(reply: Reply) -> List<u8> { protocol.frame(protocol.encode_reply(reply)) }
+
+// Sends a request on the named connection, which stays open. Returns none if no reply comes.
+pub fn ask(console: Str, request: Request) -> Reply? {
+  frame = write_bytes(console, request_frame(request), 5s).bytes()
+  size = try frame.be32(0)
+  expect frame.size == protocol.header_size + size
+  protocol.decode_reply(frame[protocol.header_size..])
+}
+
+// Returns what a console is shown, as in "network_boot=true boot_delay=5".
+pub fn menu(console: Str) -> Text {
+  :settings(settings) = (ask(console, :fetch) else panic("no reply")) else panic("not settings")
+  settings
+    .map(setting => match setting.value {
+      :flag(is_on) => "{setting.name}={is_on}"
+      :number(number) => "{setting.name}={number}"
+      :choice(choice) => "{setting.name}={choice}"
+    })
+    .join(" ")
+}

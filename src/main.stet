@@ -1,0 +1,43 @@
+// setup-store --listen HOST:PORT --rules FILE
+//
+// Keeps the firmware options of a fleet of machines, for consoles to fetch and change. README.md
+// describes the rules file and the protocol.
+
+import cli
+import net
+import settings
+import system
+import tasks
+import server/config
+import server/listener
+import ./rules { Option, RuleSet }
+import ./talk
+
+data Flags is cli.Cli {
+  listen: net.Address,  // where consoles connect
+  rules: cli.File,      // the JSON file that defines the options
+}
+
+fn load_rules(file: Path) -> RuleSet {
+  options = settings.json_file<List<Option>>(file)
+  RuleSet.new(options) catch problem { fail config.exit_error(2, "{file}: {problem}") }
+}
+
+fn listen(address: net.Address, rule_set: RuleSet) {
+  has_listened = listener.serve(
+    address.host,
+    address.port,
+    talk.options,
+    port => Console.line("listening on {address.line_with_port(port)}"),
+    connection => talk.handle_connection(edit connection, rule_set),
+    talk.send_goodbye,
+  )
+  if not has_listened { tasks.quit(1) }
+}
+
+// The exit code is 2 for a bad flag or rule set, and 1 for any other failure.
+fn main() {
+  system.private_file_modes()  // so that this machine's other users can't read what it saves
+  flags = cli.read<Flags>("setup-store")
+  listen(flags.listen, load_rules(flags.rules.path()))
+}

@@ -1,0 +1,75 @@
+import server/scenarios { checkpoint, send_sigterm, start, write_bytes }
+import ./consoles { ask, flags, lab_rules, menu, reply_frame, request_frame }
+
+with scenarios
+
+fn with_server(scene: fn()) {
+  scenarios.run(main, settings: flags, files: [("rules.json", lab_rules)], scene)
+}
+
+// Expects that the server won't start with these rules, and that it gives this reason.
+fn expect_rejected(rules_json: Str, reason: Str) {
+  scenarios.run(
+    main,
+    autostart: false,
+    settings: flags,
+    files: [("rules.json", rules_json)],
+    () => {
+      since = checkpoint()
+      start([])
+      expect since.exit_codes() == [2]
+      expect since.was_logged(reason)
+    },
+  )
+}
+
+// ## Fetching
+
+test "a new store shows the defaults" {
+  with_server(() => {
+    expect menu("ann") == "network_boot=false boot_delay=5 encryption=off"
+  })
+}
+
+// ## Loading rules
+
+test "a rule set with a mistake is rejected, with the reason" {
+  (rules_json, reason) = each(
+    (`[{"name":"a","kind":"flag","default":1}]`, "the option a doesn't allow its own default"),
+    (`[{"name":"a b","kind":"flag","default":true}]`, "must be 1 to 100 letters"),
+    (`[{"name":"a","kind":"flag","default":true,"visble_when":1}]`, "column 43 isn't allowed"),
+  )
+  expect_rejected(rules_json, reason)
+}
+
+// ## Connections
+
+test "a request may arrive in pieces, or together with the next" {
+  with_server(() => {
+    fetch = request_frame(:fetch)
+    reply = write_bytes("ann", fetch, 1s).bytes()
+    expect write_bytes("bo", fetch[..2], 1s).bytes().is_empty()
+    expect write_bytes("bo", fetch[2..] + fetch, 1s).bytes() == reply + reply
+  })
+}
+
+test "a frame that isn't a request closes only its own connection" {
+  with_server(() => {
+    bad_frame =
+      each<List<u8>>([0, 0, 0, 0], [0, 0, 0, 1, 0x7f], [0, 0, 4, 1], [0xff, 0xff, 0xff, 0xff])
+    reply = write_bytes("ann", bad_frame + request_frame(:fetch), 1s)
+    expect reply.bytes() == reply_frame(:malformed) and reply.is_closed()
+    expect ask("bo", :fetch) is some(:settings(_))
+  })
+}
+
+test "a shutdown doesn't wait for an idle console" {
+  with_server(() => {
+    _ = menu("ann")
+    since = checkpoint()
+    send_sigterm()
+    expect since.exit_codes() == [0]
+    elapsed_ms = checkpoint().at - since.at
+    expect elapsed_ms < 1000
+  })
+}

@@ -1,0 +1,125 @@
+// The messages between a console and the store, and their bytes. README.md gives the format.
+import cursor { Cursor }
+import leb128
+import ./values { Setting, Value }
+
+pub type Request = fetch
+
+pub type Reply = settings(List<Setting>) | malformed
+
+// A message has an unknown tag, text that isn't UTF-8, or bytes after its end.
+pub data Malformed {}
+
+// ## Frames
+
+pub const header_size = 4
+
+// Puts a message's size in front of it.
+pub fn frame(message: [u8]) -> List<u8> {
+  var out = List<u8>()
+  out.put_be32(u32(message.size))
+  out.extend(message)
+  out
+}
+
+// ## Requests
+
+pub fn encode_request(request: Request) -> List<u8> {
+  match request {
+    :fetch => [0x01]
+  }
+}
+
+pub fn decode_request(message: [u8]) -> Request fails cursor.Error | Malformed {
+  var input = cursor.new(message)
+  request: Request = match input.u8() {
+    0x01 => :fetch
+    else => fail Malformed {}
+  }
+
+  if not input.is_at_end() { fail Malformed {} }
+  request
+}
+
+// ## Replies
+
+pub fn encode_reply(reply: Reply) -> List<u8> {
+  match reply {
+    :settings(settings) => {
+      var out: List<u8> = [0x81]
+      put_settings(edit out, settings)
+      out
+    }
+    :malformed => [0xff]
+  }
+}
+
+pub fn decode_reply(message: [u8]) -> Reply fails cursor.Error | Malformed {
+  var input = cursor.new(message)
+  reply: Reply = match input.u8() {
+    0x81 => :settings(read_settings(edit input))
+    0xff => :malformed
+    else => fail Malformed {}
+  }
+
+  if not input.is_at_end() { fail Malformed {} }
+  reply
+}
+
+// ## Text
+
+fn put_text(edit out: List<u8>, text: Str) { cursor.put_length_prefixed(edit out, text.bytes) }
+
+fn read_text(edit input: Cursor) -> Text {
+  copy (input.length_prefixed().utf8() else fail Malformed {})
+}
+
+// ## Values
+
+fn put_value(edit out: List<u8>, value: Value) {
+  match value {
+    :flag(is_on) => out.push(if is_on { 1 } else { 0 })
+    :number(number) => {
+      out.push(2)
+      leb128.put_zigzag(edit out, number)
+    }
+    :choice(choice) => {
+      out.push(3)
+      put_text(edit out, choice)
+    }
+  }
+}
+
+fn read_value(edit input: Cursor) -> Value {
+  match input.u8() {
+    0 => :flag(false)
+    1 => :flag(true)
+    2 => :number(input.zigzag_varint())
+    3 => :choice(read_text(edit input))
+    else => fail Malformed {}
+  }
+}
+
+// ## Settings
+
+fn put_setting(edit out: List<u8>, setting: Setting) {
+  put_text(edit out, setting.name)
+  put_value(edit out, setting.value)
+}
+
+fn read_setting(edit input: Cursor) -> Setting {
+  name = read_text(edit input)
+  Setting { name, value: read_value(edit input) }
+}
+
+fn put_settings(edit out: List<u8>, settings: [Setting]) {
+  leb128.put(edit out, u64(settings.size))
+  for setting in settings { put_setting(edit out, setting) }
+}
+
+fn read_settings(edit input: Cursor) -> List<Setting> {
+  count = input.varint_size()
+  var settings = List<Setting>()
+  for _ in 0..count { settings.push(read_setting(edit input)) }
+  settings
+}

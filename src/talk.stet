@@ -1,0 +1,51 @@
+// Handles one console's connection: it reads each request, and sends the reply.
+import net
+import tasks
+import server/listener
+import ./protocol { Reply, Request }
+import ./rules { RuleSet }
+import ./values { Setting }
+
+const max_request_size = 1024
+
+pub const options: listener.Options = listener.Options {
+  idle_timeout: 30m,  // A technician may leave a console open between changes.
+  read_timeout: 10s,
+  request_read_timeout: 30s,
+  shutdown_timeout: 4s,
+  limits: tasks.Limits { cpu: :per_slice(10s), memory: 16 << 20 },
+}
+
+pub fn handle_connection(edit connection: listener.Connection, rule_set: RuleSet) {
+  loop {
+    connection.mark_idle()  // A shutdown doesn't wait for a connection that is between requests.
+
+    // A bad request closes the connection, since the client may be speaking some other protocol.
+    request = read_request(edit connection) else return send(edit connection, :malformed)
+    send(edit connection, answer(request, rule_set))
+  }
+}
+
+// Returns none if the next frame isn't a request.
+fn read_request(edit connection: listener.Connection) -> Request? {
+  size = connection.read_exact(protocol.header_size).be32(0) else panic("a header is four bytes")
+  if size > max_request_size { return none }
+  message = connection.read_exact(size)
+  protocol.decode_request(message) catch _ { none }
+}
+
+fn send(edit connection: listener.Connection, reply: Reply) {
+  connection.send(protocol.frame(protocol.encode_reply(reply)))
+}
+
+fn answer(request: Request, rule_set: RuleSet) -> Reply {
+  match request {
+    :fetch => :settings(rule_set.options.map(option => Setting {
+      name: option.name,
+      value: option.default,
+    }))
+  }
+}
+
+// The listener calls this whenever a connection ends, unless handle_connection returned normally.
+pub fn send_goodbye(_socket: net.Conn, _reason: listener.EndReason) {}

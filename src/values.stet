@@ -1,0 +1,29 @@
+// The names of options, and the values that they can hold.
+import json { Json }
+
+pub const max_name_size = 100
+
+const name_bytes =
+  ascii_set_where(byte => byte.is_letter() or byte.is_digit() or byte is '_' | '-' | '.')
+
+// The name of an option, or of one of its choices.
+pub type Name = Text
+  where 1 <= it.size <= max_name_size and it.bytes.all(byte => name_bytes.has(byte)),
+    "must be 1 to 100 letters, digits, _, - or ."
+
+pub type Value = flag(Bool) | number(Int) | choice(Text)
+
+pub Value is Json { tag = :untagged }
+
+// The values that an option allows.
+pub type Kind = flag | number(min: Int, max: Int) | choice(List<Name>)
+
+pub fn Kind.allows(self, value: Value) -> Bool {
+  match self {
+    :flag => value is :flag(_)
+    :number(min, max) => value is :number(number) and min <= number <= max
+    :choice(choices) => value is :choice(choice) and choices.any(each => each == choice)
+  }
+}
+
+pub data Setting { name: Text, value: Value }
