@@ -1,6 +1,7 @@
 // Helpers for the scenes, which run the real main on a simulated network, disk and clock.
 import server/scenarios { write_bytes }
 import ./protocol { Reply, Request }
+import ./values { Setting, Value }
 
 pub const lab_rules: [u8] = embed "../lab.json"
 
@@ -18,6 +19,10 @@ pub fn ask(console: Str, request: Request) -> Reply? {
   size = try frame.be32(0)
   expect frame.size == protocol.header_size + size
   protocol.decode_reply(frame[protocol.header_size..])
+}
+
+pub fn set(console: Str, name: Str, value: Value) -> Reply? {
+  ask(console, :write(Setting { name, value }))
 }
 
 // Returns what a console is shown, as in "network_boot=true boot_delay=5".

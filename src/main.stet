@@ -1,4 +1,4 @@
-// setup-store --listen HOST:PORT --rules FILE
+// setup-store --listen HOST:PORT --rules FILE [--data FOLDER]
 //
 // Keeps the firmware options of a fleet of machines, for consoles to fetch and change. README.md
 // describes the rules file and the protocol.
@@ -10,12 +10,15 @@ import system
 import tasks
 import server/config
 import server/listener
+import server/state_machine
 import ./rules { Option, RuleSet }
+import ./store { Store }
 import ./talk
 
 data Flags is cli.Cli {
   listen: net.Address,  // where consoles connect
   rules: cli.File,      // the JSON file that defines the options
+  data: cli.File?,      // the folder that the settings are saved in (data by default)
 }
 
 fn load_rules(file: Path) -> RuleSet {
@@ -23,21 +26,24 @@ fn load_rules(file: Path) -> RuleSet {
   RuleSet.new(options) catch problem { fail config.exit_error(2, "{file}: {problem}") }
 }
 
-fn listen(address: net.Address, rule_set: RuleSet) {
+fn listen(address: net.Address) {
   has_listened = listener.serve(
     address.host,
     address.port,
     talk.options,
     port => Console.line("listening on {address.line_with_port(port)}"),
-    connection => talk.handle_connection(edit connection, rule_set),
+    connection => talk.handle_connection(edit connection),
     talk.send_goodbye,
   )
   if not has_listened { tasks.quit(1) }
 }
 
-// The exit code is 2 for a bad flag or rule set, and 1 for any other failure.
+// The exit code is 2 for a bad flag or rule set, 3 if the data is in use, 4 if it's damaged, and 1
+// for any other failure.
 fn main() {
   system.private_file_modes()  // so that this machine's other users can't read what it saves
   flags = cli.read<Flags>("setup-store")
-  listen(flags.listen, load_rules(flags.rules.path()))
+  rule_set = load_rules(flags.rules.path())
+  folder: Path = flags.data?.path() else "data"
+  with Store = state_machine.new() { store.run(folder, rule_set, () => listen(flags.listen)) }
 }

@@ -1,5 +1,8 @@
-import server/scenarios { checkpoint, send_sigterm, start, write_bytes }
-import ./consoles { ask, flags, lab_rules, menu, reply_frame, request_frame }
+import server/scenarios {
+  checkpoint, count_writes_containing, kill, power_loss, send_sigterm, set_disk_fault, start, wait,
+  write_bytes,
+}
+import ./consoles { ask, flags, lab_rules, menu, reply_frame, request_frame, set }
 
 with scenarios
 
@@ -28,6 +31,58 @@ fn expect_rejected(rules_json: Str, reason: Str) {
 test "a new store shows the defaults" {
   with_server(() => {
     expect menu("ann") == "network_boot=false boot_delay=5 encryption=off"
+  })
+}
+
+// ## Writing
+
+test "every console sees an accepted write" {
+  with_server(() => {
+    expect set("ann", "network_boot", :flag(true)) == :accepted
+    expect set("bo", "boot_delay", :number(60)) == :accepted
+    expect menu("cy") == "network_boot=true boot_delay=60 encryption=off"
+  })
+}
+
+test "a write of an unknown option or a value that isn't allowed is refused and logged" {
+  with_server(() => {
+    before = menu("ann")
+    since = checkpoint()
+    expect set("ann", "turbo", :flag(true)) == :unknown_option
+    expect set("ann", "network_boot", :number(1)) == :invalid_value
+    expect menu("ann") == before
+    expect since.was_logged(`write refused option="turbo" reason="unknown_option"`)
+    expect since.was_logged(`write refused option="network_boot" reason="invalid_value"`)
+    expect count_writes_containing("turbo") == 0
+  })
+}
+
+// ## Saving
+
+test "an accepted write outlasts a shutdown, a kill or a power failure" {
+  with_server(() => {
+    expect set("ann", "network_boot", :flag(true)) == :accepted
+    match each(0..3) {
+      0 => send_sigterm()
+      1 => kill()
+      else => power_loss()
+    }
+
+    start([])
+    expect menu("bo") == "network_boot=true boot_delay=5 encryption=off"
+  })
+}
+
+test "on a full disk, a write is put off and changes nothing, and fetches go on" {
+  with_server(() => {
+    before = menu("ann")
+    set_disk_fault(:full)
+    expect set("ann", "network_boot", :flag(true)) == :try_later
+    expect menu("ann") == before
+
+    set_disk_fault(:ok)
+    wait(10s)
+    expect set("ann", "network_boot", :flag(true)) == :accepted
   })
 }
 

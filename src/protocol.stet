@@ -3,9 +3,16 @@ import cursor { Cursor }
 import leb128
 import ./values { Setting, Value }
 
-pub type Request = fetch
+pub type Request = fetch | write(Setting)
 
-pub type Reply = settings(List<Setting>) | malformed
+pub type Reply =
+  | settings(List<Setting>)
+  | accepted
+  | unknown_option
+  | invalid_value
+  | try_later    // The store couldn't do it just now, and nothing has changed.
+  | unconfirmed  // The write may or may not have been saved.
+  | malformed
 
 // A message has an unknown tag, text that isn't UTF-8, or bytes after its end.
 pub data Malformed {}
@@ -27,6 +34,11 @@ pub fn frame(message: [u8]) -> List<u8> {
 pub fn encode_request(request: Request) -> List<u8> {
   match request {
     :fetch => [0x01]
+    :write(setting) => {
+      var out: List<u8> = [0x02]
+      put_setting(edit out, setting)
+      out
+    }
   }
 }
 
@@ -34,6 +46,7 @@ pub fn decode_request(message: [u8]) -> Request fails cursor.Error | Malformed {
   var input = cursor.new(message)
   request: Request = match input.u8() {
     0x01 => :fetch
+    0x02 => :write(read_setting(edit input))
     else => fail Malformed {}
   }
 
@@ -50,6 +63,11 @@ pub fn encode_reply(reply: Reply) -> List<u8> {
       put_settings(edit out, settings)
       out
     }
+    :accepted => [0x82]
+    :unknown_option => [0xe1]
+    :invalid_value => [0xe2]
+    :try_later => [0xf0]
+    :unconfirmed => [0xf1]
     :malformed => [0xff]
   }
 }
@@ -58,6 +76,11 @@ pub fn decode_reply(message: [u8]) -> Reply fails cursor.Error | Malformed {
   var input = cursor.new(message)
   reply: Reply = match input.u8() {
     0x81 => :settings(read_settings(edit input))
+    0x82 => :accepted
+    0xe1 => :unknown_option
+    0xe2 => :invalid_value
+    0xf0 => :try_later
+    0xf1 => :unconfirmed
     0xff => :malformed
     else => fail Malformed {}
   }

@@ -21,9 +21,28 @@ test "each kind of value, worked by hand" {
   expect decode_reply(message) == :settings(settings)
 }
 
+test "a write, worked by hand" {
+  request = Request.write(Setting { name: "on", value: :number(30) })
+  expect encode_request(request) == [0x02, 2, 'o', 'n', 2, 60]
+  expect decode_request([0x02, 2, 'o', 'n', 2, 60]) == request
+}
+
+test "each reply has the tag that README.md gives it" {
+  (reply, message) = each<(Reply, List<u8>)>(
+    (:accepted, [0x82]),
+    (:unknown_option, [0xe1]),
+    (:invalid_value, [0xe2]),
+    (:try_later, [0xf0]),
+    (:unconfirmed, [0xf1]),
+    (:malformed, [0xff]),
+  )
+  expect encode_reply(reply) == message
+}
+
 test "a message that's cut short, too long or of an unknown kind isn't read" {
   expect decode_request([]) fails cursor.Error { .. }
   expect decode_request([0x01, 0]) fails Malformed {}
+  expect decode_request([0x02, 1, 0xff, 0]) fails Malformed {}
   expect decode_request([0x81]) fails Malformed {}
   expect decode_reply([0x81, 0xff, 0xff, 0xff, 0x7f]) fails cursor.Error { .. }
   expect decode_reply([0x81, 0, 0]) fails Malformed {}

@@ -1,4 +1,5 @@
 // The operator's rule set, which says what options there are.
+import bytes { Bytes }
 import json { Json }
 import ./values { Kind, Name, Value }
 
@@ -21,6 +22,8 @@ pub Problem is Shown {
 
 pub type RuleSet { pub readonly options: List<Option> }
 
+pub RuleSet is Bytes
+
 pub fn RuleSet.new(options: [Option]) -> RuleSet {
   if options.size > max_options { fail Problem.too_many_options }
 
@@ -31,4 +34,8 @@ pub fn RuleSet.new(options: [Option]) -> RuleSet {
   }
 
   RuleSet { options: copy options }
+}
+
+pub fn RuleSet.find(self, name: Str) -> read Option? {
+  @options.first_where(option => option.name == name)
 }

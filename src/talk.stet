@@ -1,9 +1,12 @@
 // Handles one console's connection: it reads each request, and sends the reply.
+import error
+import logging
 import net
 import tasks
 import server/listener
 import ./protocol { Reply, Request }
-import ./rules { RuleSet }
+import ./setup { Refusal }
+import ./store
 import ./values { Setting }
 
 const max_request_size = 1024
@@ -16,13 +19,13 @@ pub const options: listener.Options = listener.Options {
   limits: tasks.Limits { cpu: :per_slice(10s), memory: 16 << 20 },
 }
 
-pub fn handle_connection(edit connection: listener.Connection, rule_set: RuleSet) {
+pub fn handle_connection(edit connection: listener.Connection) {
   loop {
     connection.mark_idle()  // A shutdown doesn't wait for a connection that is between requests.
 
     // A bad request closes the connection, since the client may be speaking some other protocol.
     request = read_request(edit connection) else return send(edit connection, :malformed)
-    send(edit connection, answer(request, rule_set))
+    send(edit connection, answer(request))
   }
 }
 
@@ -38,12 +41,41 @@ fn send(edit connection: listener.Connection, reply: Reply) {
   connection.send(protocol.frame(protocol.encode_reply(reply)))
 }
 
-fn answer(request: Request, rule_set: RuleSet) -> Reply {
+fn answer(request: Request) -> Reply {
   match request {
-    :fetch => :settings(rule_set.options.map(option => Setting {
-      name: option.name,
-      value: option.default,
-    }))
+    :fetch => answer_fetch()
+    :write(setting) => answer_write(setting)
+  }
+}
+
+fn answer_fetch() -> Reply {
+  settings = store.visible_settings() catch failure {
+    logging.error("fetch failed", [("error", "{failure}")])
+    return :try_later
+  }
+
+  :settings(settings)
+}
+
+fn answer_write(setting: Setting) -> Reply {
+  store.write(setting) catch failure {
+    match failure {
+      Refusal(refusal) => return refuse(setting, refusal)
+      error.Error(cause) => {
+        logging.error("write failed", [("option", "{setting.name}"), ("error", "{cause}")])
+        return if cause.had_no_effect() { :try_later } else { :unconfirmed }
+      }
+    }
+  }
+
+  :accepted
+}
+
+fn refuse(setting: Setting, refusal: Refusal) -> Reply {
+  logging.warn("write refused", [("option", "{setting.name}"), ("reason", "{refusal.name}")])
+  match refusal {
+    :unknown_option => :unknown_option
+    :invalid_value => :invalid_value
   }
 }
 
