@@ -92,9 +92,19 @@ test "a rule set with a mistake is rejected, with the reason" {
   (rules_json, reason) = each(
     (`[{"name":"a","kind":"flag","default":1}]`, "the option a doesn't allow its own default"),
     (`[{"name":"a b","kind":"flag","default":true}]`, "must be 1 to 100 letters"),
-    (`[{"name":"a","kind":"flag","default":true,"visble_when":1}]`, "column 43 isn't allowed"),
+    (`[{"name":"a","kind":"flag","default":true,"visble_when":1}]`, "Did you mean visible_when?"),
   )
   expect_rejected(rules_json, reason)
+}
+
+test "a rule set with a cycle is rejected before anything is served" {
+  rules_json = """
+    [
+      \{"name": "a", "kind": "flag", "default": true, "visible_when": \{"equals": ["b", true]}},
+      \{"name": "b", "kind": "flag", "default": true, "visible_when": \{"equals": ["a", true]}}
+    ]
+    """
+  expect_rejected(rules_json, `these options depend on each other in a cycle: "a, b"`)
 }
 
 // ## Connections

@@ -1,41 +1,100 @@
-// The operator's rule set, which says what options there are.
-import bytes { Bytes }
+// The operator's rule set, which says what options there are and when each is visible.
+import graph
 import json { Json }
+import ./conditions { Condition }
 import ./values { Kind, Name, Value }
 
 pub const max_options = 10_000
 
-pub data Option is Json { name: Name, kind: Kind, default: Value }
+// This is well under the depth at which a saved rule set couldn't be read back.
+pub const max_condition_depth = 32
+
+pub data Option is Json {
+  name: Name,
+  kind: Kind,
+  default: Value,
+  visible_when: Condition = :all_of([]),
+}
 
 // Why a rule set is rejected.
-pub type Problem = too_many_options | duplicate(Text) | invalid_default(Text)
+pub type Problem =
+  | too_many_options
+  | duplicate(option: Text)
+  | invalid_default(option: Text)
+  | too_deep(option: Text)
+  | unknown_option(option: Text, other: Text)
+  | invalid_comparison(option: Text, other: Text)
+  | cycle(options: List<Text>)  // Each depends on the next, and the last on the first.
 
 pub Problem is Shown {
   fn text(self) -> LogLine {
     match self {
       :too_many_options => "there are more than {max_options} options"
-      :duplicate(name) => "the option {name} is defined twice"
-      :invalid_default(name) => "the option {name} doesn't allow its own default"
+      :duplicate(option) => "the option {option} is defined twice"
+      :invalid_default(option) => "the option {option} doesn't allow its own default"
+      :too_deep(option) => "the rule of {option} is nested over {max_condition_depth} deep"
+      :unknown_option(option, other) => "the rule of {option} reads {other}, which isn't defined"
+      :invalid_comparison(option, other) =>
+        "the rule of {option} compares {other} with a value that it doesn't allow"
+      :cycle(options) => "these options depend on each other in a cycle: {options.join(", ")}"
     }
   }
 }
 
-pub type RuleSet { pub readonly options: List<Option> }
+// Each option comes after all those that its condition reads, so one pass in order follows a change
+// through all of its effects.
+pub type RuleSet { pub readonly options: List<Option> = [], positions: Map<Text, Size> = Map() }
 
-pub RuleSet is Bytes
+pub RuleSet is Equal
 
+pub RuleSet is StandIn {
+  fn stand_in(self) -> List<Option> { copy @options }
+  fn from_stand_in(take options: List<Option>) -> RuleSet? {
+    RuleSet.new(options) catch _ { none }
+  }
+}
+
+// The options may be in any order. They keep it, except that each is put after those that it reads.
 pub fn RuleSet.new(options: [Option]) -> RuleSet {
   if options.size > max_options { fail Problem.too_many_options }
 
-  var names = Set<Text>()
-  for option in options {
-    if not names.add(option.name) { fail Problem.duplicate(option.name) }
-    if not option.kind.allows(option.default) { fail Problem.invalid_default(option.name) }
-  }
-
-  RuleSet { options: copy options }
+  var rule_set = RuleSet {}
+  for index in dependency_order(options) { rule_set.add(options[index]) }
+  rule_set
 }
 
-pub fn RuleSet.find(self, name: Str) -> read Option? {
-  @options.first_where(option => option.name == name)
+pub fn RuleSet.find(self, name: Str) -> read Option? { @options[try @positions.get(name)] }
+
+// An option can only read those that were added before it.
+fn RuleSet.add(edit self, option: Option) {
+  if @positions.has(option.name) { fail Problem.duplicate(option.name) }
+  if not option.kind.allows(option.default) { fail Problem.invalid_default(option.name) }
+  if option.visible_when.depth() > max_condition_depth { fail Problem.too_deep(option.name) }
+
+  for comparison in option.visible_when.comparisons() {
+    other = @find(comparison.name) else fail Problem.unknown_option(option.name, comparison.name)
+    if not other.kind.allows(comparison.value) {
+      fail Problem.invalid_comparison(option.name, other.name)
+    }
+  }
+
+  @positions[option.name] = @options.size
+  @options.push(option)
+}
+
+// Returns the options' indexes, each after those that it reads. It leaves a name that's unknown or
+// defined twice for `add` to report.
+fn dependency_order(options: [Option]) -> List<u32> {
+  var indexes = Map<Text, Int>()
+  for index, option in options { indexes[option.name] = index }
+
+  dependencies = graph.Graph.of(options, (edges, option) => {
+    for comparison in option.visible_when.comparisons() {
+      if indexes.get(comparison.name) is some(index) { edges.add(index) }
+    }
+  })
+
+  dependencies.reverse_toposort() catch cycle {
+    fail Problem.cycle(cycle.nodes.map(index => Text(options[index].name)))
+  }
 }

@@ -1,0 +1,41 @@
+// The conditions that say when an option is visible.
+import ./values { Setting, Value }
+
+pub type Condition =
+  | equals(option: Text, value: Value)
+  | at_least(option: Text, bound: Int)
+  | at_most(option: Text, bound: Int)
+  | all_of(List<Condition>)
+  | any_of(List<Condition>)
+  | none_of(List<Condition>)
+
+// Whether the condition is true when the options have these values.
+pub fn Condition.is_met(self, values: Map<Text, Value>) -> Bool {
+  match self {
+    :equals(option, value) => values.get(option) == value
+    :at_least(option, bound) => values.get(option) is some(:number(number)) and number >= bound
+    :at_most(option, bound) => values.get(option) is some(:number(number)) and number <= bound
+    :all_of(parts) => parts.all(part => part.is_met(values))
+    :any_of(parts) => parts.any(part => part.is_met(values))
+    :none_of(parts) => not parts.any(part => part.is_met(values))
+  }
+}
+
+// Returns each option that the condition reads, with the value that it's compared with.
+pub fn Condition.comparisons(self) -> List<Setting> {
+  match self {
+    :equals(option, value) => [Setting { name: option, value }]
+    :at_least(option, bound) | :at_most(option, bound) => [
+      Setting { name: option, value: :number(bound) },
+    ]
+    :all_of(parts) | :any_of(parts) | :none_of(parts) => parts.flat_map(part => part.comparisons())
+  }
+}
+
+pub fn Condition.depth(self) -> Int {
+  match self {
+    :equals(_, _) | :at_least(_, _) | :at_most(_, _) => 1
+    :all_of(parts) | :any_of(parts) | :none_of(parts) =>
+      1 + (parts.map(part => part.depth()).max() else 0)
+  }
+}
