@@ -32,6 +32,11 @@ pub fn Condition.comparisons(self) -> List<Setting> {
   }
 }
 
+// Returns the options that the condition reads, each once.
+pub fn Condition.names(self) -> List<Text> {
+  Set.of(@comparisons().map(comparison => comparison.name)).keys()
+}
+
 pub fn Condition.depth(self) -> Int {
   match self {
     :equals(_, _) | :at_least(_, _) | :at_most(_, _) => 1

@@ -28,11 +28,5 @@ pub fn set(console: Str, name: Str, value: Value) -> Reply? {
 // Returns what a console is shown, as in "network_boot=true boot_delay=5".
 pub fn menu(console: Str) -> Text {
   :settings(settings) = (ask(console, :fetch) else panic("no reply")) else panic("not settings")
-  settings
-    .map(setting => match setting.value {
-      :flag(is_on) => "{setting.name}={is_on}"
-      :number(number) => "{setting.name}={number}"
-      :choice(choice) => "{setting.name}={choice}"
-    })
-    .join(" ")
+  settings.map(setting => "{setting.name}={setting.value}").join(" ")
 }

@@ -28,19 +28,17 @@ fn expect_rejected(rules_json: Str, reason: Str) {
 
 // ## Fetching
 
-test "a new store shows the defaults" {
-  with_server(() => {
-    expect menu("ann") == "network_boot=false boot_delay=5 encryption=off"
-  })
+test "a new store shows the defaults of the visible options" {
+  with_server(() => { expect menu("ann") == "network_boot=false secure_chip=false" })
 }
 
 // ## Writing
 
 test "every console sees an accepted write" {
   with_server(() => {
-    expect set("ann", "network_boot", :flag(true)) == :accepted
-    expect set("bo", "boot_delay", :number(60)) == :accepted
-    expect menu("cy") == "network_boot=true boot_delay=60 encryption=off"
+    expect set("ann", "network_boot", :flag(true)) == :accepted([])
+    expect set("bo", "boot_delay", :number(60)) == :accepted([])
+    expect menu("cy") == "network_boot=true boot_delay=60 boot_countdown=false secure_chip=false"
   })
 }
 
@@ -51,9 +49,41 @@ test "a write of an unknown option or a value that isn't allowed is refused and 
     expect set("ann", "turbo", :flag(true)) == :unknown_option
     expect set("ann", "network_boot", :number(1)) == :invalid_value
     expect menu("ann") == before
-    expect since.was_logged(`write refused option="turbo" reason="unknown_option"`)
-    expect since.was_logged(`write refused option="network_boot" reason="invalid_value"`)
+    expect since.was_logged(`write refused option="turbo" reason=unknown_option`)
+    expect since.was_logged(`write refused option="network_boot" reason=invalid_value`)
     expect count_writes_containing("turbo") == 0
+  })
+}
+
+test "a write to a hidden option is refused and logged, and changes nothing" {
+  with_server(() => {
+    since = checkpoint()
+    expect set("ann", "boot_delay", :number(30)) == :hidden
+    expect set("ann", "network_unlock", :flag(true)) == :hidden
+    expect since.was_logged(`refused option="boot_delay" reason=hidden depends_on="network_boot"`)
+    expect since.was_logged(`depends_on="network_boot,encryption"`)
+
+    expect set("ann", "network_boot", :flag(true)) == :accepted([])
+    expect menu("ann") == "network_boot=true boot_delay=5 secure_chip=false"
+  })
+}
+
+test "hiding an option resets it and whatever that hides, and logs each one" {
+  with_server(() => {
+    expect set("ann", "network_boot", :flag(true)) == :accepted([])
+    expect set("ann", "boot_delay", :number(30)) == :accepted([])
+    expect set("ann", "boot_countdown", :flag(true)) == :accepted([])
+
+    since = checkpoint()
+    expect set("bo", "network_boot", :flag(false)) == :accepted(["boot_delay", "boot_countdown"])
+    expect menu("ann") == "network_boot=false secure_chip=false"
+    expect since.was_logged(`reset option="boot_delay" was="30" after_write_of="network_boot"`)
+    expect since.was_logged(
+      `reset option="boot_countdown" was="true" after_write_of="network_boot"`
+    )
+
+    expect set("bo", "network_boot", :flag(true)) == :accepted([])
+    expect menu("ann") == "network_boot=true boot_delay=5 secure_chip=false"
   })
 }
 
@@ -61,7 +91,7 @@ test "a write of an unknown option or a value that isn't allowed is refused and 
 
 test "an accepted write outlasts a shutdown, a kill or a power failure" {
   with_server(() => {
-    expect set("ann", "network_boot", :flag(true)) == :accepted
+    expect set("ann", "network_boot", :flag(true)) == :accepted([])
     match each(0..3) {
       0 => send_sigterm()
       1 => kill()
@@ -69,7 +99,7 @@ test "an accepted write outlasts a shutdown, a kill or a power failure" {
     }
 
     start([])
-    expect menu("bo") == "network_boot=true boot_delay=5 encryption=off"
+    expect menu("bo") == "network_boot=true boot_delay=5 secure_chip=false"
   })
 }
 
@@ -82,7 +112,7 @@ test "on a full disk, a write is put off and changes nothing, and fetches go on"
 
     set_disk_fault(:ok)
     wait(10s)
-    expect set("ann", "network_boot", :flag(true)) == :accepted
+    expect set("ann", "network_boot", :flag(true)) == :accepted([])
   })
 }
 

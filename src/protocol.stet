@@ -7,7 +7,8 @@ pub type Request = fetch | write(Setting)
 
 pub type Reply =
   | settings(List<Setting>)
-  | accepted
+  | accepted(reset: List<Text>)
+  | hidden
   | unknown_option
   | invalid_value
   | try_later    // The store couldn't do it just now, and nothing has changed.
@@ -63,7 +64,12 @@ pub fn encode_reply(reply: Reply) -> List<u8> {
       put_settings(edit out, settings)
       out
     }
-    :accepted => [0x82]
+    :accepted(reset) => {
+      var out: List<u8> = [0x82]
+      put_texts(edit out, reset)
+      out
+    }
+    :hidden => [0xe0]
     :unknown_option => [0xe1]
     :invalid_value => [0xe2]
     :try_later => [0xf0]
@@ -76,7 +82,8 @@ pub fn decode_reply(message: [u8]) -> Reply fails cursor.Error | Malformed {
   var input = cursor.new(message)
   reply: Reply = match input.u8() {
     0x81 => :settings(read_settings(edit input))
-    0x82 => :accepted
+    0x82 => :accepted(read_texts(edit input))
+    0xe0 => :hidden
     0xe1 => :unknown_option
     0xe2 => :invalid_value
     0xf0 => :try_later
@@ -95,6 +102,18 @@ fn put_text(edit out: List<u8>, text: Str) { cursor.put_length_prefixed(edit out
 
 fn read_text(edit input: Cursor) -> Text {
   copy (input.length_prefixed().utf8() else fail Malformed {})
+}
+
+fn put_texts(edit out: List<u8>, texts: [Text]) {
+  leb128.put(edit out, u64(texts.size))
+  for text in texts { put_text(edit out, text) }
+}
+
+fn read_texts(edit input: Cursor) -> List<Text> {
+  count = input.varint_size()
+  var texts = List<Text>()
+  for _ in 0..count { texts.push(read_text(edit input)) }
+  texts
 }
 
 // ## Values

@@ -29,7 +29,8 @@ test "a write, worked by hand" {
 
 test "each reply has the tag that README.md gives it" {
   (reply, message) = each<(Reply, List<u8>)>(
-    (:accepted, [0x82]),
+    (:accepted(["a", "bc"]), [0x82, 2, 1, 'a', 2, 'b', 'c']),
+    (:hidden, [0xe0]),
     (:unknown_option, [0xe1]),
     (:invalid_value, [0xe2]),
     (:try_later, [0xf0]),

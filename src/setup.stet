@@ -7,7 +7,7 @@ pub type Setup { pub readonly rule_set: RuleSet, values: Map<Text, Value> }
 
 pub Setup is Bytes
 
-pub type Refusal = unknown_option | invalid_value
+pub type Refusal = unknown_option | hidden(depends_on: List<Text>) | invalid_value
 
 // Gives every option its default.
 pub fn Setup.new(take rule_set: RuleSet) -> Setup {
@@ -17,17 +17,42 @@ pub fn Setup.new(take rule_set: RuleSet) -> Setup {
 }
 
 pub fn Setup.visible_settings(self) -> List<Setting> {
-  @rule_set.options.map(option => Setting { name: option.name, value: @values[option.name] })
+  var settings = List<Setting>()
+  for option in @rule_set.options {
+    if option.visible_when.is_met(@values) {
+      settings.push(Setting { name: option.name, value: @values[option.name] })
+    }
+  }
+
+  settings
 }
 
 // Returns why this write would be refused, or none if it would be accepted.
 pub fn Setup.refusal(self, setting: Setting) -> Refusal? {
   option = @rule_set.find(setting.name) else return :unknown_option
+  if not option.visible_when.is_met(@values) { return :hidden(option.visible_when.names()) }
   if not option.kind.allows(setting.value) { return :invalid_value }
   none
 }
 
-pub fn Setup.write(edit self, setting: Setting) {
+// Returns the options that were reset, with the values that they lost.
+pub fn Setup.write(edit self, setting: Setting) -> List<Setting> {
   if @refusal(setting) is some(refusal) { fail refusal }
   @values[setting.name] = setting.value
+  reset_hidden(@rule_set, edit @values)
+}
+
+// Gives each hidden option its default, and returns the values that were lost. When an option's
+// turn comes, all that it reads have their final values. So no reset is missed, and an option that
+// would only be hidden partway through keeps its value.
+fn reset_hidden(rule_set: RuleSet, edit values: Map<Text, Value>) -> List<Setting> {
+  var lost = List<Setting>()
+  for option in rule_set.options {
+    if values[option.name] != option.default and not option.visible_when.is_met(values) {
+      lost.push(Setting { name: option.name, value: values[option.name] })
+      values[option.name] = option.default
+    }
+  }
+
+  lost
 }

@@ -13,7 +13,8 @@ pub Command is Bytes
 
 pub type Query = visible_settings
 
-pub shared port Store = state_machine.Machine<Setup, Command, Query, (), Refusal, List<Setting>>
+pub shared port Store =
+  state_machine.Machine<Setup, Command, Query, List<Setting>, Refusal, List<Setting>>
 
 // Loads what was saved in `folder`, and keeps the store open while `serve` runs.
 pub fn run(folder: Path, rule_set: RuleSet, serve: concurrent fn() fails error.Error) {
@@ -28,11 +29,12 @@ pub fn run(folder: Path, rule_set: RuleSet, serve: concurrent fn() fails error.E
   )
 }
 
-pub fn write(setting: Setting) { state_machine.execute(Store, :write(setting)) }
+// Returns the options that were reset, with the values that they lost.
+pub fn write(setting: Setting) -> List<Setting> { state_machine.execute(Store, :write(setting)) }
 
 pub fn visible_settings() -> List<Setting> { state_machine.look_up(Store, :visible_settings) }
 
-fn execute(edit setup: Setup, command: Command) {
+fn execute(edit setup: Setup, command: Command) -> List<Setting> {
   match command {
     :write(setting) => setup.write(setting)
   }

@@ -58,7 +58,7 @@ fn answer_fetch() -> Reply {
 }
 
 fn answer_write(setting: Setting) -> Reply {
-  store.write(setting) catch failure {
+  lost = store.write(setting) catch failure {
     match failure {
       Refusal(refusal) => return refuse(setting, refusal)
       error.Error(cause) => {
@@ -68,15 +68,37 @@ fn answer_write(setting: Setting) -> Reply {
     }
   }
 
-  :accepted
+  for reset in lost {
+    logging.info("option reset", [
+      ("option", "{reset.name}"),
+      ("was", "{reset.value}"),
+      ("after_write_of", "{setting.name}"),
+    ])
+  }
+
+  :accepted(lost.map(reset => reset.name))
 }
 
+// Logs a refused write, and returns its reply.
 fn refuse(setting: Setting, refusal: Refusal) -> Reply {
-  logging.warn("write refused", [("option", "{setting.name}"), ("reason", "{refusal.name}")])
-  match refusal {
-    :unknown_option => :unknown_option
-    :invalid_value => :invalid_value
+  var fields: List<(LogLine, LogLine)> = [("option", "{setting.name}")]
+  reply: Reply = match refusal {
+    :unknown_option => {
+      fields.push(("reason", "unknown_option"))
+      :unknown_option
+    }
+    :hidden(depends_on) => {
+      fields.append([("reason", "hidden"), ("depends_on", "{depends_on.join(",")}")])
+      :hidden
+    }
+    :invalid_value => {
+      fields.append([("reason", "invalid_value"), ("value", "{setting.value}")])
+      :invalid_value
+    }
   }
+
+  logging.warn("write refused", fields)
+  reply
 }
 
 // The listener calls this whenever a connection ends, unless handle_connection returned normally.

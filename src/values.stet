@@ -1,4 +1,5 @@
 // The names of options, and the values that they can hold.
+import bytes { Bytes }
 import json { Json }
 
 pub const max_name_size = 100
@@ -14,6 +15,17 @@ pub type Name = Text
 pub type Value = flag(Bool) | number(Int) | choice(Text)
 
 pub Value is Json { tag = :untagged }
+pub Value is Bytes
+
+pub Value is Shown {
+  fn text(self) -> Text {
+    match self {
+      :flag(is_on) => "{is_on}"
+      :number(number) => "{number}"
+      :choice(choice) => choice
+    }
+  }
+}
 
 // The values that an option allows.
 pub type Kind = flag | number(min: Int, max: Int) | choice(List<Name>)

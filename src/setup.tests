@@ -1,0 +1,73 @@
+import ./conditions { Condition }
+import ./rules { Option }
+import ./values { Name }
+
+fn flag(name: Name, default: Bool, visible_when: Condition = :all_of([])) -> Option {
+  Option { name, kind: :flag, default: :flag(default), visible_when }
+}
+
+fn on(name: Str) -> Condition { :equals(name, :flag(true)) }
+
+fn off(name: Str) -> Condition { :equals(name, :flag(false)) }
+
+// Writes a flag, and returns the names of the options that were reset.
+fn Setup.turn(edit self, name: Str, is_on: Bool) -> Text {
+  @write(Setting { name, value: :flag(is_on) }).map(lost => lost.name).join(" ")
+}
+
+// Returns the visible flags, as in "+a -b" if a is on and b is off.
+fn Setup.shown(self) -> Text {
+  @visible_settings()
+    .map(setting => (if setting.value == :flag(true) { "+" } else { "-" }) + setting.name)
+    .join(" ")
+}
+
+test "a write to a hidden option is refused, whatever the value" {
+  var setup = Setup(RuleSet([flag("a", false), flag("b", false, :any_of([on("a"), on("a")]))]))
+  value = each(Value.flag(true), Value.flag(false), Value.number(1))
+  expect setup.write(Setting { name: "b", value }) fails :hidden(["a"])
+
+  _ = setup.turn("a", true)
+  expect setup.shown() == "+a -b"
+}
+
+test "resets follow a chain, even one that's listed backward" {
+  options = [flag("c", false, on("b")), flag("b", false, on("a")), flag("a", false)]
+  var setup = Setup(RuleSet(options))
+  for name in ["a", "b", "c"] { expect setup.turn(name, true) == "" }
+
+  expect setup.turn("a", false) == "b c"
+  expect setup.shown() == "-a"
+
+  for name in ["a", "b"] { _ = setup.turn(name, true) }
+  expect setup.shown() == "+a +b -c"
+}
+
+test "an option that would only be hidden partway through the resets keeps its value" {
+  options = [
+    flag("c", false, :any_of([on("a"), off("b")])),
+    flag("b", false, on("a")),
+    flag("a", true),
+  ]
+  var setup = Setup(RuleSet(options))
+  for name in ["b", "c"] { _ = setup.turn(name, true) }
+
+  expect setup.turn("a", false) == "b"
+  expect setup.shown() == "-a +c"
+}
+
+test "a reset can reveal an option" {
+  var setup =
+    Setup(RuleSet([flag("a", true), flag("b", false, on("a")), flag("c", true, off("b"))]))
+  _ = setup.turn("c", false)
+  expect setup.turn("b", true) == "c"
+  expect setup.turn("a", false) == "b"
+  expect setup.shown() == "-a +c"
+}
+
+test "a rule reads a hidden option as its default" {
+  var setup = Setup(RuleSet([flag("a", true), flag("b", true, on("a")), flag("c", false, on("b"))]))
+  _ = setup.turn("c", true)
+  expect setup.turn("a", false) == ""
+  expect setup.shown() == "-a +c"
+}
