@@ -1,8 +1,9 @@
 import server/scenarios {
   checkpoint, count_writes_containing, kill, power_loss, send_sigterm, set_disk_fault, start, wait,
-  write_bytes,
+  write_bytes, write_file,
 }
 import ./consoles { ask, flags, lab_rules, menu, reply_frame, request_frame, set }
+import ./rules
 
 with scenarios
 
@@ -135,6 +136,67 @@ test "a rule set with a cycle is rejected before anything is served" {
     ]
     """
   expect_rejected(rules_json, `these options depend on each other in a cycle: "a, b"`)
+}
+
+test "a restart with edited rules keeps what it can, and logs the rest" {
+  with_server(() => {
+    expect set("ann", "network_boot", :flag(true)) == :accepted([])
+    expect set("ann", "boot_delay", :number(45)) == :accepted([])
+    expect set("ann", "boot_countdown", :flag(true)) == :accepted([])
+    kill()  // The writes are still in the log, and have to be replayed under the old rules.
+
+    write_file("rules.json", lab_rules.replace("[0, 60]", "[0, 30]"))
+    since = checkpoint()
+    start([])
+    expect menu("bo") == "network_boot=true boot_delay=5 secure_chip=false"
+    expect since.was_logged(`value dropped by new rules option="boot_delay" was="45"`)
+    expect since.was_logged(`value dropped by new rules option="boot_countdown" was="true"`)
+    expect set("bo", "boot_delay", :number(45)) == :invalid_value
+  })
+}
+
+test "rules that are rejected leave the saved settings alone" {
+  with_server(() => {
+    expect set("ann", "secure_chip", :flag(true)) == :accepted([])
+    send_sigterm()
+
+    write_file("rules.json", lab_rules.replace(`["secure_chip", true]`, `["network_unlock", true]`))
+    since = checkpoint()
+    start([])
+    expect since.exit_codes() == [2] and since.was_logged("in a cycle")
+
+    write_file("rules.json", lab_rules)
+    start([])
+    expect menu("bo") == "network_boot=false secure_chip=true encryption=off"
+  })
+}
+
+test "the deepest rule that's allowed is read back from the log and from a snapshot" {
+  with_server(() => {
+    rule = `{ "equals": ["secure_chip", true] }`
+    levels = rules.max_condition_depth - 1
+    deep_rule = `{"all_of":[`.repeat(levels) + rule + "]}".repeat(levels)
+    send_sigterm()
+    write_file("rules.json", lab_rules.replace(rule, deep_rule))
+    since = checkpoint()
+    start([])
+    expect set("ann", "secure_chip", :flag(true)) == :accepted([])
+    expect since.was_logged("rules changed")
+
+    if each(true, false) { kill() } else { send_sigterm() }
+    start([])
+    expect menu("bo") == "network_boot=false secure_chip=true encryption=off"
+  })
+}
+
+test "with unchanged rules, the store starts and serves fetches on a full disk" {
+  with_server(() => {
+    expect set("ann", "secure_chip", :flag(true)) == :accepted([])
+    send_sigterm()
+    set_disk_fault(:full)
+    start([])
+    expect menu("bo") == "network_boot=false secure_chip=true encryption=off"
+  })
 }
 
 // ## Connections

@@ -9,12 +9,9 @@ pub const max_options = 10_000
 // This is well under the depth at which a saved rule set couldn't be read back.
 pub const max_condition_depth = 32
 
-pub data Option is Json {
-  name: Name,
-  kind: Kind,
-  default: Value,
-  visible_when: Condition = :all_of([]),
-}
+pub data Option { name: Name, kind: Kind, default: Value, visible_when: Condition = :all_of([]) }
+
+pub Option is Json { is_saved = true }
 
 // Why a rule set is rejected.
 pub type Problem =
@@ -47,10 +44,14 @@ pub type RuleSet { pub readonly options: List<Option> = [], positions: Map<Text,
 
 pub RuleSet is Equal
 
+// It's saved as the text of a rules file, since the store's log can't hold a recursive type.
 pub RuleSet is StandIn {
-  fn stand_in(self) -> List<Option> { copy @options }
-  fn from_stand_in(take options: List<Option>) -> RuleSet? {
-    RuleSet.new(options) catch _ { none }
+  fn stand_in(self) -> Text {
+    json.encode_deep(@options) catch _ { panic("max_condition_depth is within JSON's limit") }
+  }
+
+  fn from_stand_in(take text: Text) -> RuleSet? {
+    RuleSet.new(try json.try_decode<List<Option>>(text)) catch _ { none }
   }
 }
 

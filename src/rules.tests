@@ -76,6 +76,17 @@ test "a rule can only compare an option that's defined, and with a value that it
   )
 }
 
+test "a saved rule set reads back, whatever its numbers" (low: Int, high: Int) {
+  number = Option {
+    name: "n",
+    kind: :number(min(low, high), max(low, high)),
+    default: :number(low),
+  }
+
+  rule_set = RuleSet.new([Option { ..flag("a"), visible_when: :at_most("n", high) }, number])
+  expect RuleSet.from_stand_in(rule_set.stand_in()) == rule_set
+}
+
 test "a rule may be nested max_condition_depth deep" {
   var deep = flag("a")
   for _ in 1..max_condition_depth { deep.visible_when = :all_of([deep.visible_when]) }

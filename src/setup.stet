@@ -9,10 +9,18 @@ pub Setup is Bytes
 
 pub type Refusal = unknown_option | hidden(depends_on: List<Text>) | invalid_value
 
-// Gives every option its default.
-pub fn Setup.new(take rule_set: RuleSet) -> Setup {
+// Gives each option its wanted value if the rules allow that, and otherwise its default.
+pub fn Setup.new(take rule_set: RuleSet, wanted: [Setting] = []) -> Setup {
   var values = Map<Text, Value>()
   for option in rule_set.options { values[option.name] = option.default }
+
+  for setting in wanted {
+    if rule_set.find(setting.name) is some(option) and option.kind.allows(setting.value) {
+      values[setting.name] = setting.value
+    }
+  }
+
+  _ = reset_hidden(rule_set, edit values)
   Setup { rule_set, values }
 }
 
@@ -40,6 +48,13 @@ pub fn Setup.write(edit self, setting: Setting) -> List<Setting> {
   if @refusal(setting) is some(refusal) { fail refusal }
   @values[setting.name] = setting.value
   reset_hidden(@rule_set, edit @values)
+}
+
+// Carries the visible values over to other rules, and returns those that couldn't be kept.
+pub fn Setup.change_rules(edit self, take rule_set: RuleSet) -> List<Setting> {
+  before = @visible_settings()
+  self = Setup(rule_set, before)
+  before.filter(setting => @values.get(setting.name) != setting.value)
 }
 
 // Gives each hidden option its default, and returns the values that were lost. When an option's

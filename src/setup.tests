@@ -71,3 +71,34 @@ test "a rule reads a hidden option as its default" {
   expect setup.turn("a", false) == ""
   expect setup.shown() == "-a +c"
 }
+
+test "new rules keep the values that they allow, and return the rest" {
+  options = [
+    flag("gone", false),
+    flag("kept", false),
+    flag("retyped", false),
+    flag("hid", false),
+    flag("next", false, on("hid")),
+  ]
+  var setup = Setup(RuleSet(options))
+  for option in options { _ = setup.turn(option.name, true) }
+
+  retyped = Option { name: "retyped", kind: :number(0, 9), default: :number(0) }
+  new_options = [
+    flag("new", true),
+    flag("kept", false),
+    retyped,
+    flag("hid", false, off("kept")),
+    flag("next", false, on("hid")),
+  ]
+  lost = setup.change_rules(RuleSet(new_options))
+  expect lost.map(setting => "{setting.name}={setting.value}").join(" ")
+    == "gone=true retyped=true hid=true next=true"
+  expect setup.shown() == "+new +kept -retyped"
+}
+
+test "a changed default only applies to an option that was hidden" {
+  var setup = Setup(RuleSet([flag("a", false), flag("b", false, on("a"))]))
+  expect setup.change_rules(RuleSet([flag("a", true), flag("b", true)])).is_empty()
+  expect setup.shown() == "-a +b"
+}

@@ -1,48 +1,83 @@
 // Keeps the Setup in memory and saves it as a log of commands. Commands and queries run one at a
 // time, and nobody is told of a change until it's on disk.
 import bytes { Bytes }
-import error
+import logging
 import server/state_machine
 import ./rules { RuleSet }
 import ./setup { Refusal, Setup }
 import ./values { Setting }
 
-pub type Command = write(Setting)
+// A change of rules is logged too, so a restart replays each write under the rules of its time.
+pub type Command = write(Setting) | change_rules(RuleSet)
 
 pub Command is Bytes
 
-pub type Query = visible_settings
+// The values that a command took from options, by resetting or dropping them.
+pub type Lost = List<Setting>
 
-pub shared port Store =
-  state_machine.Machine<Setup, Command, Query, List<Setting>, Refusal, List<Setting>>
+pub type Query = visible_settings | rule_set
 
-// Loads what was saved in `folder`, and keeps the store open while `serve` runs.
-pub fn run(folder: Path, rule_set: RuleSet, serve: concurrent fn() fails error.Error) {
+pub type Found = visible_settings(List<Setting>) | rule_set(RuleSet)
+
+pub shared port Store = state_machine.Machine<Setup, Command, Query, Lost, Refusal, Found>
+
+// Loads what was saved in `folder`, puts it under `rule_set`, and keeps the store open while
+// `serve` runs.
+pub fn run(folder: Path, rule_set: RuleSet, serve: concurrent fn()) {
   state_machine.run(
     Store,
     folder,
-    () => Setup.new(rule_set),
+    () => Setup(rule_set),
     execute: (setup, command) => execute(edit setup, command),
-    look_up: (setup, _) => setup.visible_settings(),
-    serve: serve,
+    look_up: look_up,
+    serve: () => {
+      use_rules(rule_set)
+      serve()
+    },
     precheck: precheck,
   )
 }
 
-// Returns the options that were reset, with the values that they lost.
-pub fn write(setting: Setting) -> List<Setting> { state_machine.execute(Store, :write(setting)) }
+pub fn write(setting: Setting) -> Lost { state_machine.execute(Store, :write(setting)) }
 
-pub fn visible_settings() -> List<Setting> { state_machine.look_up(Store, :visible_settings) }
+pub fn visible_settings() -> List<Setting> {
+  :visible_settings(settings) = state_machine.look_up(Store, :visible_settings)
+    else panic("a query gets its own kind of result")
+  settings
+}
 
-fn execute(edit setup: Setup, command: Command) -> List<Setting> {
+// If the rules haven't changed this writes nothing, so the store can start on a full disk.
+fn use_rules(rule_set: RuleSet) {
+  if state_machine.look_up(Store, :rule_set) == :rule_set(rule_set) { return }
+
+  lost = state_machine.execute(Store, :change_rules(rule_set)) catch Refusal(_) {
+    panic("only a write can be refused")
+  }
+
+  logging.info("rules changed")
+  for setting in lost {
+    logging.warn("value dropped by new rules", [
+      ("option", "{setting.name}"),
+      ("was", "{setting.value}"),
+    ])
+  }
+}
+
+fn execute(edit setup: Setup, command: Command) -> Lost {
   match command {
     :write(setting) => setup.write(setting)
+    :change_rules(rule_set) => setup.change_rules(rule_set)
   }
 }
 
 // Keeps refused writes out of the log on disk.
 fn precheck(setup: Setup, command: Command) {
-  match command {
-    :write(setting) => if setup.refusal(setting) is some(refusal) { fail refusal }
+  if command is :write(setting) and setup.refusal(setting) is some(refusal) { fail refusal }
+}
+
+fn look_up(setup: Setup, query: Query) -> Found {
+  match query {
+    :visible_settings => :visible_settings(setup.visible_settings())
+    :rule_set => :rule_set(setup.rule_set)
   }
 }
