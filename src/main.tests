@@ -1,9 +1,16 @@
+import concurrency_check { Call }
+import json
+import sim
+import tasks
 import server/scenarios {
   checkpoint, count_writes_containing, kill, power_loss, send_sigterm, set_disk_fault, start, wait,
   write_bytes, write_file,
 }
 import ./consoles { ask, flags, lab_rules, menu, reply_frame, request_frame, set }
-import ./rules
+import ./model { Model }
+import ./protocol { Reply, Request }
+import ./rules { Option }
+import ./values { Setting, Value }
 
 with scenarios
 
@@ -228,5 +235,81 @@ test "a shutdown doesn't wait for an idle console" {
     expect since.exit_codes() == [0]
     elapsed_ms = checkpoint().at - since.at
     expect elapsed_ms < 1000
+  })
+}
+
+// ## Several consoles at once
+
+fn write_of(name: Str, value: Value) -> Request { :write(Setting { name, value }) }
+
+// With these in place, every option is visible and hiding one starts a chain of resets.
+const first_writes: List<Request> = [
+  write_of("network_boot", :flag(true)),
+  write_of("boot_delay", :number(30)),
+  write_of("boot_countdown", :flag(true)),
+  write_of("secure_chip", :flag(true)),
+  write_of("encryption", :choice("aes256")),
+]
+
+const racing_requests: List<Request> = first_writes + [
+  :fetch,
+  :fetch,
+  write_of("network_boot", :flag(false)),
+  write_of("boot_delay", :number(0)),
+  write_of("secure_chip", :flag(false)),
+  write_of("network_unlock", :flag(true)),
+]
+
+// Makes the first writes, and returns a model that has made them too.
+fn prepare_race() -> Model {
+  var plain = Model { options: json.decode<List<Option>>(lab_rules) }
+  for request in first_writes { expect ask("first", request) == plain.answer(request) }
+  plain
+}
+
+// Makes a request, and records it. The record has no result if the console can't know what
+// happened.
+fn record(console: Str, request: Request) -> Call<Request, Reply> {
+  timing = concurrency_check.Timing { gaps: [0s, 0s, 1ms, 150ms] }
+  concurrency_check.call_or_unknown(request, timing, step => {
+    reply = try ask(console, step)
+    if reply is :unconfirmed { none } else { reply }
+  })
+}
+
+// Has three consoles each make some requests, all at the same time.
+fn race(requests_each: Size) -> List<Call<Request, Reply>> {
+  concurrency_check.merge(tasks.map_index(3, i => {
+    List.filled_by(requests_each, _ => record("console-{i}", sim.one_of(racing_requests)))
+  }))
+}
+
+fn fits(edit plain: Model, call: Call<Request, Reply>) -> Bool {
+  call.result == :try_later or call.result == plain.answer(call.request)
+}
+
+test "consoles that edit at once get the replies of some one-at-a-time order" {
+  with_server(() => {
+    plain = prepare_race()
+    calls = simulate(only: [], () => race(5))
+    expect calls.all(call => call.result is some(reply) and reply is not :try_later)
+
+    history = calls + [record("last", :fetch)]
+    expect concurrency_check.find_violation(plain, history, fits) is none
+  })
+}
+
+test "whatever fails, no accepted write is lost, and no reset is left half done" {
+  with_server(() => {
+    plain = prepare_race()
+    var history = simulate(() => race(2))
+
+    // A write after a failed sync mustn't build on bytes that a power failure takes away.
+    history.push(record("after", write_of("secure_chip", :flag(true))))
+    power_loss()
+    start([])
+    last = record("last", :fetch)
+    expect last.result is some(:settings(_))
+    expect concurrency_check.find_violation(plain, history + [last], fits) is none
   })
 }
