@@ -26,11 +26,11 @@ fn load_rules(file: Path) -> RuleSet {
   RuleSet.new(options) catch problem { fail config.exit_error(2, "{file}: {problem}") }
 }
 
-fn listen(address: net.Address) {
+fn listen(address: net.Address, rule_set: RuleSet) {
   has_listened = listener.serve(
     address.host,
     address.port,
-    talk.options,
+    talk.listener_options(rule_set.options.size),
     port => Console.line("listening on {address.line_with_port(port)}"),
     connection => talk.handle_connection(edit connection),
     talk.send_goodbye,
@@ -45,5 +45,7 @@ fn main() {
   flags = cli.read<Flags>("setup-store")
   rule_set = load_rules(flags.rules.path())
   folder: Path = flags.data?.path() else "data"
-  with Store = state_machine.new() { store.run(folder, rule_set, () => listen(flags.listen)) }
+  with Store = state_machine.new() {
+    store.run(folder, rule_set, () => listen(flags.listen, rule_set))
+  }
 }

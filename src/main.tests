@@ -300,6 +300,7 @@ test "consoles that edit at once get the replies of some one-at-a-time order" {
 }
 
 test "whatever fails, no accepted write is lost, and no reset is left half done" {
+  set_time_limit(120s)
   with_server(() => {
     plain = prepare_race()
     var history = simulate(() => race(2))

@@ -11,12 +11,20 @@ import ./values { Setting }
 
 const max_request_size = 1024
 
-pub const options: listener.Options = listener.Options {
-  idle_timeout: 30m,  // A technician may leave a console open between changes.
-  read_timeout: 10s,
-  request_read_timeout: 30s,
-  shutdown_timeout: 4s,
-  limits: tasks.Limits { cpu: :per_slice(10s), memory: 16 << 20 },
+// What building and sending a reply takes for each option in it, at most.
+const reply_memory_per_option = 1024
+
+// A console that doesn't read its reply keeps it in memory, so with more options fewer are let in.
+pub fn listener_options(option_count: Size) -> listener.Options {
+  memory = (20 << 10) + option_count * reply_memory_per_option
+  listener.Options {
+    idle_timeout: 30m,  // A technician may leave a console open between changes.
+    read_timeout: 10s,
+    request_read_timeout: 30s,
+    shutdown_timeout: 4s,
+    memory_per_connection: memory,
+    limits: tasks.Limits { cpu: :per_slice(10s), memory: (1 << 20) + memory },
+  }
 }
 
 pub fn handle_connection(edit connection: listener.Connection) {
