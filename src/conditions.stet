@@ -11,6 +11,8 @@ pub type Condition =
 
 // Whether the condition is true when the options have these values.
 pub fn Condition.is_met(self, values: Map<Text, Value>) -> Bool {
+  claim result == holds(self, values)
+
   match self {
     :equals(option, value) => values.get(option) == value
     :at_least(option, bound) => values.get(option) is some(:number(number)) and number >= bound
@@ -23,6 +25,12 @@ pub fn Condition.is_met(self, values: Map<Text, Value>) -> Bool {
 
 // Returns each option that the condition reads, with the value that it's compared with.
 pub fn Condition.comparisons(self) -> List<Setting> {
+  claim every name: Text {
+    if reads(self, name) {
+      any each in result { each.name == name }
+    }
+  }
+
   match self {
     :equals(option, value) => [Setting { name: option, value }]
     :at_least(option, bound) | :at_most(option, bound) => [
@@ -42,5 +50,43 @@ pub fn Condition.depth(self) -> Int {
     :equals(_, _) | :at_least(_, _) | :at_most(_, _) => 1
     :all_of(parts) | :any_of(parts) | :none_of(parts) =>
       1 + (parts.map(part => part.depth()).max() else 0)
+  }
+}
+
+// ## What a condition means, for claims
+
+pub spec fn holds(condition: Condition, values: Map<Text, Value>) -> Bool {
+  match condition {
+    :equals(option, value) => values.has(option) and values[option] == value
+    :at_least(option, bound) => values.has(option) and values[option] is :number(n) and bound <= n
+    :at_most(option, bound) => values.has(option) and values[option] is :number(n) and n <= bound
+    :all_of(parts) => every part in parts { holds(part, values) }
+    :any_of(parts) => any part in parts { holds(part, values) }
+    :none_of(parts) => every part in parts { not holds(part, values) }
+  }
+}
+
+pub spec fn reads(condition: Condition, name: Str) -> Bool {
+  match condition {
+    :equals(option, _) | :at_least(option, _) | :at_most(option, _) => option == name
+    :all_of(parts) | :any_of(parts) | :none_of(parts) => any part in parts { reads(part, name) }
+  }
+}
+
+// A condition depends only on the options that it reads.
+pub proof fn ignores_the_rest(condition: Condition, a: Map<Text, Value>, b: Map<Text, Value>) {
+  require every name: Text {
+    if reads(condition, name) { a.get(name) == b.get(name) }
+  }
+
+  claim holds(condition, a) == holds(condition, b)
+
+  match condition {
+    :equals(_, _) | :at_least(_, _) | :at_most(_, _) => {}
+    :all_of(parts) | :any_of(parts) | :none_of(parts) => {
+      prove every part in parts { holds(part, a) == holds(part, b) } by {
+        ignores_the_rest(part, a, b)
+      }
+    }
   }
 }

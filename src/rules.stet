@@ -1,7 +1,7 @@
 // The operator's rule set, which says what options there are and when each is visible.
 import graph
 import json { Json }
-import ./conditions { Condition }
+import ./conditions { Condition, reads }
 import ./values { Kind, Name, Value }
 
 pub const max_options = 10_000
@@ -41,6 +41,18 @@ pub Problem is Shown {
 // Each option comes after all those that its condition reads, so one pass in order follows a change
 // through all of its effects.
 pub type RuleSet { pub readonly options: List<Option> = [], positions: Map<Text, Size> = Map() }
+  claim every name, position in @positions {
+    position < @options.size and @options[position].name == name
+  }
+  claim every i, option in @options { @positions.get(option.name) == i }
+  claim every option in @options { option.kind.allows(option.default) }
+  claim every i, option in @options {
+    every name: Text {
+      if reads(option.visible_when, name) {
+        @positions.get(name) is some(position) and position < i
+      }
+    }
+  }
 
 pub RuleSet is Equal
 
@@ -57,10 +69,33 @@ pub RuleSet is StandIn {
 
 // The options may be in any order. They keep it, except that each is put after those that it reads.
 pub fn RuleSet.new(options: [Option]) -> RuleSet {
+  claim if succeeds {
+    result.options.size == options.size and every option in options { result.options.has(option) }
+  }
+
+  // **Cycles.** A rule set with a cycle is rejected.
+  claim every path: List<Option> {
+    if is_cycle(path) and (every option in path { options.has(option) }) { fails }
+  }
+
   if options.size > max_options { fail Problem.too_many_options }
 
   var rule_set = RuleSet {}
-  for index in dependency_order(options) { rule_set.add(options[index]) }
+  order = dependency_order(options)
+  for at, index in order {
+    invariant rule_set.options.size == at
+      and every i in 0..at { rule_set.options[i] == options[order[i]] }
+
+    rule_set.add(options[index])
+  }
+
+  prove every option in options { rule_set.options.has(option) }
+  prove every path: List<Option> {
+    if every option in path { rule_set.options.has(option) } { not is_cycle(path) }
+  } by {
+    has_no_cycle(rule_set, path)
+  }
+
   rule_set
 }
 
@@ -68,6 +103,8 @@ pub fn RuleSet.find(self, name: Str) -> read Option? { @options[try @positions.g
 
 // An option can only read those that were added before it.
 fn RuleSet.add(edit self, option: Option) {
+  claim if succeeds { @options == old @options + [option] }
+
   if @positions.has(option.name) { fail Problem.duplicate(option.name) }
   if not option.kind.allows(option.default) { fail Problem.invalid_default(option.name) }
   if option.visible_when.depth() > max_condition_depth { fail Problem.too_deep(option.name) }
@@ -98,4 +135,29 @@ fn dependency_order(options: [Option]) -> List<u32> {
   dependencies.reverse_toposort() catch cycle {
     fail Problem.cycle(cycle.nodes.map(index => Text(options[index].name)))
   }
+}
+
+// ## Cycles
+
+// Each option's condition reads the next option, and the last one's reads the first.
+pub spec fn is_cycle(path: [Option]) -> Bool {
+  is_chain(path) and reads(path[path.size - 1].visible_when, path[0].name)
+}
+
+pub spec fn is_chain(path: [Option]) -> Bool {
+  path.size > 0 and every i in 1..path.size { reads(path[i - 1].visible_when, path[i].name) }
+}
+
+proof fn has_no_cycle(rule_set: RuleSet, path: [Option]) {
+  require every option in path { rule_set.options.has(option) }
+  claim not is_cycle(path)
+
+  if is_chain(path) { chains_lead_backward(rule_set, path, path.size - 1) }
+}
+
+proof fn chains_lead_backward(rule_set: RuleSet, path: [Option], end: Size) {
+  require is_chain(path), end < path.size, every option in path { rule_set.options.has(option) }
+  claim rule_set.positions[path[end].name] <= rule_set.positions[path[0].name]
+
+  if end > 0 { chains_lead_backward(rule_set, path, end - 1) }
 }
