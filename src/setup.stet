@@ -1,9 +1,42 @@
 // The value of every option, and the rules for changing one. Nothing here waits or uses a port.
 import bytes { Bytes }
-import ./rules { RuleSet }
+import ./conditions { holds }
+import ./rules { Option, RuleSet }
 import ./values { Setting, Value }
 
 pub type Setup { pub readonly rule_set: RuleSet, values: Map<Text, Value> }
+  claim has_allowed_values(@rule_set, @values)
+
+  // **Hidden options hold their defaults,** after every write, change of rules and restart.
+  claim every option in @rule_set.options { is_settled(option, @values) }
+
+spec fn has_allowed_values(rule_set: RuleSet, values: Map<Text, Value>) -> Bool {
+  every option in rule_set.options {
+    values.has(option.name) and option.kind.allows(values[option.name])
+  }
+}
+
+spec fn is_visible(option: Option, values: Map<Text, Value>) -> Bool {
+  holds(option.visible_when, values)
+}
+
+spec fn is_settled(option: Option, values: Map<Text, Value>) -> Bool {
+  is_visible(option, values) or values.get(option.name) == option.default
+}
+
+// A hidden option's value follows from the rules, so only the visible ones are saved.
+pub data SavedSetup is Bytes { rule_set: RuleSet, settings: List<Setting> }
+
+pub Setup is StandIn {
+  fn stand_in(self) -> SavedSetup {
+    SavedSetup { rule_set: @rule_set, settings: @visible_settings() }
+  }
+
+  fn from_stand_in(take saved: SavedSetup) -> Setup? {
+    setup = Setup(saved.rule_set, saved.settings)
+    if setup.visible_settings() == saved.settings { setup } else { none }
+  }
+}
 
 pub Setup is Bytes
 
@@ -25,6 +58,12 @@ pub fn Setup.new(take rule_set: RuleSet, wanted: [Setting] = []) -> Setup {
 }
 
 pub fn Setup.visible_settings(self) -> List<Setting> {
+  // **Fetching** gives exactly the visible options, with their values.
+  claim result
+    == @rule_set.options
+      .filter(option => is_visible(option, @values))
+      .map(option => Setting { name: option.name, value: @values[option.name] })
+
   var settings = List<Setting>()
   for option in @rule_set.options {
     if option.visible_when.is_met(@values) {
@@ -45,8 +84,35 @@ pub fn Setup.refusal(self, setting: Setting) -> Refusal? {
 
 // Returns the options that were reset, with the values that they lost.
 pub fn Setup.write(edit self, setting: Setting) -> List<Setting> {
+  // **Refusals.** A write is accepted exactly when its option is visible and allows the value. One
+  // that's refused changes nothing.
+  claim succeeds == any option in old @rule_set.options {
+    option.name == setting.name
+      and is_visible(option, old @values)
+      and option.kind.allows(setting.value)
+  }
+
+  claim if fails { identical(self, old self) }
+
+  // **No harm.** An accepted write always takes effect, and any other option that's visible
+  // afterward keeps its value.
+  claim identical(@rule_set, old @rule_set)
+  claim if succeeds { @values.get(setting.name) == setting.value }
+  claim every option in @rule_set.options {
+    if option.name != setting.name and is_visible(option, @values) {
+      @values.get(option.name) == (old @values).get(option.name)
+    }
+  }
+
   if @refusal(setting) is some(refusal) { fail refusal }
   @values[setting.name] = setting.value
+
+  // Neither this option nor any before it reads the value that was written.
+  spec position = @rule_set.options.find_where(option => option.name == setting.name) else 0
+  prove every i in 0..=position { is_settled(@rule_set.options[i], @values) } by {
+    conditions.ignores_the_rest(@rule_set.options[i].visible_when, @values, old @values)
+  }
+
   reset_hidden(@rule_set, edit @values)
 }
 
@@ -61,11 +127,58 @@ pub fn Setup.change_rules(edit self, take rule_set: RuleSet) -> List<Setting> {
 // turn comes, all that it reads have their final values. So no reset is missed, and an option that
 // would only be hidden partway through keeps its value.
 fn reset_hidden(rule_set: RuleSet, edit values: Map<Text, Value>) -> List<Setting> {
+  proved require has_allowed_values(rule_set, values)
+  claim has_allowed_values(rule_set, values)
+  claim every option in rule_set.options {
+    values[option.name]
+      == if is_visible(option, values) { (old values)[option.name] } else { option.default }
+  }
+
+  // Nothing changes before the first option that needs a reset.
+  claim every count in 0..=rule_set.options.size {
+    if every i in 0..count { is_settled(rule_set.options[i], old values) } {
+      every i in 0..count {
+        values[rule_set.options[i].name] == (old values)[rule_set.options[i].name]
+      }
+    }
+  }
+
   var lost = List<Setting>()
-  for option in rule_set.options {
+  for at, option in rule_set.options {
+    invariant has_allowed_values(rule_set, values)
+    invariant every i in 0..at {
+      done = rule_set.options[i]
+      values[done.name]
+        == if is_visible(done, values) { (old values)[done.name] } else { done.default }
+    }
+
+    invariant every i in at..rule_set.options.size {
+      values.get(rule_set.options[i].name) == (old values).get(rule_set.options[i].name)
+    }
+
+    invariant every count in 0..=at {
+      if every i in 0..count { is_settled(rule_set.options[i], old values) } {
+        every i in 0..count {
+          values[rule_set.options[i].name] == (old values)[rule_set.options[i].name]
+        }
+      }
+    }
+
+    prove if every i in 0..at { is_settled(rule_set.options[i], old values) } {
+      is_visible(option, values) == is_visible(option, old values)
+    } by {
+      conditions.ignores_the_rest(option.visible_when, values, old values)
+    }
+
     if values[option.name] != option.default and not option.visible_when.is_met(values) {
       lost.push(Setting { name: option.name, value: values[option.name] })
+      spec before = values
       values[option.name] = option.default
+      prove every i in 0..=at {
+        is_visible(rule_set.options[i], values) == is_visible(rule_set.options[i], before)
+      } by {
+        conditions.ignores_the_rest(rule_set.options[i].visible_when, values, before)
+      }
     }
   }
 
