@@ -1,4 +1,7 @@
 // The messages between a console and the store, and their bytes. README.md gives the format.
+//
+// Each part of a message has a spec function that gives its bytes. Its writer claims to append
+// those, and its reader claims that if they come next, it returns the same value and passes them.
 import cursor { Cursor }
 import leb128
 import ./values { Setting, Value }
@@ -17,6 +20,13 @@ pub type Reply =
 
 // A message has an unknown tag, text that isn't UTF-8, or bytes after its end.
 pub data Malformed {}
+
+// **Round trips.** Decoding an encoded request or reply gives back the same message.
+pub proof fn request_reads_back(request: Request) {
+  claim decode_request(encode_request(request)) == request
+}
+
+pub proof fn reply_reads_back(reply: Reply) { claim decode_reply(encode_reply(reply)) == reply }
 
 // ## Frames
 
@@ -98,27 +108,78 @@ pub fn decode_reply(message: [u8]) -> Reply fails cursor.Error | Malformed {
 
 // ## Text
 
-fn put_text(edit out: List<u8>, text: Str) { cursor.put_length_prefixed(edit out, text.bytes) }
+spec fn text_bytes(text: Str) -> List<u8> { leb128.encoding(text.size) + text.bytes }
+
+fn put_text(edit out: List<u8>, text: Str) {
+  claim out == old out + text_bytes(text)
+
+  cursor.put_length_prefixed(edit out, text.bytes)
+}
 
 fn read_text(edit input: Cursor) -> Text {
+  claim every text: Text {
+    if (old input.rest).starts_with(text_bytes(text)) {
+      succeeds and result == text and old input.rest == text_bytes(text) + input.rest
+    }
+  }
+
   copy (input.length_prefixed().utf8() else fail Malformed {})
 }
 
+spec fn texts_bytes(texts: [Text]) -> List<u8> {
+  leb128.encoding(texts.size) + texts.flat_map(text => text_bytes(text))
+}
+
 fn put_texts(edit out: List<u8>, texts: [Text]) {
+  claim out == old out + texts_bytes(texts)
+
   leb128.put(edit out, u64(texts.size))
-  for text in texts { put_text(edit out, text) }
+  for i, text in texts {
+    invariant out
+      == old out + leb128.encoding(texts.size) + texts[..i].flat_map(text => text_bytes(text))
+
+    put_text(edit out, text)
+  }
 }
 
 fn read_texts(edit input: Cursor) -> List<Text> {
+  claim every texts: List<Text> {
+    if (old input.rest).starts_with(texts_bytes(texts)) {
+      succeeds and result == texts and old input.rest == texts_bytes(texts) + input.rest
+    }
+  }
+
   count = input.varint_size()
-  var texts = List<Text>()
-  for _ in 0..count { texts.push(read_text(edit input)) }
-  texts
+  var found = List<Text>()
+  for i in 0..count {
+    invariant every texts: List<Text> {
+      if (old input.rest).starts_with(texts_bytes(texts)) {
+        count == texts.size
+          and found == texts[..i]
+          and old input.rest
+            == leb128.encoding(count) + texts[..i].flat_map(text => text_bytes(text)) + input.rest
+      }
+    }
+
+    found.push(read_text(edit input))
+  }
+
+  found
 }
 
 // ## Values
 
+spec fn value_bytes(value: Value) -> List<u8> {
+  match value {
+    :flag(is_on) => if is_on { [1] } else { [0] }
+    :number(number) => [2] + leb128.encoding(Int(leb128.zigzag(number)))
+    :choice(choice) => [3] + text_bytes(choice)
+  }
+}
+
 fn put_value(edit out: List<u8>, value: Value) {
+  claim out == old out + value_bytes(value)
+
   match value {
     :flag(is_on) => out.push(if is_on { 1 } else { 0 })
     :number(number) => {
@@ -133,6 +194,12 @@ fn put_value(edit out: List<u8>, value: Value) {
 }
 
 fn read_value(edit input: Cursor) -> Value {
+  claim every value: Value {
+    if (old input.rest).starts_with(value_bytes(value)) {
+      succeeds and result == value and old input.rest == value_bytes(value) + input.rest
+    }
+  }
+
   match input.u8() {
     0 => :flag(false)
     1 => :flag(true)
@@ -144,24 +211,65 @@ fn read_value(edit input: Cursor) -> Value {
 
 // ## Settings
 
+spec fn setting_bytes(setting: Setting) -> List<u8> {
+  text_bytes(setting.name) + value_bytes(setting.value)
+}
+
 fn put_setting(edit out: List<u8>, setting: Setting) {
+  claim out == old out + setting_bytes(setting)
+
   put_text(edit out, setting.name)
   put_value(edit out, setting.value)
 }
 
 fn read_setting(edit input: Cursor) -> Setting {
+  claim every setting: Setting {
+    if (old input.rest).starts_with(setting_bytes(setting)) {
+      succeeds and result == setting and old input.rest == setting_bytes(setting) + input.rest
+    }
+  }
+
   name = read_text(edit input)
   Setting { name, value: read_value(edit input) }
 }
 
+spec fn settings_bytes(settings: [Setting]) -> List<u8> {
+  leb128.encoding(settings.size) + settings.flat_map(setting_bytes)
+}
+
 fn put_settings(edit out: List<u8>, settings: [Setting]) {
+  claim out == old out + settings_bytes(settings)
+
   leb128.put(edit out, u64(settings.size))
-  for setting in settings { put_setting(edit out, setting) }
+  for i, setting in settings {
+    invariant out
+      == old out + leb128.encoding(settings.size) + settings[..i].flat_map(setting_bytes)
+
+    put_setting(edit out, setting)
+  }
 }
 
 fn read_settings(edit input: Cursor) -> List<Setting> {
+  claim every settings: List<Setting> {
+    if (old input.rest).starts_with(settings_bytes(settings)) {
+      succeeds and result == settings and old input.rest == settings_bytes(settings) + input.rest
+    }
+  }
+
   count = input.varint_size()
-  var settings = List<Setting>()
-  for _ in 0..count { settings.push(read_setting(edit input)) }
-  settings
+  var found = List<Setting>()
+  for i in 0..count {
+    invariant every settings: List<Setting> {
+      if (old input.rest).starts_with(settings_bytes(settings)) {
+        count == settings.size
+          and found == settings[..i]
+          and old input.rest
+            == leb128.encoding(count) + settings[..i].flat_map(setting_bytes) + input.rest
+      }
+    }
+
+    found.push(read_setting(edit input))
+  }
+
+  found
 }
