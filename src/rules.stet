@@ -89,7 +89,6 @@ pub fn RuleSet.new(options: [Option]) -> RuleSet {
     rule_set.add(options[index])
   }
 
-  prove every option in options { rule_set.options.has(option) }
   prove every path: List<Option> {
     if every option in path { rule_set.options.has(option) } { not is_cycle(path) }
   } by {

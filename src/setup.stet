@@ -166,8 +166,6 @@ fn reset_hidden(rule_set: RuleSet, edit values: Map<Text, Value>) -> List<Settin
 
     prove if every i in 0..at { is_settled(rule_set.options[i], old values) } {
       is_visible(option, values) == is_visible(option, old values)
-    } by {
-      conditions.ignores_the_rest(option.visible_when, values, old values)
     }
 
     if values[option.name] != option.default and not option.visible_when.is_met(values) {
