@@ -2,6 +2,8 @@
 //
 // Each part of a message has a spec function that gives its bytes. Its writer claims to append
 // those, and its reader claims that if they come next, it returns the same value and passes them.
+must only panic explicitly
+
 import cursor { Cursor }
 import leb128
 import ./values { Setting, Value }
@@ -34,6 +36,9 @@ pub const header_size = 4
 
 // Puts a message's size in front of it.
 pub fn frame(message: [u8]) -> List<u8> {
+  require message.size < 1 << 32
+  claim result.be32(0) == u32(message.size) and result[header_size..] == message
+
   var out = List<u8>()
   out.put_be32(u32(message.size))
   out.extend(message)

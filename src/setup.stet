@@ -1,4 +1,6 @@
 // The value of every option, and the rules for changing one. Nothing here waits or uses a port.
+must only panic explicitly
+
 import bytes { Bytes }
 import ./conditions { holds }
 import ./rules { Option, RuleSet }

@@ -2,7 +2,7 @@
 import bytes { Bytes }
 import json { Json }
 
-pub const max_name_size = 100
+const max_name_size = 100
 
 const name_bytes =
   ascii_set_where(byte => byte.is_letter() or byte.is_digit() or byte is '_' | '-' | '.')
