@@ -13,3 +13,15 @@
 5. A rule set whose visibility conditions depend on each other in a cycle is rejected when it's loaded.
 6. Decoding an encoded request or reply gives back the same message.
 7. When several of us edit at once, our writes and fetches happen one at a time, and a write that was accepted survives a crash.
+
+## Other rules that a user would notice
+- Visibility is judged once all of a write's resets are done. An option that would only be hidden partway through keeps its value.
+- An option that becomes visible again has its default, and not the value that it had before it was hidden.
+- A write to a hidden option is refused as hidden whatever its value is, even the default.
+- The reply and the log name a reset only if it changed the option's value.
+- A reset is logged once its write is saved, so a crash or a failing disk just then can leave it out of the log.
+- If two technicians write the same option, the later write wins.
+- A fetch lists options in the rules file's order, except that each comes after those that its rule reads.
+- A rule that reads its own option is a cycle.
+- When the store starts with changed rules, each option that was visible keeps its value if it still exists, is still visible and allows it, even if its default has changed. Any other value is dropped and logged, and going back to the old rules doesn't restore it.
+- A console is disconnected after 30 minutes without a request, after 10 seconds of silence within one, or if one takes over 30 seconds to arrive.
