@@ -227,6 +227,18 @@ test "a frame that isn't a request closes only its own connection" {
   })
 }
 
+test "a console may be idle for a long time, but not in the middle of a request" {
+  with_server(() => {
+    _ = menu("idle")
+    expect not write_bytes("stalled", request_frame(:fetch)[..2], 9s).is_closed()
+    expect write_bytes("stalled", [], 2s).is_closed()
+
+    wait(29m)
+    expect not write_bytes("idle", [], 1s).is_closed()
+    expect write_bytes("idle", [], 2m).is_closed()
+  })
+}
+
 test "a shutdown doesn't wait for an idle console" {
   with_server(() => {
     _ = menu("ann")
