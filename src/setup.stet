@@ -4,7 +4,7 @@ must only panic explicitly
 import bytes { Bytes }
 import ./conditions { holds }
 import ./rules { Option, RuleSet }
-import ./values { Setting, Value }
+import ./values { Setting, Value, is_allowed }
 
 pub type Setup { pub readonly rule_set: RuleSet, values: Map<Text, Value> }
   claim has_allowed_values(@rule_set, @values)
@@ -91,7 +91,7 @@ pub fn Setup.write(edit self, setting: Setting) -> List<Setting> {
   claim succeeds == any option in old @rule_set.options {
     option.name == setting.name
       and is_visible(option, old @values)
-      and option.kind.allows(setting.value)
+      and is_allowed(option.kind, setting.value)
   }
 
   claim if fails { identical(self, old self) }

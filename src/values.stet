@@ -31,10 +31,21 @@ pub Value is Shown {
 pub type Kind = flag | number(min: Int, max: Int) | choice(List<Name>)
 
 pub fn Kind.allows(self, value: Value) -> Bool {
+  claim result == is_allowed(self, value)
+
   match self {
     :flag => value is :flag(_)
     :number(min, max) => value is :number(number) and min <= number <= max
     :choice(choices) => value is :choice(choice) and choices.any(each => each == choice)
+  }
+}
+
+// What README.md says that each kind allows. Claims use this, and not the code that they judge.
+pub spec fn is_allowed(kind: Kind, value: Value) -> Bool {
+  match value {
+    :flag(_) => kind is :flag
+    :number(number) => kind is :number(low, high) and not (number < low or number > high)
+    :choice(choice) => kind is :choice(choices) and any each in choices { each == choice }
   }
 }
 
