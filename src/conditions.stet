@@ -31,6 +31,8 @@ pub fn Condition.comparisons(self) -> List<Setting> {
     }
   }
 
+  claim every each in result { reads(self, each.name) }
+
   match self {
     :equals(option, value) => [Setting { name: option, value }]
     :at_least(option, bound) | :at_most(option, bound) => [
@@ -42,6 +44,8 @@ pub fn Condition.comparisons(self) -> List<Setting> {
 
 // Returns the options that the condition reads, each once.
 pub fn Condition.names(self) -> List<Text> {
+  claim every name: Text { result.has(name) == reads(self, name) }
+
   Set.of(@comparisons().map(comparison => comparison.name)).keys()
 }
 

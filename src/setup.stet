@@ -2,7 +2,7 @@
 must only panic explicitly
 
 import bytes { Bytes }
-import ./conditions { holds }
+import ./conditions { holds, reads }
 import ./rules { Option, RuleSet }
 import ./values { Setting, Value, is_allowed }
 
@@ -26,6 +26,14 @@ spec fn is_settled(option: Option, values: Map<Text, Value>) -> Bool {
   is_visible(option, values) or values.get(option.name) == option.default
 }
 
+spec fn has_changed(option: Option, before: Map<Text, Value>, after: Map<Text, Value>) -> Bool {
+  before.get(option.name) != after.get(option.name)
+}
+
+spec fn setting_of(option: Option, values: Map<Text, Value>) -> Setting {
+  Setting { name: option.name, value: values.get(option.name) else option.default }
+}
+
 // A hidden option's value follows from the rules, so only the visible ones are saved.
 pub data SavedSetup is Bytes { rule_set: RuleSet, settings: List<Setting> }
 
@@ -43,6 +51,32 @@ pub Setup is StandIn {
 pub Setup is Bytes
 
 pub type Refusal = unknown_option | hidden(depends_on: List<Text>) | invalid_value
+
+spec fn accepts(setup: Setup, setting: Setting) -> Bool {
+  any option in setup.rule_set.options {
+    option.name == setting.name
+      and is_visible(option, setup.values)
+      and is_allowed(option.kind, setting.value)
+  }
+}
+
+// Whether this is the right reason to refuse a write. No write has two.
+spec fn is_reason(refusal: Refusal, setup: Setup, setting: Setting) -> Bool {
+  options = setup.rule_set.options
+  match refusal {
+    :unknown_option => every option in options { option.name != setting.name }
+    :hidden(depends_on) => any option in options {
+      option.name == setting.name
+        and not is_visible(option, setup.values)
+        and every name: Text { depends_on.has(name) == reads(option.visible_when, name) }
+    }
+    :invalid_value => any option in options {
+      option.name == setting.name
+        and is_visible(option, setup.values)
+        and not is_allowed(option.kind, setting.value)
+    }
+  }
+}
 
 // Gives each option its wanted value if the rules allow that, and otherwise its default.
 pub fn Setup.new(take rule_set: RuleSet, wanted: [Setting] = []) -> Setup {
@@ -78,6 +112,9 @@ pub fn Setup.visible_settings(self) -> List<Setting> {
 
 // Returns why this write would be refused, or none if it would be accepted.
 pub fn Setup.refusal(self, setting: Setting) -> Refusal? {
+  claim (result is none) == accepts(self, setting)
+  claim if result is some(refusal) { is_reason(refusal, self, setting) }
+
   option = @rule_set.find(setting.name) else return :unknown_option
   if not option.visible_when.is_met(@values) { return :hidden(option.visible_when.names()) }
   if not option.kind.allows(setting.value) { return :invalid_value }
@@ -88,13 +125,17 @@ pub fn Setup.refusal(self, setting: Setting) -> Refusal? {
 pub fn Setup.write(edit self, setting: Setting) -> List<Setting> {
   // **Refusals.** A write is accepted exactly when its option is visible and allows the value. One
   // that's refused changes nothing.
-  claim succeeds == any option in old @rule_set.options {
-    option.name == setting.name
-      and is_visible(option, old @values)
-      and is_allowed(option.kind, setting.value)
-  }
-
+  claim succeeds == accepts(old self, setting)
   claim if fails { identical(self, old self) }
+  claim if fails Refusal(refusal) { is_reason(refusal, old self, setting) }
+
+  // **Resets.** It returns just the other options whose values it changed, in the order of a fetch.
+  claim if succeeds {
+    result
+      == @rule_set.options
+        .filter(option => option.name != setting.name and has_changed(option, old @values, @values))
+        .map(option => setting_of(option, old @values))
+  }
 
   // **No harm.** An accepted write always takes effect, and any other option that's visible
   // afterward keeps its value.
@@ -136,6 +177,10 @@ fn reset_hidden(rule_set: RuleSet, edit values: Map<Text, Value>) -> List<Settin
       == if is_visible(option, values) { (old values)[option.name] } else { option.default }
   }
 
+  claim result == rule_set.options
+    .filter(option => has_changed(option, old values, values))
+    .map(option => setting_of(option, old values))
+
   // Nothing changes before the first option that needs a reset.
   claim every count in 0..=rule_set.options.size {
     if every i in 0..count { is_settled(rule_set.options[i], old values) } {
@@ -166,6 +211,11 @@ fn reset_hidden(rule_set: RuleSet, edit values: Map<Text, Value>) -> List<Settin
       }
     }
 
+    invariant lost
+      == rule_set.options[..at]
+        .filter(each => has_changed(each, old values, values))
+        .map(each => setting_of(each, old values))
+
     prove if every i in 0..at { is_settled(rule_set.options[i], old values) } {
       is_visible(option, values) == is_visible(option, old values)
     }
@@ -179,6 +229,12 @@ fn reset_hidden(rule_set: RuleSet, edit values: Map<Text, Value>) -> List<Settin
       } by {
         conditions.ignores_the_rest(rule_set.options[i].visible_when, values, before)
       }
+
+      proof filter_same(
+        rule_set.options[..at],
+        each => has_changed(each, old values, values),
+        each => has_changed(each, old values, before),
+      )
     }
   }
 
