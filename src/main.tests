@@ -111,6 +111,23 @@ test "an accepted write outlasts a shutdown, a kill or a power failure" {
   })
 }
 
+// The first version saved these files, under lab.json. Don't regenerate them.
+const first_log_0: [u8] = embed "../golden/data/state_machine.0"
+const first_log_1: [u8] = embed "../golden/data/state_machine.1"
+
+test "settings that the first version saved are still read" {
+  files: [(Str, [u8])] = [
+    ("rules.json", lab_rules),
+    ("data/state_machine.0", first_log_0),
+    ("data/state_machine.1", first_log_1),
+  ]
+  scenarios.run(main, settings: flags, files: files, () => {
+    expect menu("ann")
+      == "network_boot=true boot_delay=45 boot_countdown=false secure_chip=true encryption=aes256"
+        + " network_unlock=true"
+  })
+}
+
 test "on a full disk, a write is put off and changes nothing, and fetches go on" {
   with_server(() => {
     before = menu("ann")
