@@ -1,6 +1,8 @@
 // The value of every option, and the rules for changing one. Nothing here waits or uses a port.
 must only panic explicitly
 
+part setup_lemmas
+
 import bytes { Bytes }
 import ./conditions { holds, reads }
 import ./rules { Option, RuleSet }
@@ -26,14 +28,6 @@ spec fn is_settled(option: Option, values: Map<Text, Value>) -> Bool {
   is_visible(option, values) or values.get(option.name) == option.default
 }
 
-spec fn has_changed(option: Option, before: Map<Text, Value>, after: Map<Text, Value>) -> Bool {
-  before.get(option.name) != after.get(option.name)
-}
-
-spec fn setting_of(option: Option, values: Map<Text, Value>) -> Setting {
-  Setting { name: option.name, value: values.get(option.name) else option.default }
-}
-
 // A hidden option's value follows from the rules, so only the visible ones are saved.
 pub data SavedSetup is Bytes { rule_set: RuleSet, settings: List<Setting> }
 
@@ -43,47 +37,44 @@ pub Setup is StandIn {
   }
 
   fn from_stand_in(take saved: SavedSetup) -> Setup? {
+    claim every before: Setup {
+      if is_snapshot(saved, before) { result is some(loaded) and is_same(loaded, before) }
+    }
+
     setup = Setup(saved.rule_set, saved.settings)
+    prove every before: Setup {
+      if is_snapshot(old saved, before) { is_same(setup, before) }
+    } by {
+      comes_back(before, setup)
+    }
+
     if setup.visible_settings() == saved.settings { setup } else { none }
   }
 }
 
 pub Setup is Bytes
 
+// **Restarts.** A snapshot is always read back, with the same rules and the same values.
+pub proof fn snapshot_reads_back(setup: Setup) {
+  claim Setup.from_stand_in(setup.stand_in()) is some(loaded) and is_same(loaded, setup)
+}
+
 pub type Refusal = unknown_option | hidden(depends_on: List<Text>) | invalid_value
-
-spec fn accepts(setup: Setup, setting: Setting) -> Bool {
-  any option in setup.rule_set.options {
-    option.name == setting.name
-      and is_visible(option, setup.values)
-      and is_allowed(option.kind, setting.value)
-  }
-}
-
-// Whether this is the right reason to refuse a write. No write has two.
-spec fn is_reason(refusal: Refusal, setup: Setup, setting: Setting) -> Bool {
-  options = setup.rule_set.options
-  match refusal {
-    :unknown_option => every option in options { option.name != setting.name }
-    :hidden(depends_on) => any option in options {
-      option.name == setting.name
-        and not is_visible(option, setup.values)
-        and every name: Text { depends_on.has(name) == reads(option.visible_when, name) }
-    }
-    :invalid_value => any option in options {
-      option.name == setting.name
-        and is_visible(option, setup.values)
-        and not is_allowed(option.kind, setting.value)
-    }
-  }
-}
 
 // Gives each option its wanted value if the rules allow that, and otherwise its default.
 pub fn Setup.new(take rule_set: RuleSet, wanted: [Setting] = []) -> Setup {
+  claim identical(result.rule_set, rule_set)
+  claim every name, _ in result.values { rule_set.options.any(option => option.name == name) }
+  claim has_wanted_values(result, wanted)
+
   var values = Map<Text, Value>()
   for option in rule_set.options { values[option.name] = option.default }
 
-  for setting in wanted {
+  for at, setting in wanted {
+    invariant every option in rule_set.options {
+      values.get(option.name) == wanted_value(option, wanted[..at])
+    }
+
     if rule_set.find(setting.name) is some(option) and option.kind.allows(setting.value) {
       values[setting.name] = setting.value
     }
@@ -95,10 +86,7 @@ pub fn Setup.new(take rule_set: RuleSet, wanted: [Setting] = []) -> Setup {
 
 pub fn Setup.visible_settings(self) -> List<Setting> {
   // **Fetching** gives exactly the visible options, with their values.
-  claim result
-    == @rule_set.options
-      .filter(option => is_visible(option, @values))
-      .map(option => Setting { name: option.name, value: @values[option.name] })
+  claim result == shown(self)
 
   var settings = List<Setting>()
   for option in @rule_set.options {
@@ -161,8 +149,24 @@ pub fn Setup.write(edit self, setting: Setting) -> List<Setting> {
 
 // Carries the visible values over to other rules, and returns those that couldn't be kept.
 pub fn Setup.change_rules(edit self, take rule_set: RuleSet) -> List<Setting> {
+  // **New rules.** An option keeps its value if it was visible, still is, and allows that value.
+  // Every other option has its default.
+  claim identical(@rule_set, rule_set)
+  claim is_carried_over(old self, self)
+
+  // It returns just the visible values that are gone or changed.
+  claim result == shown(old self).filter(setting => not has_setting(self, setting))
+
+  // **No harm.** Adding options to the rules, or moving them around, costs no option its value.
+  claim if has_options_of(self, old self) { has_values_of(self, old self) and result.is_empty() }
+
   before = @visible_settings()
   self = Setup(rule_set, before)
+  proof carries_over(old self, self)
+  prove if has_options_of(self, old self) { has_values_of(self, old self) } by {
+    loses_nothing(old self, self, (old @rule_set).options.size)
+  }
+
   before.filter(setting => @values.get(setting.name) != setting.value)
 }
 
@@ -239,4 +243,111 @@ fn reset_hidden(rule_set: RuleSet, edit values: Map<Text, Value>) -> List<Settin
   }
 
   lost
+}
+
+// ## Terms for claims
+
+// The visible options, with their values.
+spec fn shown(setup: Setup) -> List<Setting> {
+  setup.rule_set.options
+    .filter(option => is_visible(option, setup.values))
+    .map(option => setting_of(option, setup.values))
+}
+
+spec fn is_shown(setup: Setup, name: Str) -> Bool {
+  any option in setup.rule_set.options { option.name == name and is_visible(option, setup.values) }
+}
+
+spec fn setting_of(option: Option, values: Map<Text, Value>) -> Setting {
+  Setting { name: option.name, value: values.get(option.name) else option.default }
+}
+
+spec fn has_setting(setup: Setup, setting: Setting) -> Bool {
+  any option in setup.rule_set.options { setting_of(option, setup.values) == setting }
+}
+
+spec fn has_changed(option: Option, before: Map<Text, Value>, after: Map<Text, Value>) -> Bool {
+  before.get(option.name) != after.get(option.name)
+}
+
+spec fn accepts(setup: Setup, setting: Setting) -> Bool {
+  any option in setup.rule_set.options {
+    option.name == setting.name
+      and is_visible(option, setup.values)
+      and is_allowed(option.kind, setting.value)
+  }
+}
+
+// Whether this is the right reason to refuse a write. No write has two.
+spec fn is_reason(refusal: Refusal, setup: Setup, setting: Setting) -> Bool {
+  options = setup.rule_set.options
+  match refusal {
+    :unknown_option => every option in options { option.name != setting.name }
+    :hidden(depends_on) => any option in options {
+      option.name == setting.name
+        and not is_visible(option, setup.values)
+        and every name: Text { depends_on.has(name) == reads(option.visible_when, name) }
+    }
+    :invalid_value => any option in options {
+      option.name == setting.name
+        and is_visible(option, setup.values)
+        and not is_allowed(option.kind, setting.value)
+    }
+  }
+}
+
+spec fn has_wanted_values(setup: Setup, wanted: [Setting]) -> Bool {
+  every option in setup.rule_set.options {
+    setup.values.get(option.name)
+      == if is_visible(option, setup.values) {
+        wanted_value(option, wanted)
+      } else {
+        option.default
+      }
+  }
+}
+
+// The last of these values that's for the option and that it allows, or else its default.
+spec fn wanted_value(option: Option, wanted: [Setting]) -> Value {
+  claim result == option.default
+    or any each in wanted { is_for(option, each) and each.value == result }
+  claim if any each in wanted { is_for(option, each) } {
+    any each in wanted { is_for(option, each) and each.value == result }
+  }
+
+  last = wanted.last() else return option.default
+  if is_for(option, last) { last.value } else { wanted_value(option, wanted[..wanted.size - 1]) }
+}
+
+spec fn is_for(option: Option, setting: Setting) -> Bool {
+  setting.name == option.name and is_allowed(option.kind, setting.value)
+}
+
+spec fn is_carried_over(before: Setup, after: Setup) -> Bool {
+  every option in after.rule_set.options {
+    is_kept = is_shown(before, option.name)
+      and is_visible(option, after.values)
+      and before.values.get(option.name) is some(value)
+      and is_allowed(option.kind, value)
+    after.values.get(option.name)
+      == if is_kept { before.values[option.name] } else { option.default }
+  }
+}
+
+spec fn has_options_of(setup: Setup, other: Setup) -> Bool {
+  every option in other.rule_set.options { setup.rule_set.options.has(option) }
+}
+
+spec fn has_values_of(setup: Setup, other: Setup) -> Bool {
+  every option in other.rule_set.options { not has_changed(option, other.values, setup.values) }
+}
+
+spec fn is_snapshot(saved: SavedSetup, setup: Setup) -> Bool {
+  identical(saved.rule_set, setup.rule_set) and saved.settings == shown(setup)
+}
+
+spec fn is_same(setup: Setup, other: Setup) -> Bool {
+  identical(setup.rule_set, other.rule_set)
+    and has_values_of(setup, other)
+    and shown(setup) == shown(other)
 }
