@@ -1,3 +1,7 @@
+import random
+import ./model
+import ./random_rules { random_condition, random_rules }
+
 // Returns a flag that's visible when the flags in `needs` are all on.
 fn flag(name: Name, needs: [Str] = []) -> Option {
   visible_when = Condition.all_of(needs.map(other => Condition.equals(other, :flag(true))))
@@ -62,6 +66,29 @@ test "of all the ways that three options can read each other, just those with a 
     expect RuleSet.new(options) fails :cycle(_)
   } else {
     expect RuleSet.new(options).options.size == 3
+  }
+}
+
+// Whether following rules from `name` reaches `goal` within this many steps.
+fn leads_to(options: [Option], name: Str, goal: Str, steps: Int) -> Bool {
+  option = options.first_where(each => each.name == name) else panic("no such option")
+  others = model.names_in(option.visible_when)
+  steps > 0 and others.any(other => other == goal or leads_to(options, other, goal, steps - 1))
+}
+
+test "a random rule that may read any option is rejected just if it makes a cycle" (seed: u64) {
+  var rng = random.new(seed)
+  for _ in 0..10 {
+    var options = random_rules(edit rng)
+    at = rng.below(options.size)
+    options[at].visible_when = random_condition(edit rng, options, 2)
+    name = options[at].name
+    if leads_to(options, name, name, options.size) {
+      expect RuleSet.new(options) fails :cycle(names) and names.any(each => each == name)
+    } else {
+      rule_set = RuleSet.new(options)
+      expect RuleSet.from_stand_in(rule_set.stand_in()) == rule_set
+    }
   }
 }
 

@@ -1,6 +1,7 @@
 import random
 import ./conditions { Condition }
 import ./model { Model }
+import ./random_rules { random_rules, random_setting }
 import ./rules { Option }
 import ./values { Name }
 
@@ -107,51 +108,42 @@ test "a changed default only applies to an option that was hidden" {
 
 // ## Against the model
 
-// Returns a condition on the options whose numbers are below `count`.
-fn random_condition(edit rng: random.Rng, count: Int, depth: Int) -> Condition {
-  if count == 0 { return :all_of([]) }
-  name = "o{rng.below(count)}"
-  number = rng.below(3)
-  shape = rng.below(if depth == 0 { 3 } else { 6 })
-  var parts = List<Condition>()
-  if shape >= 3 {
-    for _ in 0..rng.below(4) { parts.push(random_condition(edit rng, count, depth - 1)) }
-  }
+test "random writes, changes of rules and snapshots agree with the model" (seed: u64) {
+  var rng = random.new(seed), plain = Model { options: random_rules(edit rng) }
+  var setup = Setup(RuleSet(plain.options))
+  expect setup.visible_settings() == plain.shown()
 
-  match shape {
-    0 => :equals(name, :number(number))
-    1 => :at_least(name, number)
-    2 => :at_most(name, number)
-    3 => :all_of(parts)
-    4 => :any_of(parts)
-    else => :none_of(parts)
+  for _ in 0..4 {
+    for _ in 0..40 {
+      setting = random_setting(edit rng, plain.options)
+      match plain.answer(:write(setting)) {
+        :accepted(reset) => expect setup.write(setting).map(lost => lost.name) == reset
+        :hidden => expect setup.write(setting) fails :hidden(_)
+        :unknown_option => expect setup.write(setting) fails :unknown_option
+        :invalid_value => expect setup.write(setting) fails :invalid_value
+        else => panic("not a reply to a write")
+      }
+
+      expect setup.visible_settings() == plain.shown()
+    }
+
+    setup = bytes.try_decode<Setup>(bytes.encode(setup)) else panic("a snapshot is read back")
+    expect setup.visible_settings() == plain.shown()
+
+    options = random_rules(edit rng, plain.options)
+    expect setup.change_rules(RuleSet(options)) == plain.change_rules(options)
+    expect setup.visible_settings() == plain.shown()
   }
 }
 
-test "random writes under random rules agree with the model" (seed: u64) {
-  var rng = random.new(seed), options = List<Option>()
-  for i in 0..6 {
-    default = Value.number(rng.below(3))
-    visible_when = random_condition(edit rng, i, 2)
-    options.push(Option { name: "o{i}", kind: :number(0, 2), default, visible_when })
-  }
-
-  rng.shuffle(edit options)
-  var setup = Setup(RuleSet(options)), plain = Model { options }
-  for _ in 0..40 {
-    // Some of these name no option, and some are out of range.
-    setting = Setting { name: "o{rng.below(7)}", value: :number(rng.below(4)) }
-    match plain.answer(:write(setting)) {
-      :accepted(reset) =>
-        expect setup.write(setting).map(lost => lost.name).sorted() == reset.sorted()
-      :hidden => expect setup.write(setting) fails :hidden(_)
-      :unknown_option => expect setup.write(setting) fails :unknown_option
-      :invalid_value => expect setup.write(setting) fails :invalid_value
-      else => panic("not a reply to a write")
-    }
-
-    :settings(shown) = plain.answer(:fetch) else panic("not a reply to a fetch")
-    expect setup.visible_settings().sorted_by(each => each.name[..])
-      == shown.sorted_by(each => each.name[..])
-  }
+test "a snapshot whose settings break its rules isn't read" {
+  rule_set = RuleSet([flag("a", false), flag("b", false, on("a"))])
+  a_is_off = Setting { name: "a", value: :flag(false) }
+  settings = each<List<Setting>>(
+    [],
+    [Setting { name: "a", value: :number(0) }],
+    [a_is_off, Setting { name: "b", value: :flag(true) }],
+    [a_is_off, Setting { name: "c", value: :flag(true) }],
+  )
+  expect Setup.from_stand_in(SavedSetup { rule_set, settings }) is none
 }
