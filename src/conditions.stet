@@ -32,6 +32,7 @@ pub fn Condition.comparisons(self) -> List<Setting> {
   }
 
   claim every each in result { reads(self, each.name) }
+  claim every setting: Setting { result.has(setting) == compares(self, setting) }
 
   match self {
     :equals(option, value) => [Setting { name: option, value }]
@@ -50,6 +51,9 @@ pub fn Condition.names(self) -> List<Text> {
 }
 
 pub fn Condition.depth(self) -> Int {
+  claim result >= 1
+  claim every levels: Size { (result <= levels) == fits_in(self, levels) }
+
   match self {
     :equals(_, _) | :at_least(_, _) | :at_most(_, _) => 1
     :all_of(parts) | :any_of(parts) | :none_of(parts) =>
@@ -74,6 +78,28 @@ pub spec fn reads(condition: Condition, name: Str) -> Bool {
   match condition {
     :equals(option, _) | :at_least(option, _) | :at_most(option, _) => option == name
     :all_of(parts) | :any_of(parts) | :none_of(parts) => any part in parts { reads(part, name) }
+  }
+}
+
+// Whether some part of the condition compares that option with that value.
+pub spec fn compares(condition: Condition, setting: Setting) -> Bool {
+  match condition {
+    :equals(option, value) => option == setting.name and value == setting.value
+    :at_least(option, bound) | :at_most(option, bound) =>
+      option == setting.name and setting.value is :number(n) and n == bound
+    :all_of(parts) | :any_of(parts) | :none_of(parts) => any part in parts {
+      compares(part, setting)
+    }
+  }
+}
+
+// Whether it's nested at most this many levels deep.
+pub spec fn fits_in(condition: Condition, levels: Int) -> Bool {
+  levels >= 1 and match condition {
+    :equals(_, _) | :at_least(_, _) | :at_most(_, _) => true
+    :all_of(parts) | :any_of(parts) | :none_of(parts) => every part in parts {
+      fits_in(part, levels - 1)
+    }
   }
 }
 

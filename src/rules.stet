@@ -1,8 +1,10 @@
 // The operator's rule set, which says what options there are and when each is visible.
+part rules_lemmas
+
 import graph
 import json { Json }
-import ./conditions { Condition, reads }
-import ./values { Kind, Name, Value }
+import ./conditions { Condition, compares, fits_in, reads }
+import ./values { Kind, Name, Setting, Value, is_allowed }
 
 pub const max_options = 10_000
 
@@ -78,6 +80,12 @@ pub fn RuleSet.new(options: [Option]) -> RuleSet {
     if is_cycle(path) and (every option in path { options.has(option) }) { fails }
   }
 
+  // **Mistakes.** It's rejected exactly when it has a problem, and for one that it really has.
+  claim if fails Problem(problem) { has_problem(options, problem) }
+  claim if succeeds {
+    every problem: Problem { not has_problem(options, problem) }
+  }
+
   if options.size > max_options { fail Problem.too_many_options }
 
   var rule_set = RuleSet {}
@@ -85,6 +93,13 @@ pub fn RuleSet.new(options: [Option]) -> RuleSet {
   for at, index in order {
     invariant rule_set.options.size == at
       and every i in 0..at { rule_set.options[i] == options[order[i]] }
+    invariant every option in rule_set.options { rule_set.is_sound(option) }
+
+    prove every problem: Problem {
+      if rule_set.objects_to(options[index], problem) { has_problem(options, problem) }
+    } by {
+      objection_is_real(options, order, at, rule_set, problem)
+    }
 
     rule_set.add(options[index])
   }
@@ -95,6 +110,10 @@ pub fn RuleSet.new(options: [Option]) -> RuleSet {
     has_no_cycle(rule_set, path)
   }
 
+  prove every problem: Problem { not has_problem(options, problem) } by {
+    has_no_problem(options, order, rule_set, problem)
+  }
+
   rule_set
 }
 
@@ -102,7 +121,8 @@ pub fn RuleSet.find(self, name: Str) -> read Option? { @options[try @positions.g
 
 // An option can only read those that were added before it.
 fn RuleSet.add(edit self, option: Option) {
-  claim if succeeds { @options == old @options + [option] }
+  claim if succeeds { @options == old @options + [option] and @is_sound(option) }
+  claim if fails Problem(problem) { (old self).objects_to(option, problem) }
 
   if @positions.has(option.name) { fail Problem.duplicate(option.name) }
   if not option.kind.allows(option.default) { fail Problem.invalid_default(option.name) }
@@ -122,21 +142,111 @@ fn RuleSet.add(edit self, option: Option) {
 // Returns the options' indexes, each after those that it reads. It leaves a name that's unknown or
 // defined twice for `add` to report.
 fn dependency_order(options: [Option]) -> List<u32> {
+  proved require options.size <= max_options
+  claim if succeeds { is_dependency_order(options, result) }
+  claim if fails Problem(problem) { has_problem(options, problem) }
+
+  edges = dependencies(options)
+  dependency_graph =
+    graph.Graph.from_edges(options.size, edges) else panic("there are under 2^30 comparisons")
+  order = dependency_graph.reverse_toposort() catch cycle {
+    fail cycle_problem(options, cycle.nodes)
+  }
+
+  proof has_no_repeats(order)
+  order
+}
+
+// Returns a pair of indexes for each option and each other that it reads.
+fn dependencies(options: [Option]) -> List<(Int, Int)> {
+  claim every (from, to) in result {
+    0 <= from < options.size
+      and 0 <= to < options.size
+      and reads(options[from].visible_when, options[to].name)
+  }
+
+  claim every from in 0..options.size { has_edges_from(options, result, from) }
+
   var indexes = Map<Text, Int>()
-  for index, option in options { indexes[option.name] = index }
+  for index, option in options {
+    invariant every name, i in indexes { 0 <= i < index and options[i].name == name }
+    invariant every i in 0..index { indexes.has(options[i].name) }
 
-  dependencies = graph.Graph.of(options, (edges, option) => {
-    for comparison in option.visible_when.comparisons() {
-      if indexes.get(comparison.name) is some(index) { edges.add(index) }
+    indexes[option.name] = index
+  }
+
+  var edges = List<(Int, Int)>()
+  for from, option in options {
+    invariant every i in 0..from { has_edges_from(options, edges, i) }
+
+    comparisons = option.visible_when.comparisons()
+    for at, comparison in comparisons {
+      invariant every i in 0..from { has_edges_from(options, edges, i) }
+      invariant every i in 0..at {
+        if indexes.get(comparisons[i].name) is some(to) { edges.has((from, to)) }
+      }
+
+      if indexes.get(comparison.name) is some(to) { edges.push((from, to)) }
     }
-  })
+  }
 
-  dependencies.reverse_toposort() catch cycle {
-    fail Problem.cycle(cycle.nodes.map(index => Text(options[index].name)))
+  edges
+}
+
+// The graph library doesn't claim that a cycle which it reports is real, so this checks it.
+fn cycle_problem(options: [Option], nodes: [u32]) -> Problem {
+  claim has_problem(options, result)
+
+  path = nodes.map(index => options[index])
+  for i, option in path {
+    next = path[if i + 1 < path.size { i + 1 } else { 0 }]
+    if not option.visible_when.names().has(next.name) {
+      panic("each option on a cycle reads the next")
+    }
+  }
+
+  if path.is_empty() { panic("a cycle isn't empty") }
+  prove is_cycle(path)
+  :cycle(path.map(option => Text(option.name)))
+}
+
+// ## What each problem means, for claims
+
+pub spec fn has_problem(options: [Option], problem: Problem) -> Bool {
+  match problem {
+    :too_many_options => options.size > max_options
+    :duplicate(name) => any j in 0..options.size {
+      any i in 0..j { options[i].name == name and options[j].name == name }
+    }
+    :invalid_default(name) => any option in options {
+      option.name == name and not is_allowed(option.kind, option.default)
+    }
+    :too_deep(name) => any option in options {
+      option.name == name and not fits_in(option.visible_when, max_condition_depth)
+    }
+    :unknown_option(name, other) => (any option in options {
+      option.name == name and reads(option.visible_when, other)
+    }) and every option in options { option.name != other }
+    :invalid_comparison(name, other) => any option in options {
+      option.name == name
+        and any target in options { target.name == other and miscompares(option, target) }
+    }
+    :cycle(names) => any path: List<Option> {
+      is_cycle(path)
+        and (every option in path { options.has(option) })
+        and names == path.map(option => Text(option.name))
+    }
   }
 }
 
-// ## Cycles
+// Whether the option's rule compares the target with a value that the target doesn't allow.
+pub spec fn miscompares(option: Option, target: Option) -> Bool {
+  any setting: Setting {
+    compares(option.visible_when, setting)
+      and setting.name == target.name
+      and not is_allowed(target.kind, setting.value)
+  }
+}
 
 // Each option's condition reads the next option, and the last one's reads the first.
 pub spec fn is_cycle(path: [Option]) -> Bool {
@@ -145,18 +255,4 @@ pub spec fn is_cycle(path: [Option]) -> Bool {
 
 pub spec fn is_chain(path: [Option]) -> Bool {
   path.size > 0 and every i in 1..path.size { reads(path[i - 1].visible_when, path[i].name) }
-}
-
-proof fn has_no_cycle(rule_set: RuleSet, path: [Option]) {
-  require every option in path { rule_set.options.has(option) }
-  claim not is_cycle(path)
-
-  if is_chain(path) { chains_lead_backward(rule_set, path, path.size - 1) }
-}
-
-proof fn chains_lead_backward(rule_set: RuleSet, path: [Option], end: Size) {
-  require is_chain(path), end < path.size, every option in path { rule_set.options.has(option) }
-  claim rule_set.positions[path[end].name] <= rule_set.positions[path[0].name]
-
-  if end > 0 { chains_lead_backward(rule_set, path, end - 1) }
 }
