@@ -57,6 +57,10 @@ fn answer(request: Request) -> Reply {
 }
 
 fn answer_fetch() -> Reply {
+  claim store.visible_settings.calls.size == 1
+  claim every store.visible_settings() returned settings { result == :settings(settings) }
+  claim if store.visible_settings failed { result is :try_later }
+
   settings = store.visible_settings() catch failure {
     logging.error("fetch failed", [("error", "{failure}")])
     return :try_later
@@ -66,6 +70,18 @@ fn answer_fetch() -> Reply {
 }
 
 fn answer_write(setting: Setting) -> Reply {
+  claim store.write.calls.size == 1
+  claim before store.write(asked) { asked == setting }
+
+  // **Replies.** A console is told just what the store made of its write.
+  claim every store.write(_) returned lost { result == :accepted(lost.map(reset => reset.name)) }
+  claim every store.write(_) failed failure {
+    match failure {
+      Refusal(refusal) => is_reply_to(result, refusal)
+      error.Error(cause) => result == if cause.had_no_effect() { :try_later } else { :unconfirmed }
+    }
+  }
+
   lost = store.write(setting) catch failure {
     match failure {
       Refusal(refusal) => return refuse(setting, refusal)
@@ -85,6 +101,14 @@ fn answer_write(setting: Setting) -> Reply {
   }
 
   :accepted(lost.map(reset => reset.name))
+}
+
+spec fn is_reply_to(reply: Reply, refusal: Refusal) -> Bool {
+  match refusal {
+    :unknown_option => reply is :unknown_option
+    :hidden(_) => reply is :hidden
+    :invalid_value => reply is :invalid_value
+  }
 }
 
 // Logs a refused write, and returns its reply.
