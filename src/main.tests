@@ -3,8 +3,8 @@ import json
 import sim
 import tasks
 import server/scenarios {
-  checkpoint, count_writes_containing, kill, power_loss, send_sigterm, set_disk_fault, start, wait,
-  write_bytes, write_file,
+  checkpoint, close, count_writes_containing, kill, power_loss, read_file_bytes, run_command,
+  send_sigterm, set_disk_fault, start, start_build, wait, write_bytes, write_file,
 }
 import ./consoles { ask, flags, lab_rules, menu, reply_frame, request_frame, set }
 import ./model { Model }
@@ -141,6 +141,79 @@ test "on a full disk, a write is put off and changes nothing, and fetches go on"
   })
 }
 
+test "a write whose sync fails is answered as unconfirmed" {
+  with_server(() => {
+    _ = menu("ann")
+    set_disk_fault(:error)
+    expect set("ann", "network_boot", :flag(true)) == :unconfirmed
+  })
+}
+
+// ## Starting
+
+test "a second store on the same data exits with 3, and the first carries on" {
+  with_server(() => {
+    expect set("ann", "secure_chip", :flag(true)) == :accepted([])
+    write_file("other.json", "[]")
+    second = run_command("--listen 127.0.0.1:8091 --rules other.json")
+    expect second.exit_code == 3 and second.stderr.contains("another process is using")
+
+    expect set("ann", "encryption", :choice("aes128")) == :accepted([])
+    kill()
+    start([])
+    expect menu("bo") == "network_boot=false secure_chip=true encryption=aes128"
+  })
+}
+
+test "a store whose data is damaged exits with 4, and leaves it as it is" {
+  var damaged = copy first_log_1
+  damaged[each(0, first_log_1.size / 2, first_log_1.size - 20)] ^= 1
+  files: [(Str, [u8])] = [
+    ("rules.json", lab_rules),
+    ("data/state_machine.0", first_log_0),
+    ("data/state_machine.1", damaged),
+  ]
+  scenarios.run(main, autostart: false, files: files, () => {
+    result = run_command("--listen 127.0.0.1:8090 --rules rules.json")
+    expect result.exit_code == 4 and result.stderr.contains("damaged") and result.stdout.is_empty()
+    expect read_file_bytes("data/state_machine.1") == damaged
+  })
+}
+
+test "a store whose address is taken exits with 1" {
+  with_server(() => {
+    second = run_command("--listen 127.0.0.1:8090 --rules rules.json --data other")
+    expect second.exit_code == 1 and second.stderr.contains("the address is already in use")
+  })
+}
+
+test "a bad flag or a missing rules file exits with 2" {
+  with_server(() => {
+    arguments = each("--rules rules.json", "--listen 127.0.0.1:8091 --rules missing.json")
+    expect run_command(arguments).exit_code == 2
+  })
+}
+
+test "each data folder has settings of its own" {
+  with_server(() => {
+    expect set("ann", "secure_chip", :flag(true)) == :accepted([])
+    start(["--listen", "127.0.0.1:8090", "--rules", "rules.json", "--data", "other"])
+    expect menu("bo") == "network_boot=false secure_chip=false"
+  })
+}
+
+test "after a kill, another build exits with 2 unless it's told to replay the log" {
+  with_server(() => {
+    expect set("ann", "secure_chip", :flag(true)) == :accepted([])
+    kill()
+    since = checkpoint()
+    start_build(1, [])
+    expect since.exit_codes() == [2] and since.was_logged("another build stopped")
+    start_build(1, ["DATA_NEW_RULES=1"])
+    expect menu("bo") == "network_boot=false secure_chip=true encryption=off"
+  })
+}
+
 // ## Loading rules
 
 test "a rule set with a mistake is rejected, with the reason" {
@@ -253,6 +326,64 @@ test "a console may be idle for a long time, but not in the middle of a request"
     wait(29m)
     expect not write_bytes("idle", [], 1s).is_closed()
     expect write_bytes("idle", [], 2m).is_closed()
+  })
+}
+
+// Sends a write in eight pieces, with this gap between them, and returns what the last one gets.
+fn trickle_write(console: Str, gap: Duration) -> scenarios.Reply {
+  frame = request_frame(write_of("network_boot", :flag(true)))
+  for at in 0..7 {
+    silence = write_bytes(console, frame[at..at + 1], gap)
+    expect silence.bytes().is_empty()
+    if silence.is_closed() { return silence }
+  }
+
+  write_bytes(console, frame[7..], 1s)
+}
+
+test "each request may take 30 seconds to arrive, however long its console was idle" {
+  with_server(() => {
+    _ = menu("ann")
+    wait(each(0s, 1m))
+    for _ in 0..2 {
+      expect trickle_write("ann", 4200ms).bytes() == reply_frame(:accepted([]))
+    }
+  })
+}
+
+test "a request that's still trickling in after 30 seconds is cut off, and changes nothing" {
+  with_server(() => {
+    before = menu("ann")
+    since = checkpoint()
+    reply = trickle_write(each("ann", "new"), 8s)
+    expect reply.is_closed() and reply.bytes().is_empty()
+    elapsed_ms = checkpoint().at - since.at
+    expect 30_000 <= elapsed_ms < 31_000
+    expect menu("bo") == before
+  })
+}
+
+test "a write whose console leaves before its last byte changes nothing" {
+  with_server(() => {
+    before = menu("ann")
+    frame = request_frame(write_of("network_boot", :flag(true)))
+    _ = write_bytes("bo", frame[..frame.size - 1], 1s)
+    close("bo")
+    wait(1s)
+    expect menu("ann") == before
+  })
+}
+
+test "requests that are sent together are carried out and answered in order" {
+  with_server(() => {
+    var plain = Model { options: json.decode<List<Option>>(lab_rules) }
+    var sent = List<u8>(), expected = List<u8>()
+    for request in racing_requests {
+      sent.append(request_frame(request))
+      expected.append(reply_frame(plain.answer(request)))
+    }
+
+    expect write_bytes("ann", sent, 5s).bytes() == expected
   })
 }
 
