@@ -1,5 +1,6 @@
 import concurrency_check { Call }
 import json
+import random
 import sim
 import tasks
 import server/scenarios {
@@ -9,6 +10,7 @@ import server/scenarios {
 import ./consoles { ask, flags, lab_rules, menu, reply_frame, request_frame, set }
 import ./model { Model }
 import ./protocol { Reply, Request }
+import ./random_rules { random_rules, random_setting }
 import ./rules { Option }
 import ./values { Setting, Value }
 
@@ -296,6 +298,61 @@ test "with unchanged rules, the store starts and serves fetches on a full disk" 
   })
 }
 
+// ## Against the model
+
+fn rules_file(options: List<Option>) -> Text { json.encode_deep(options) }
+
+fn stop_somehow(edit rng: random.Rng) {
+  match rng.below(3) {
+    0 => send_sigterm()
+    1 => kill()
+    else => power_loss()
+  }
+}
+
+// Expects that the log has one line of this event for each of these values, and no others.
+fn expect_logged(since: scenarios.Checkpoint, event: Str, lost: [Setting]) {
+  lines = since.log_lines().filter(line => line.contains(event))
+  expect lines.size == lost.size
+  for i, setting in lost {
+    expect lines[i].contains("{event} option=\"{setting.name}\" was=\"{setting.value}\"")
+  }
+}
+
+test "the server's replies and log agree with the model across restarts and new rules" (seed: u64) {
+  var rng = random.new(seed), plain = Model { options: random_rules(edit rng) }
+  first_rules = rules_file(plain.options)
+  scenarios.run(main, settings: flags, files: [("rules.json", first_rules)], () => {
+    for round in 0..4 {
+      console = "console-{round}"
+      for _ in 0..12 {
+        before = plain.shown()
+        since = checkpoint()
+        request = Request.write(random_setting(edit rng, plain.options))
+        reply = plain.answer(request)
+        expect ask(console, request) == reply
+
+        reset = if reply is :accepted(names) { names } else { [] }
+        expect_logged(since, "option reset", before.filter(each => reset.has(each.name)))
+        expect since.was_logged("write refused") == (reply is not :accepted(_))
+      }
+
+      stop_somehow(edit rng)
+      options = if rng.below(3) == 0 {
+        plain.options
+      } else {
+        random_rules(edit rng, plain.options)
+      }
+
+      write_file("rules.json", rules_file(options))
+      since = checkpoint()
+      start([])
+      expect_logged(since, "value dropped by new rules", plain.change_rules(options))
+      expect ask("after-{round}", :fetch) == plain.answer(:fetch)
+    }
+  })
+}
+
 // ## Connections
 
 test "a request may arrive in pieces, or together with the next" {
@@ -472,5 +529,27 @@ test "whatever fails, no accepted write is lost, and no reset is left half done"
     last = record("last", :fetch)
     expect last.result is some(:settings(_))
     expect concurrency_check.find_violation(plain, history + [last], fits) is none
+  })
+}
+
+test "whatever fails while the rules change, the values that they allow are kept" {
+  set_time_limit(120s)
+  with_server(() => {
+    var plain = prepare_race()
+    new_rules = lab_rules.replace("[0, 60]", "[0, 20]")
+    write_file("rules.json", new_rules)
+    _ = plain.change_rules(json.decode<List<Option>>(new_rules))
+
+    simulate(() => {
+      if each(true, false) { kill() }
+      start([])
+    })
+
+    expect ask("after", :fetch) == plain.answer(:fetch)
+    request = write_of("boot_delay", :number(20))
+    expect ask("after", request) == plain.answer(request)
+    power_loss()
+    start([])
+    expect ask("last", :fetch) == plain.answer(:fetch)
   })
 }
