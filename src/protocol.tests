@@ -46,6 +46,7 @@ test "a message that's cut short, too long or of an unknown kind isn't read" {
   expect decode_request([0x02, 1, 0xff, 0]) fails Malformed {}
   expect decode_request([0x81]) fails Malformed {}
   expect decode_reply([0x81, 0xff, 0xff, 0xff, 0x7f]) fails cursor.Error { .. }
+  expect decode_reply([0x01]) fails Malformed {}
   expect decode_reply([0x81, 0, 0]) fails Malformed {}
   expect decode_reply([0x81, 1, 1, 'a', 4]) fails Malformed {}
 }

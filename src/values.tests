@@ -16,3 +16,8 @@ test "a value of another kind is never allowed" {
   expect not Kind.number(0, 1).allows(:flag(true))
   expect not Kind.choice(["1"]).allows(:number(1))
 }
+
+test "a name is 1 to 100 ASCII letters, digits, _, - or ." {
+  for name in [Text("a"), "Az09_-.", "n".repeat(100)] { expect Name.of(name) is not none }
+  for name in [Text(""), "a,b", "a\n", "é", "n".repeat(101)] { expect Name.of(name) is none }
+}
