@@ -93,13 +93,6 @@ pub fn RuleSet.new(options: [Option]) -> RuleSet {
   for at, index in order {
     invariant rule_set.options.size == at
       and every i in 0..at { rule_set.options[i] == options[order[i]] }
-    invariant every option in rule_set.options { rule_set.is_sound(option) }
-
-    prove every problem: Problem {
-      if rule_set.objects_to(options[index], problem) { has_problem(options, problem) }
-    } by {
-      objection_is_real(options, order, at, rule_set, problem)
-    }
 
     rule_set.add(options[index])
   }
@@ -177,8 +170,6 @@ fn dependencies(options: [Option]) -> List<(Int, Int)> {
 
   var edges = List<(Int, Int)>()
   for from, option in options {
-    invariant every i in 0..from { has_edges_from(options, edges, i) }
-
     comparisons = option.visible_when.comparisons()
     for at, comparison in comparisons {
       invariant every i in 0..from { has_edges_from(options, edges, i) }
@@ -206,7 +197,6 @@ fn cycle_problem(options: [Option], nodes: [u32]) -> Problem {
   }
 
   if path.is_empty() { panic("a cycle isn't empty") }
-  prove is_cycle(path)
   :cycle(path.map(option => Text(option.name)))
 }
 

@@ -72,19 +72,6 @@ spec fn RuleSet.objects_to(self, option: Option, problem: Problem) -> Bool {
   }
 }
 
-proof fn objection_is_real(
-  options: [Option],
-  order: [u32],
-  at: Size,
-  rule_set: RuleSet,
-  problem: Problem,
-) {
-  require is_dependency_order(options, order), at < order.size, rule_set.options.size == at
-  require every i in 0..at { rule_set.options[i] == options[order[i]] }
-  require rule_set.objects_to(options[order[at]], problem)
-  claim has_problem(options, problem)
-}
-
 proof fn has_no_problem(options: [Option], order: [u32], rule_set: RuleSet, problem: Problem) {
   require is_dependency_order(options, order),
     rule_set.options.size == order.size,

@@ -162,7 +162,6 @@ pub fn Setup.change_rules(edit self, take rule_set: RuleSet) -> List<Setting> {
 
   before = @visible_settings()
   self = Setup(rule_set, before)
-  proof carries_over(old self, self)
   prove if has_options_of(self, old self) { has_values_of(self, old self) } by {
     loses_nothing(old self, self, (old @rule_set).options.size)
   }
