@@ -19,10 +19,10 @@
 - An option that becomes visible again has its default, and not the value that it had before it was hidden.
 - A write to a hidden option is refused as hidden whatever its value is, even the default.
 - The reply and the log name a reset only if it changed the option's value.
-- A reset is logged once its write is saved, so a crash or a failing disk just then can leave it out of the log.
+- A reset or a dropped value is logged once the change is saved, so a crash or a failing disk just then can leave it out of the log.
 - If two technicians write the same option, the later write wins.
 - A fetch lists options in the rules file's order, except that each comes after those that its rule reads. Any of those that would come later move up to just before it, in the order that the rule names them. A write lists its resets in the same order.
 - A rule that reads its own option is a cycle.
-- When the store starts with changed rules, each option that was visible keeps its value if it still exists, is still visible and allows it, even if its default has changed. Any other value is dropped and logged, and going back to the old rules doesn't restore it.
+- When the store starts with changed rules, each option that was visible keeps its value if it still exists, is still visible and allows it, even if its default has changed. Any other value is dropped, and going back to the old rules doesn't restore it. It's logged unless the option still has that value as its default.
 - After a kill or a crash, a different build of the store exits with 2. Start the old build and stop it with SIGTERM first, or set `DATA_NEW_RULES=1` for one start.
 - A console is disconnected after 30 minutes without a request, after 10 seconds of silence within one, or if one takes over 30 seconds to arrive.
