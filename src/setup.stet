@@ -56,7 +56,9 @@ pub Setup is Bytes
 
 // **Restarts.** A snapshot is always read back, with the same rules and the same values.
 pub proof fn snapshot_reads_back(setup: Setup) {
-  claim Setup.from_stand_in(setup.stand_in()) is some(loaded) and is_same(loaded, setup)
+  claim if Setup.from_stand_in(setup.stand_in()) returns found {
+    found is some(loaded) and is_same(loaded, setup)
+  }
 }
 
 pub type Refusal = unknown_option | hidden(depends_on: List<Text>) | invalid_value
@@ -64,13 +66,19 @@ pub type Refusal = unknown_option | hidden(depends_on: List<Text>) | invalid_val
 // Gives each option its wanted value if the rules allow that, and otherwise its default.
 pub fn Setup.new(take rule_set: RuleSet, wanted: [Setting] = []) -> Setup {
   claim identical(result.rule_set, rule_set)
-  claim every name, _ in result.values { rule_set.options.any(option => option.name == name) }
+  claim has_only_options(rule_set, result.values)
   claim has_wanted_values(result, wanted)
 
   var values = Map<Text, Value>()
-  for option in rule_set.options { values[option.name] = option.default }
+  for option in rule_set.options {
+    // Without this invariant, here and in the next loop, the search is slow.
+    invariant has_only_options(rule_set, values)
+
+    values[option.name] = option.default
+  }
 
   for at, setting in wanted {
+    invariant has_only_options(rule_set, values)  // This is for speed too.
     invariant every option in rule_set.options {
       values.get(option.name) == wanted_value(option, wanted[..at])
     }
@@ -166,6 +174,11 @@ pub fn Setup.change_rules(edit self, take rule_set: RuleSet) -> List<Setting> {
     loses_nothing(old self, self, (old @rule_set).options.size)
   }
 
+  // Without this step, the search for the last claim is slow.
+  prove if has_values_of(self, old self) {
+    every setting in before { @values.get(setting.name) == setting.value }
+  }
+
   before.filter(setting => @values.get(setting.name) != setting.value)
 }
 
@@ -175,6 +188,7 @@ pub fn Setup.change_rules(edit self, take rule_set: RuleSet) -> List<Setting> {
 fn reset_hidden(rule_set: RuleSet, edit values: Map<Text, Value>) -> List<Setting> {
   proved require has_allowed_values(rule_set, values)
   claim has_allowed_values(rule_set, values)
+  claim every name: Text { values.has(name) == (old values).has(name) }
   claim every option in rule_set.options {
     values[option.name]
       == if is_visible(option, values) { (old values)[option.name] } else { option.default }
@@ -291,6 +305,14 @@ spec fn is_reason(refusal: Refusal, setup: Setup, setting: Setting) -> Bool {
       option.name == setting.name
         and is_visible(option, setup.values)
         and not is_allowed(option.kind, setting.value)
+    }
+  }
+}
+
+spec fn has_only_options(rule_set: RuleSet, values: Map<Text, Value>) -> Bool {
+  every name: Text {
+    if values.has(name) {
+      any option in rule_set.options { option.name == name }
     }
   }
 }
