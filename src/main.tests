@@ -321,6 +321,20 @@ test "rules that are rejected leave the saved settings alone" {
   })
 }
 
+test "new rules drop no value if the store can't listen" {
+  with_server(() => {
+    expect set("ann", "network_boot", :flag(true)) == :accepted([])
+    expect set("ann", "boot_delay", :number(45)) == :accepted([])
+    start(["--listen", "127.0.0.1:8090", "--rules", "rules.json", "--data", "other"])
+
+    write_file("new.json", lab_rules.replace("[0, 60]", "[0, 30]"))
+    expect run_command("--listen 127.0.0.1:8090 --rules new.json").exit_code == 1
+
+    start(flags.map(flag => Text(flag)))
+    expect menu("bo") == "network_boot=true boot_delay=45 boot_countdown=false secure_chip=false"
+  })
+}
+
 test "the deepest rule that's allowed is read back from the log and from a snapshot" {
   with_server(() => {
     rule = `{ "equals": ["secure_chip", true] }`
