@@ -4,8 +4,8 @@ import random
 import sim
 import tasks
 import server/scenarios {
-  checkpoint, close, count_writes_containing, kill, power_loss, read_file_bytes, run_command,
-  send_sigterm, set_disk_fault, start, start_build, wait, write_bytes, write_file,
+  checkpoint, close, count_writes_containing, kill, listen_at, power_loss, read_file_bytes,
+  run_command, send_sigterm, set_disk_fault, start, start_build, wait, write_bytes, write_file,
 }
 import ./consoles { ask, flags, lab_rules, menu, reply_frame, request_frame, set }
 import ./model { Model }
@@ -414,6 +414,49 @@ test "the server's replies and log agree with the model across restarts and new 
       start([])
       expect_logged(since, "value dropped by new rules", plain.change_rules(options))
       expect ask("after-{round}", :fetch) == plain.answer(:fetch)
+    }
+  })
+}
+
+type Obstacle = bad_flag | rules_cut_short | data_in_use | full_disk | other_build | address_taken
+
+// Tries to start another build with these rules, and expects the obstacle to stop it.
+fn fail_to_start(rules_json: Str, obstacle: Obstacle) {
+  write_file("new.json", rules_json)
+  var arguments: List<Text> = ["--listen", "127.0.0.1:9000", "--rules", "new.json"]
+  if obstacle is :data_in_use {
+    expect run_command(arguments.join(" ")).exit_code == 3
+    return
+  }
+
+  if obstacle is :other_build { kill() } else { send_sigterm() }
+  match obstacle {
+    :bad_flag => arguments.push("--no-such-flag")
+    :rules_cut_short => write_file("new.json", rules_json.first_bytes(rules_json.size - 1))
+    :full_disk => set_disk_fault(:full)
+    :address_taken => listen_at("squatter", 9000)
+    :data_in_use | :other_build => {}
+  }
+
+  since = checkpoint()
+  start_build(1, arguments)
+  expect since.exit_codes() == [if obstacle is :full_disk | :address_taken { 1 } else { 2 }]
+  set_disk_fault(:ok)
+}
+
+test "after a failed start, the old build and rules have every value that they had" (seed: u64) {
+  var rng = random.new(seed), plain = Model { options: json.decode<List<Option>>(lab_rules) }
+  with_server(() => {
+    for obstacle in Obstacle.all {
+      for request in first_writes + [Request.write(random_setting(edit rng, plain.options))] {
+        expect ask("before-{obstacle}", request) == plain.answer(request)
+      }
+
+      fail_to_start(rules_file(random_rules(edit rng)), obstacle)
+      since = checkpoint()
+      start_build(0, flags.map(flag => Text(flag)))
+      expect not since.was_logged("another build stopped")
+      expect ask("after-{obstacle}", :fetch) == plain.answer(:fetch)
     }
   })
 }
