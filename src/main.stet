@@ -26,7 +26,11 @@ fn load_rules(file: Path) -> RuleSet {
   RuleSet.new(options) catch problem { fail config.exit_error(2, "{file}: {problem}") }
 }
 
-fn listen(address: net.Address, rule_set: RuleSet) {
+fn serve(address: net.Address, rule_set: RuleSet) {
+  // New rules may drop values for good, so they wait until the store has its address.
+  config.reserve_port(address.host, address.port)
+  store.use_rules(rule_set)
+
   has_listened = listener.serve(
     address.host,
     address.port,
@@ -46,6 +50,6 @@ fn main() {
   rule_set = load_rules(flags.rules.path())
   folder: Path = flags.data?.path() else "data"
   with Store = state_machine.new() {
-    store.run(folder, rule_set, () => listen(flags.listen, rule_set))
+    store.run(folder, rule_set, () => serve(flags.listen, rule_set))
   }
 }

@@ -1,6 +1,7 @@
 // Keeps the Setup in memory and saves it as a log of commands. Commands and queries run one at a
 // time, and nobody is told of a change until it's on disk.
 import bytes { Bytes }
+import error
 import logging
 import server/state_machine
 import ./rules { RuleSet }
@@ -21,19 +22,16 @@ pub type Found = visible_settings(List<Setting>) | rule_set(RuleSet)
 
 pub shared port Store = state_machine.Machine<Setup, Command, Query, Lost, Refusal, Found>
 
-// Loads what was saved in `folder`, puts it under `rule_set`, and keeps the store open while
-// `serve` runs.
-pub fn run(folder: Path, rule_set: RuleSet, serve: concurrent fn()) {
+// Loads what was saved in `folder`, and keeps the store open while `serve` runs. A new store begins
+// with `rule_set`. One that was saved keeps its own rules until `use_rules` is called.
+pub fn run(folder: Path, rule_set: RuleSet, serve: concurrent fn() fails error.Error) {
   state_machine.run(
     Store,
     folder,
     () => Setup(rule_set),
     execute: (setup, command) => execute(edit setup, command),
     look_up: look_up,
-    serve: () => {
-      use_rules(rule_set)
-      serve()
-    },
+    serve: serve,
     precheck: precheck,
   )
 }
@@ -47,7 +45,7 @@ pub fn visible_settings() -> List<Setting> {
 }
 
 // If the rules haven't changed this writes nothing, so the store can start on a full disk.
-fn use_rules(rule_set: RuleSet) {
+pub fn use_rules(rule_set: RuleSet) {
   if state_machine.look_up(Store, :rule_set) == :rule_set(rule_set) { return }
 
   lost = state_machine.execute(Store, :change_rules(rule_set)) catch Refusal(_) {
