@@ -597,7 +597,8 @@ fn prepare_race() -> Model {
 fn record(console: Str, request: Request) -> Call<Request, Reply> {
   timing = concurrency_check.Timing { gaps: [0s, 0s, 1ms, 150ms] }
   concurrency_check.call_or_unknown(request, timing, step => {
-    reply = try ask(console, step)
+    // A simulation may cancel the console's own send, and a scene can't go on after that.
+    reply = try tasks.uncanceled(forever, () => ask(console, step))
     if reply is :unconfirmed { none } else { reply }
   })
 }
