@@ -1,5 +1,5 @@
 // Helpers for the scenes, which run the real main on a simulated network, disk and clock.
-import server/scenarios { write_bytes }
+import server/scenarios { close, write_bytes }
 import ./protocol { Reply, Request }
 import ./values { Setting, Value }
 
@@ -13,10 +13,15 @@ pub fn request_frame(request: Request) -> List<u8> {
 
 pub fn reply_frame(reply: Reply) -> List<u8> { protocol.frame(protocol.encode_reply(reply)) }
 
-// Sends a request on the named connection, which stays open. Returns none if no reply comes.
+// Sends a request on the named connection, which stays open. If no reply comes, it returns none and
+// hangs up, so that a late reply isn't taken for the next one.
 pub fn ask(console: Str, request: Request) -> Reply? {
   frame = write_bytes(console, request_frame(request), 5s).bytes()
-  size = try frame.be32(0)
+  size = frame.be32(0) else {
+    close(console)
+    return none
+  }
+
   expect frame.size == protocol.header_size + size
   protocol.decode_reply(frame[protocol.header_size..])
 }
