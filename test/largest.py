@@ -1,71 +1,21 @@
 #!/usr/bin/env python3
-"""Runs the built server at its limits, through a client that's written from README.md."""
-import json
-import os
-import socket
-import subprocess
+"""Runs the built server at its limits."""
 import time
 from concurrent.futures import ThreadPoolExecutor
 
-PORT = int(os.environ["PORT"])
+from harness import FETCH, accepted, ask, connect, running, settings, start, write
+
 OPTIONS = 10_000
 CONSOLES = 200
-FETCH = b"\x01"
 NAMES = [f"{i:0100}" for i in range(OPTIONS)]
 USUAL, OTHER = "u" * 100, "o" * 100
-
-
-def varint(n):
-    return bytes([n]) if n < 128 else bytes([n & 127 | 128]) + varint(n >> 7)
-
-
-def text(s):
-    return varint(len(s)) + s.encode()
-
-
-def setting(name, choice):
-    return text(name) + b"\x03" + text(choice)
-
-
-def write(name, choice):
-    return b"\x02" + setting(name, choice)
-
-
-def accepted(reset):
-    return b"\x82" + varint(len(reset)) + b"".join(map(text, reset))
-
-
-def settings(names, choice):
-    return b"\x81" + varint(len(names)) + b"".join(setting(name, choice) for name in names)
-
-
-def ask(request, console):
-    console.write(len(request).to_bytes(4, "big") + request)
-    console.flush()
-    return console.read(int.from_bytes(console.read(4), "big"))
-
-
-def connect():
-    return socket.create_connection(("127.0.0.1", PORT), timeout=120).makefile("rwb")
-
-
-def start(rules):
-    with open("rules.json", "w") as file:
-        json.dump(rules, file)
-    command = [os.environ["PROGRAM"], "--listen", f"127.0.0.1:{PORT}", "--rules", "rules.json"]
-    with open("server.log", "w") as log:
-        return subprocess.Popen(command, stdout=subprocess.PIPE, stderr=log)
 
 
 def serving(rules, check):
     """Runs `check` against a server, which is then killed."""
     began = time.monotonic()
-    with start(rules) as server:
-        try:
-            assert server.stdout.readline().startswith(b"listening"), open("server.log").read()
-            check(server)
-        finally:
-            server.kill()
+    with running(rules) as server:
+        check(server)
     print(f"{check.__name__}: {time.monotonic() - began:.1f} s")
 
 

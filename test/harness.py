@@ -1,0 +1,62 @@
+"""Starts the built server, and talks to it through a client that's written from README.md."""
+import contextlib
+import json
+import os
+import socket
+import subprocess
+
+PORT = int(os.environ["PORT"])
+FETCH = b"\x01"
+
+
+def varint(n):
+    return bytes([n]) if n < 128 else bytes([n & 127 | 128]) + varint(n >> 7)
+
+
+def text(s):
+    return varint(len(s)) + s.encode()
+
+
+def setting(name, choice):
+    return text(name) + b"\x03" + text(choice)
+
+
+def write(name, choice):
+    return b"\x02" + setting(name, choice)
+
+
+def accepted(reset):
+    return b"\x82" + varint(len(reset)) + b"".join(map(text, reset))
+
+
+def settings(names, choice):
+    return b"\x81" + varint(len(names)) + b"".join(setting(name, choice) for name in names)
+
+
+def ask(request, console):
+    console.write(len(request).to_bytes(4, "big") + request)
+    console.flush()
+    return console.read(int.from_bytes(console.read(4), "big"))
+
+
+def connect():
+    return socket.create_connection(("127.0.0.1", PORT), timeout=120).makefile("rwb")
+
+
+def start(rules):
+    with open("rules.json", "w") as file:
+        json.dump(rules, file)
+    command = [os.environ["PROGRAM"], "--listen", f"127.0.0.1:{PORT}", "--rules", "rules.json"]
+    with open("server.log", "w") as log:
+        return subprocess.Popen(command, stdout=subprocess.PIPE, stderr=log)
+
+
+@contextlib.contextmanager
+def running(rules):
+    """Gives a server that's listening, and kills it afterward if it's still running."""
+    with start(rules) as server:
+        try:
+            assert server.stdout.readline().startswith(b"listening"), open("server.log").read()
+            yield server
+        finally:
+            server.kill()
