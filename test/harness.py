@@ -43,12 +43,21 @@ def connect():
     return socket.create_connection(("127.0.0.1", PORT), timeout=120).makefile("rwb")
 
 
-def start(rules):
+def start(rules, listen=f"127.0.0.1:{PORT}"):
     with open("rules.json", "w") as file:
         json.dump(rules, file)
-    command = [os.environ["PROGRAM"], "--listen", f"127.0.0.1:{PORT}", "--rules", "rules.json"]
+    command = [os.environ["PROGRAM"], "--listen", listen, "--rules", "rules.json"]
     with open("server.log", "w") as log:
         return subprocess.Popen(command, stdout=subprocess.PIPE, stderr=log)
+
+
+def exit_code(rules, **arguments):
+    """Starts a server that should end by itself."""
+    with start(rules, **arguments) as server:
+        try:
+            return server.wait(60)
+        finally:
+            server.kill()
 
 
 @contextlib.contextmanager

@@ -3,7 +3,7 @@
 import time
 from concurrent.futures import ThreadPoolExecutor
 
-from harness import FETCH, accepted, ask, connect, running, settings, start, write
+from harness import FETCH, accepted, ask, connect, exit_code, running, settings, write
 
 OPTIONS = 10_000
 CONSOLES = 200
@@ -63,11 +63,7 @@ def reset_the_whole_chain(server):
 def reject_the_longest_cycle():
     rules = chain(True)
     rules[-1]["visible_when"] = {"equals": [NAMES[-1], OTHER]}
-    with start(rules) as server:
-        try:
-            assert server.wait(60) == 2
-        finally:
-            server.kill()
+    assert exit_code(rules) == 2
     assert "in a cycle" in open("server.log").read()
 
 
