@@ -15,6 +15,9 @@ import ./rules { Option, RuleSet }
 import ./store { Store }
 import ./talk
 
+// **A start that can't listen** changes neither the rules nor a value.
+claim before state_machine.execute(_, _) { net.listen returned _ }
+
 data Flags is cli.Cli {
   listen: net.Address,  // where consoles connect
   rules: cli.File,      // the JSON file that defines the options

@@ -461,6 +461,22 @@ test "after a failed start, the old build and rules have every value that they h
   })
 }
 
+test "a first start that can't listen has no say in the next one" (seed: u64) {
+  var rng = random.new(seed), plain = Model { options: random_rules(edit rng) }
+  first_rules = rules_file(random_rules(edit rng, plain.options))
+  files: [(Str, [u8])] = [("first.json", first_rules), ("rules.json", rules_file(plain.options))]
+  scenarios.run(main, autostart: false, settings: flags, files: files, () => {
+    listen_at("squatter", 9000)
+    since = checkpoint()
+    start(["--listen", "127.0.0.1:9000", "--rules", "first.json"])
+    expect since.exit_codes() == [1]
+
+    start(flags.map(flag => Text(flag)))
+    expect ask("ann", :fetch) == plain.answer(:fetch)
+    expect not since.was_logged("value dropped")
+  })
+}
+
 // ## Connections
 
 test "a request may arrive in pieces, or together with the next" {
