@@ -28,7 +28,7 @@
 - A fetch lists options in the rules file's order, except that each comes after those that its rule reads. Any of those that would come later move up to just before it, in the order that the rule names them. A write lists its resets in the same order.
 - A rule that reads its own option is a cycle.
 - When the store starts with changed rules, each option that was visible keeps its value if it still exists, is still visible and allows it, even if its default has changed. Any other value is dropped, and going back to the old rules doesn't restore it. It's logged unless the option still has that value as its default.
-- A start that fails drops no value, unless it crashes or the disk fails while it's saving the new rules. The one other exception is a wrong host with port 0, which is only found after that.
+- A start that fails drops no value, unless it crashes or the disk fails while it's saving the new rules. A data folder is new until a start has listened with it.
 - A misspelled key in the rules file is rejected. With `STET_UNKNOWN_KEYS=warn` it's only logged, so a misspelled `visible_when` leaves its option always visible.
 - After a kill or a crash, a data file that was cut short can't be told from an unfinished write. The store starts with what's left, and logs any bytes that it sets aside. After a clean stop, it exits with 4.
 - After a kill or a crash, a different build of the store exits with 2. Start the old build and stop it with SIGTERM first, or set `DATA_NEW_RULES=1` for one start.

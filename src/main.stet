@@ -4,10 +4,10 @@
 // describes the rules file and the protocol.
 
 import cli
-import net
+import net { LocalPort, Net }
+import serving
 import settings
 import system
-import tasks
 import server/config
 import server/listener
 import server/state_machine
@@ -31,18 +31,20 @@ fn load_rules(file: Path) -> RuleSet {
 
 fn serve(address: net.Address, rule_set: RuleSet) {
   // New rules may drop values for good, so they wait until the store has its address.
-  config.reserve_port(address.host, address.port)
+  socket = net.listen(address.host, address.port)
+  port = LocalPort.of_conn(socket) else panic("a TCP listener has a port")
   store.use_rules(rule_set)
 
-  has_listened = listener.serve(
-    address.host,
-    address.port,
+  // From here on, log lines are dropped if they aren't read in time.
+  _serving = serving.begin()
+  Console.line("listening on {address.line_with_port(port)}")
+  listener.serve_on(
+    socket,
     talk.listener_options(rule_set.options.size),
-    port => Console.line("listening on {address.line_with_port(port)}"),
+    () => Net.accept(socket),
     connection => talk.handle_connection(edit connection),
     talk.send_goodbye,
   )
-  if not has_listened { tasks.quit(1) }
 }
 
 // The exit code is 2 for a bad flag or rule set, 3 if the data is in use, 4 if it's damaged, and 1
@@ -52,7 +54,5 @@ fn main() {
   flags = cli.read<Flags>("setup-store")
   rule_set = load_rules(flags.rules.path())
   folder: Path = flags.data?.path() else "data"
-  with Store = state_machine.new() {
-    store.run(folder, rule_set, () => serve(flags.listen, rule_set))
-  }
+  with Store = state_machine.new() { store.run(folder, () => serve(flags.listen, rule_set)) }
 }

@@ -110,6 +110,8 @@ pub fn RuleSet.new(options: [Option]) -> RuleSet {
   rule_set
 }
 
+pub fn RuleSet.empty() -> RuleSet { RuleSet {} }
+
 pub fn RuleSet.find(self, name: Str) -> read Option? { @options[try @positions.get(name)] }
 
 // An option can only read those that were added before it.

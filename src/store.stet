@@ -22,13 +22,13 @@ pub type Found = visible_settings(List<Setting>) | rule_set(RuleSet)
 
 pub shared port Store = state_machine.Machine<Setup, Command, Query, Lost, Refusal, Found>
 
-// Loads what was saved in `folder`, and keeps the store open while `serve` runs. A new store begins
-// with `rule_set`. One that was saved keeps its own rules until `use_rules` is called.
-pub fn run(folder: Path, rule_set: RuleSet, serve: concurrent fn() fails error.Error) {
+// Loads what was saved in `folder`, and keeps the store open while `serve` runs. Until `use_rules`
+// is called, it has the rules that were saved, and a new store has no options.
+pub fn run(folder: Path, serve: concurrent fn() fails error.Error) {
   state_machine.run(
     Store,
     folder,
-    () => Setup(rule_set),
+    () => Setup(RuleSet.empty()),
     execute: (setup, command) => execute(edit setup, command),
     look_up: look_up,
     serve: serve,
