@@ -20,7 +20,7 @@ pub fn Model.shown(self) -> List<Setting> {
   visible.map(option => Setting { name: option.name, value: @value(option.name) })
 }
 
-// Returns the values that were dropped.
+// Returns the settings that were dropped: a fetch showed them before, and doesn't now.
 pub fn Model.change_rules(edit self, options: [Option]) -> List<Setting> {
   before = @shown()
   self = Model { options }
@@ -31,9 +31,8 @@ pub fn Model.change_rules(edit self, options: [Option]) -> List<Setting> {
   }
 
   _ = @forget_hidden()
-  before.filter(setting => {
-    not options.any(each => each.name == setting.name) or @value(setting.name) != setting.value
-  })
+  after = @shown()
+  before.filter(setting => not after.has(setting))
 }
 
 pub fn permits(kind: Kind, value: Value) -> Bool {

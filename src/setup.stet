@@ -155,15 +155,15 @@ pub fn Setup.write(edit self, setting: Setting) -> List<Setting> {
   reset_hidden(@rule_set, edit @values)
 }
 
-// Carries the visible values over to other rules, and returns those that couldn't be kept.
+// Carries the visible values over to other rules, and returns the settings that it dropped.
 pub fn Setup.change_rules(edit self, take rule_set: RuleSet) -> List<Setting> {
   // **New rules.** An option keeps its value if it was visible, still is, and allows that value.
   // Every other option has its default.
   claim identical(@rule_set, rule_set)
   claim is_carried_over(old self, self)
 
-  // It returns just the visible values that are gone or changed.
-  claim result == shown(old self).filter(setting => not has_setting(self, setting))
+  // **Dropped settings.** It returns just those that a fetch showed and no longer does, in order.
+  claim result == shown(old self).filter(setting => not shown(self).has(setting))
 
   // **No harm.** Adding options to the rules, or moving them around, costs no option its value.
   claim if has_options_of(self, old self) { has_values_of(self, old self) and result.is_empty() }
@@ -179,7 +179,15 @@ pub fn Setup.change_rules(edit self, take rule_set: RuleSet) -> List<Setting> {
     every setting in before { @values.get(setting.name) == setting.value }
   }
 
-  before.filter(setting => @values.get(setting.name) != setting.value)
+  before.filter(setting => not @shows(setting))
+}
+
+// Whether a fetch would show this option with this value.
+fn Setup.shows(self, setting: Setting) -> Bool {
+  claim result == shown(self).has(setting)
+
+  option = @rule_set.find(setting.name) else return false
+  option.visible_when.is_met(@values) and @values[option.name] == setting.value
 }
 
 // Gives each hidden option its default, and returns the values that were lost. When an option's
@@ -273,10 +281,6 @@ spec fn is_shown(setup: Setup, name: Str) -> Bool {
 
 spec fn setting_of(option: Option, values: Map<Text, Value>) -> Setting {
   Setting { name: option.name, value: values.get(option.name) else option.default }
-}
-
-spec fn has_setting(setup: Setup, setting: Setting) -> Bool {
-  any option in setup.rule_set.options { setting_of(option, setup.values) == setting }
 }
 
 spec fn has_changed(option: Option, before: Map<Text, Value>, after: Map<Text, Value>) -> Bool {

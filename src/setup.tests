@@ -100,6 +100,16 @@ test "new rules keep the values that they allow, and return the rest" {
   expect setup.shown() == "+new +kept -retyped"
 }
 
+test "an option that new rules hide is dropped, even if its value is the old or the new default" {
+  var setup = Setup(RuleSet([flag("a", false), flag("b", false)]))
+  is_on = each(false, true)
+  _ = setup.turn("b", is_on)
+
+  new_rules = RuleSet([flag("a", false), flag("b", each(false, true), on("a"))])
+  expect setup.change_rules(new_rules) == [Setting { name: "b", value: :flag(is_on) }]
+  expect setup.shown() == "-a"
+}
+
 test "a changed default only applies to an option that was hidden" {
   var setup = Setup(RuleSet([flag("a", false), flag("b", false, on("a"))]))
   expect setup.change_rules(RuleSet([flag("a", true), flag("b", true)])).is_empty()
