@@ -7,6 +7,10 @@ pub const lab_rules: [u8] = embed "../lab.json"
 
 pub const flags: [Str] = ["--listen", "127.0.0.1:8090", "--rules", "rules.json"]
 
+// A start's arguments also apply to later starts, until one is given others.
+pub const plain_start: List<Text> = flags.map(flag => Text(flag))
+pub const dropping_start: List<Text> = plain_start + ["--drop-values"]
+
 pub fn request_frame(request: Request) -> List<u8> {
   protocol.frame(protocol.encode_request(request))
 }

@@ -1,9 +1,10 @@
-// setup-store --listen HOST:PORT --rules FILE [--data FOLDER]
+// setup-store --listen HOST:PORT --rules FILE [--data FOLDER] [--drop-values]
 //
 // Keeps the firmware options of a fleet of machines, for consoles to fetch and change. README.md
 // describes the rules file and the protocol.
 
 import cli
+import logging
 import net { LocalPort, Net }
 import serving
 import settings
@@ -22,11 +23,27 @@ data Flags is cli.Cli {
   listen: net.Address,  // where consoles connect
   rules: cli.File,      // the JSON file that defines the options
   data: cli.File?,      // the folder that the settings are saved in (data by default)
+  drop_values: Bool,    // start even if these rules drop settings
 }
 
 fn load_rules(file: Path) -> RuleSet {
   options = settings.json_file<List<Option>>(file)
   RuleSet.new(options) catch problem { fail config.exit_error(2, "{file}: {problem}") }
+}
+
+// Fails if these rules would drop any setting, once it has listed them all.
+fn check_nothing_is_dropped(rule_set: RuleSet) {
+  dropped = store.dropped_by(rule_set)
+  if dropped.is_empty() { return }
+
+  for setting in dropped {
+    logging.error("new rules would drop", [
+      ("option", "{setting.name}"),
+      ("value", "{setting.value}"),
+    ])
+  }
+
+  fail config.exit_error(2, "nothing was changed. --drop-values would allow this start")
 }
 
 fn serve(address: net.Address, rule_set: RuleSet) {
@@ -47,12 +64,16 @@ fn serve(address: net.Address, rule_set: RuleSet) {
   )
 }
 
-// The exit code is 2 for a bad flag or rule set, 3 if the data is in use, 4 if it's damaged, and 1
-// for any other failure.
+// README.md lists the exit codes.
 fn main() {
   system.private_file_modes()  // so that this machine's other users can't read what it saves
   flags = cli.read<Flags>("setup-store")
   rule_set = load_rules(flags.rules.path())
   folder: Path = flags.data?.path() else "data"
-  with Store = state_machine.new() { store.run(folder, () => serve(flags.listen, rule_set)) }
+  with Store = state_machine.new() {
+    store.run(folder, () => {
+      if not flags.drop_values { check_nothing_is_dropped(rule_set) }
+      serve(flags.listen, rule_set)
+    })
+  }
 }

@@ -7,7 +7,9 @@ import server/scenarios {
   checkpoint, close, count_writes_containing, kill, listen_at, power_loss, read_file_bytes,
   run_command, send_sigterm, set_disk_fault, start, start_build, wait, write_bytes, write_file,
 }
-import ./consoles { ask, flags, lab_rules, menu, reply_frame, request_frame, set }
+import ./consoles {
+  ask, dropping_start, flags, lab_rules, menu, plain_start, reply_frame, request_frame, set,
+}
 import ./model { Model }
 import ./protocol { Reply, Request }
 import ./random_rules { random_rules, random_setting }
@@ -297,7 +299,7 @@ test "a restart with edited rules keeps what it can, and logs the rest" {
 
     write_file("rules.json", lab_rules.replace("[0, 60]", "[0, 30]"))
     since = checkpoint()
-    start([])
+    start(dropping_start)
     expect menu("bo") == "network_boot=true boot_delay=5 secure_chip=false"
     expect since.was_logged(`value dropped by new rules option="boot_delay" was="45"`)
     expect since.was_logged(`value dropped by new rules option="boot_countdown" was="true"`)
@@ -328,9 +330,9 @@ test "new rules drop no value if the store can't listen" {
     start(["--listen", "127.0.0.1:8090", "--rules", "rules.json", "--data", "other"])
 
     write_file("new.json", lab_rules.replace("[0, 60]", "[0, 30]"))
-    expect run_command("--listen 127.0.0.1:8090 --rules new.json").exit_code == 1
+    expect run_command("--listen 127.0.0.1:8090 --rules new.json --drop-values").exit_code == 1
 
-    start(flags.map(flag => Text(flag)))
+    start(plain_start)
     expect menu("bo") == "network_boot=true boot_delay=45 boot_countdown=false secure_chip=false"
   })
 }
@@ -384,6 +386,21 @@ fn expect_logged(since: scenarios.Checkpoint, event: Str, lost: [Setting]) {
   }
 }
 
+// Starts without --drop-values, and expects a refusal that lists just these settings.
+fn expect_refused(dropped: [Setting]) {
+  since = checkpoint()
+  start(plain_start)
+  expect since.exit_codes() == [2] and since.output().is_empty()
+
+  lines = since.log_lines().filter(line => line.contains("drop"))
+  expect lines.size == dropped.size + 1
+  for i, setting in dropped {
+    expect lines[i].ends_with("would drop option=\"{setting.name}\" value=\"{setting.value}\"")
+  }
+
+  expect lines[dropped.size].contains("--drop-values would allow this start")
+}
+
 test "the server's replies and log agree with the model across restarts and new rules" (seed: u64) {
   var rng = random.new(seed), plain = Model { options: random_rules(edit rng) }
   first_rules = rules_file(plain.options)
@@ -410,20 +427,31 @@ test "the server's replies and log agree with the model across restarts and new 
       }
 
       write_file("rules.json", rules_file(options))
+      dropped = plain.change_rules(options)
+      if not dropped.is_empty() { expect_refused(dropped) }
+
       since = checkpoint()
-      start([])
-      expect_logged(since, "value dropped by new rules", plain.change_rules(options))
+      start(if dropped.is_empty() and rng.below(2) == 0 { plain_start } else { dropping_start })
+      expect_logged(since, "value dropped by new rules", dropped)
       expect ask("after-{round}", :fetch) == plain.answer(:fetch)
     }
   })
 }
 
-type Obstacle = bad_flag | rules_cut_short | data_in_use | full_disk | other_build | address_taken
+type Obstacle =
+  | would_drop
+  | bad_flag
+  | rules_cut_short
+  | data_in_use
+  | full_disk
+  | other_build
+  | address_taken
 
 // Tries to start another build with these rules, and expects the obstacle to stop it.
 fn fail_to_start(rules_json: Str, obstacle: Obstacle) {
   write_file("new.json", rules_json)
   var arguments: List<Text> = ["--listen", "127.0.0.1:9000", "--rules", "new.json"]
+  if obstacle is not :would_drop { arguments.push("--drop-values") }
   if obstacle is :data_in_use {
     expect run_command(arguments.join(" ")).exit_code == 3
     return
@@ -435,7 +463,7 @@ fn fail_to_start(rules_json: Str, obstacle: Obstacle) {
     :rules_cut_short => write_file("new.json", rules_json.first_bytes(rules_json.size - 1))
     :full_disk => set_disk_fault(:full)
     :address_taken => listen_at("squatter", 9000)
-    :data_in_use | :other_build => {}
+    :would_drop | :data_in_use | :other_build => {}
   }
 
   since = checkpoint()
@@ -454,7 +482,7 @@ test "after a failed start, the old build and rules have every value that they h
 
       fail_to_start(rules_file(random_rules(edit rng)), obstacle)
       since = checkpoint()
-      start_build(0, flags.map(flag => Text(flag)))
+      start_build(0, plain_start)
       expect not since.was_logged("another build stopped")
       expect ask("after-{obstacle}", :fetch) == plain.answer(:fetch)
     }
@@ -471,7 +499,7 @@ test "a first start that can't listen has no say in the next one" (seed: u64) {
     start(["--listen", "127.0.0.1:9000", "--rules", "first.json"])
     expect since.exit_codes() == [1]
 
-    start(flags.map(flag => Text(flag)))
+    start(plain_start)
     expect ask("ann", :fetch) == plain.answer(:fetch)
     expect not since.was_logged("value dropped")
   })
@@ -667,7 +695,7 @@ test "whatever fails while the rules change, the values that they allow are kept
 
     simulate(() => {
       if each(true, false) { kill() }
-      start([])
+      start(dropping_start)
     })
 
     expect ask("after", :fetch) == plain.answer(:fetch)

@@ -182,6 +182,12 @@ pub fn Setup.change_rules(edit self, take rule_set: RuleSet) -> List<Setting> {
   before.filter(setting => not @shows(setting))
 }
 
+// Returns the settings that a change to these rules would drop.
+pub fn Setup.dropped_by(self, take rule_set: RuleSet) -> List<Setting> {
+  var trial = copy self
+  trial.change_rules(rule_set)
+}
+
 // Whether a fetch would show this option with this value.
 fn Setup.shows(self, setting: Setting) -> Bool {
   claim result == shown(self).has(setting)

@@ -16,9 +16,9 @@ pub Command is Bytes
 // The values that a command took from options, by resetting or dropping them.
 pub type Lost = List<Setting>
 
-pub type Query = visible_settings | rule_set
+pub type Query = visible_settings | rule_set | dropped_by(RuleSet)
 
-pub type Found = visible_settings(List<Setting>) | rule_set(RuleSet)
+pub type Found = visible_settings(List<Setting>) | rule_set(RuleSet) | dropped(Lost)
 
 pub shared port Store = state_machine.Machine<Setup, Command, Query, Lost, Refusal, Found>
 
@@ -40,6 +40,13 @@ pub fn write(setting: Setting) -> Lost { state_machine.execute(Store, :write(set
 
 pub fn visible_settings() -> List<Setting> {
   :visible_settings(settings) = state_machine.look_up(Store, :visible_settings)
+    else panic("a query gets its own kind of result")
+  settings
+}
+
+// Returns the settings that `use_rules` would drop, and changes nothing.
+pub fn dropped_by(rule_set: RuleSet) -> Lost {
+  :dropped(settings) = state_machine.look_up(Store, :dropped_by(rule_set))
     else panic("a query gets its own kind of result")
   settings
 }
@@ -77,5 +84,6 @@ fn look_up(setup: Setup, query: Query) -> Found {
   match query {
     :visible_settings => :visible_settings(setup.visible_settings())
     :rule_set => :rule_set(setup.rule_set)
+    :dropped_by(rule_set) => :dropped(setup.dropped_by(rule_set))
   }
 }

@@ -19,6 +19,6 @@ with socket.create_server(("127.0.0.1", PORT + 1)):
         ("not-an-address:0", 2),
         (f"not-an-address:{PORT}", 2),
     ]:
-        assert exit_code(NARROW, listen=address) == code, address
+        assert exit_code(NARROW, listen=address, flags=["--drop-values"]) == code, address
         with running(WIDE), connect() as console:
             assert ask(FETCH, console) == settings(["delay"], "long"), address

@@ -43,12 +43,12 @@ def connect():
     return socket.create_connection(("127.0.0.1", PORT), timeout=120).makefile("rwb")
 
 
-def start(rules, listen=f"127.0.0.1:{PORT}"):
+def start(rules, listen=f"127.0.0.1:{PORT}", flags=()):
     with open("rules.json", "w") as file:
         json.dump(rules, file)
     command = [os.environ["PROGRAM"], "--listen", listen, "--rules", "rules.json"]
     with open("server.log", "w") as log:
-        return subprocess.Popen(command, stdout=subprocess.PIPE, stderr=log)
+        return subprocess.Popen([*command, *flags], stdout=subprocess.PIPE, stderr=log)
 
 
 def exit_code(rules, **arguments):
