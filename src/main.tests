@@ -505,6 +505,154 @@ test "a first start that can't listen has no say in the next one" (seed: u64) {
   })
 }
 
+// ## Dropping settings
+
+const the_six: List<Setting> = [
+  Setting { name: "network_boot", value: :flag(true) },
+  Setting { name: "boot_delay", value: :number(45) },
+  Setting { name: "boot_countdown", value: :flag(true) },
+  Setting { name: "secure_chip", value: :flag(true) },
+  Setting { name: "encryption", value: :choice("aes256") },
+  Setting { name: "network_unlock", value: :flag(false) },
+]
+
+const narrowed_rules = lab_rules.replace("[0, 60]", "[0, 30]")
+
+// Runs a scene whose store showed the six under lab.json, and was then stopped or killed.
+fn with_the_six(scene: fn()) {
+  with_server(() => {
+    for setting in the_six[..5] { expect ask("ann", :write(setting)) == :accepted([]) }
+    if each(true, false) { kill() } else { send_sigterm() }
+    scene()
+  })
+}
+
+// Returns lab.json with some changes.
+fn edited_rules(change: fn(edit List<Option>)) -> Text {
+  var options = json.decode<List<Option>>(lab_rules)
+  change(edit options)
+  rules_file(options)
+}
+
+// Starts with these arguments, and expects it to log these as dropped and then show those.
+fn expect_started(arguments: [Text], dropped: [Setting], shown: [Setting]) {
+  since = checkpoint()
+  start(arguments)
+  expect_logged(since, "value dropped by new rules", dropped)
+  expect ask("after", :fetch) == :settings(shown)
+  close("after")
+}
+
+test "a start with no options is refused, and lists every setting" {
+  with_the_six(() => {
+    write_file("rules.json", "[]")
+    expect_refused(the_six)
+    write_file("rules.json", lab_rules)
+    expect_started(plain_start, [], the_six)
+  })
+}
+
+test "a refusal lists a value that isn't allowed and what that hides, each time" {
+  with_the_six(() => {
+    write_file("rules.json", narrowed_rules)
+    for _ in 0..2 { expect_refused(the_six[1..3]) }
+  })
+}
+
+test "--drop-values drops what a refusal would list, and counts for one start" {
+  with_the_six(() => {
+    the_five = [the_six[0], Setting { name: "boot_delay", value: :number(5) }] + the_six[3..]
+    write_file("rules.json", narrowed_rules)
+    expect_started(dropping_start, the_six[1..3], the_five)
+    expect_started(plain_start, [], the_five)
+    send_sigterm()
+    write_file("rules.json", "[]")
+    expect_refused(the_five)
+  })
+}
+
+test "a wider range, a new default and a new option need no flag" {
+  with_the_six(() => {
+    write_file("rules.json", edited_rules(options => {
+      options[1].kind = :number(0, 90)
+      options[1].default = :number(7)
+      options.push(Option { name: "usb", kind: :flag, default: :flag(true) })
+    }))
+
+    expect_started(plain_start, [], the_six + [Setting { name: "usb", value: :flag(true) }])
+  })
+}
+
+test "an option that becomes hidden is dropped, even if its value is the new default" {
+  with_the_six(() => {
+    write_file("rules.json", edited_rules(options => {
+      options[1].default = :number(45)
+      options[1].visible_when = :equals("network_boot", :flag(false))
+    }))
+
+    expect_refused(the_six[1..2])
+    expect_started(dropping_start, the_six[1..2], the_six[..1] + the_six[2..])
+  })
+}
+
+test "an option that's removed is dropped, even if nobody wrote it" {
+  with_the_six(() => {
+    write_file("rules.json", edited_rules(options => options.truncate(5)))
+    expect_refused(the_six[5..])
+  })
+}
+
+test "--drop-values lets in no rules that are rejected, and does nothing if none would drop" {
+  with_the_six(() => {
+    write_file("rules.json", edited_rules(options => {
+      options[0].visible_when = :equals("boot_countdown", :flag(true))
+    }))
+
+    since = checkpoint()
+    start(dropping_start)
+    expect since.exit_codes() == [2] and since.was_logged("in a cycle")
+
+    write_file("rules.json", lab_rules)
+    expect_started(dropping_start, [], the_six)
+  })
+}
+
+test "a start is refused before its address is tried" {
+  with_the_six(() => {
+    listen_at("squatter", 9000)
+    write_file("new.json", narrowed_rules)
+    result = run_command("--listen 127.0.0.1:9000 --rules new.json")
+    expect result.exit_code == 2 and result.stderr.contains("--drop-values")
+  })
+}
+
+test "the old build starts again after another that replayed its log was refused" {
+  with_the_six(() => {
+    write_file("rules.json", narrowed_rules)
+    since = checkpoint()
+    start_build(1, ["DATA_NEW_RULES=1"])
+    expect since.exit_codes() == [2] and since.was_logged("--drop-values")
+
+    write_file("rules.json", lab_rules)
+    start_build(0, ["DATA_NEW_RULES=0"])
+    expect ask("after", :fetch) == :settings(the_six)
+  })
+}
+
+test "whatever fails during a start without the flag, no setting is dropped" {
+  set_time_limit(120s)
+  with_the_six(() => {
+    write_file("rules.json", narrowed_rules)
+    since = checkpoint()
+    simulate(() => start(plain_start))
+    expect since.exit_codes().last() == 2 and since.output().is_empty()
+
+    power_loss()
+    write_file("rules.json", lab_rules)
+    expect_started(plain_start, [], the_six)
+  })
+}
+
 // ## Connections
 
 test "a request may arrive in pieces, or together with the next" {
