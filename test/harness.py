@@ -43,12 +43,13 @@ def connect():
     return socket.create_connection(("127.0.0.1", PORT), timeout=120).makefile("rwb")
 
 
-def start(rules, listen=f"127.0.0.1:{PORT}", flags=()):
+def start(rules, listen=f"127.0.0.1:{PORT}", flags=(), stderr=None):
+    """Its log goes to server.log, unless `stderr` says otherwise."""
     with open("rules.json", "w") as file:
         json.dump(rules, file)
     command = [os.environ["PROGRAM"], "--listen", listen, "--rules", "rules.json"]
     with open("server.log", "w") as log:
-        return subprocess.Popen([*command, *flags], stdout=subprocess.PIPE, stderr=log)
+        return subprocess.Popen([*command, *flags], stdout=subprocess.PIPE, stderr=stderr or log)
 
 
 def exit_code(rules, **arguments):

@@ -1,9 +1,11 @@
 #!/usr/bin/env python3
 """Runs the built server at its limits."""
+import shutil
+import subprocess
 import time
 from concurrent.futures import ThreadPoolExecutor
 
-from harness import FETCH, accepted, ask, connect, exit_code, running, settings, write
+from harness import FETCH, accepted, ask, connect, exit_code, running, settings, start, write
 
 OPTIONS = 10_000
 CONSOLES = 200
@@ -48,6 +50,36 @@ def fetch_everything_at_once(_server):
         list(pool.map(fetch, range(CONSOLES)))
 
 
+def read_log_late(rules, flags):
+    """Returns the exit code and log of a start whose log fills its pipe before anyone reads it."""
+    with start(rules, flags=flags, stderr=subprocess.PIPE) as server, ThreadPoolExecutor() as pool:
+        try:
+            log = pool.submit(lambda: time.sleep(2) or server.stderr.read())
+            if server.stdout.readline().startswith(b"listening"):
+                server.terminate()
+            return server.wait(60), log.result().decode().splitlines()
+        finally:
+            server.kill()
+
+
+def refuse_to_drop_everything():
+    code, log = read_log_late([], [])
+    *listed, advice = [line for line in log if "drop" in line]
+    assert code == 2 and "--drop-values" in advice
+    assert listed == [
+        f'error: new rules would drop option="{name}" value="{OTHER}"' for name in NAMES
+    ]
+
+
+def drop_everything_from_a_copy():
+    shutil.copytree("data", "copy")
+    code, log = read_log_late([], ["--data", "copy", "--drop-values"])
+    assert code == 0
+    assert [line for line in log if "drop" in line] == [
+        f'warn: value dropped by new rules option="{name}" was="{OTHER}"' for name in NAMES
+    ]
+
+
 def reset_the_whole_chain(server):
     with connect() as console:
         assert ask(write(NAMES[0], USUAL), console) == accepted(NAMES[1:])
@@ -69,5 +101,7 @@ def reject_the_longest_cycle():
 
 serving(chain(False), write_every_option)
 serving(chain(True), fetch_everything_at_once)
+refuse_to_drop_everything()
+drop_everything_from_a_copy()
 serving(chain(True), reset_the_whole_chain)
 reject_the_longest_cycle()
