@@ -46,6 +46,8 @@ pub fn visible_settings() -> List<Setting> {
 
 // Returns the settings that `use_rules` would drop, and changes nothing.
 pub fn dropped_by(rule_set: RuleSet) -> Lost {
+  if has_rules(rule_set) { return [] }
+
   :dropped(settings) = state_machine.look_up(Store, :dropped_by(rule_set))
     else panic("a query gets its own kind of result")
   settings
@@ -53,7 +55,7 @@ pub fn dropped_by(rule_set: RuleSet) -> Lost {
 
 // If the rules haven't changed this writes nothing, so the store can start on a full disk.
 pub fn use_rules(rule_set: RuleSet) {
-  if state_machine.look_up(Store, :rule_set) == :rule_set(rule_set) { return }
+  if has_rules(rule_set) { return }
 
   lost = state_machine.execute(Store, :change_rules(rule_set)) catch Refusal(_) {
     panic("only a write can be refused")
@@ -66,6 +68,10 @@ pub fn use_rules(rule_set: RuleSet) {
       ("was", "{setting.value}"),
     ])
   }
+}
+
+fn has_rules(rule_set: RuleSet) -> Bool {
+  state_machine.look_up(Store, :rule_set) == :rule_set(rule_set)
 }
 
 fn execute(edit setup: Setup, command: Command) -> Lost {
