@@ -19,6 +19,14 @@ import ./talk
 // **A start that can't listen** changes neither the rules nor a value.
 claim before state_machine.execute(_, _) { net.listen returned _ }
 
+// **Without --drop-values,** the rules only change once the store has said that they drop nothing.
+claim before store.use_rules(rule_set) {
+  (any cli.read<Flags>(_, _, _, _, _) returned flags { flags.drop_values })
+    or any store.dropped_by(tried) returned dropped {
+      identical(tried, rule_set) and dropped.is_empty()
+    }
+}
+
 data Flags is cli.Cli {
   listen: net.Address,  // where consoles connect
   rules: cli.File,      // the JSON file that defines the options

@@ -174,11 +174,13 @@ pub fn Setup.change_rules(edit self, take rule_set: RuleSet) -> List<Setting> {
     loses_nothing(old self, self, (old @rule_set).options.size)
   }
 
-  // Without this step, the search for the last claim is slow.
-  prove if has_values_of(self, old self) {
-    every setting in before { @values.get(setting.name) == setting.value }
+  prove if has_options_of(self, old self) {
+    every setting in before { shown(self).has(setting) }
+  } by {
+    stays_shown(old self, self)
   }
 
+  proof filter_same(before, setting => not @shows(setting), setting => not shown(self).has(setting))
   before.filter(setting => not @shows(setting))
 }
 
@@ -186,6 +188,20 @@ pub fn Setup.change_rules(edit self, take rule_set: RuleSet) -> List<Setting> {
 pub fn Setup.dropped_by(self, take rule_set: RuleSet) -> List<Setting> {
   var trial = copy self
   trial.change_rules(rule_set)
+}
+
+// **Asking first.** The list that's given beforehand is the one that the change returns. Any other
+// setting that a fetch showed is still shown, with the same value.
+pub fn drops_only_what_was_listed(before: Setup, rule_set: RuleSet) -> ProofOnly<Bool> {
+  claim result
+
+  listed = before.dropped_by(rule_set)
+  var after = copy before
+  dropped = after.change_rules(rule_set)
+  proof_only(
+    dropped == listed
+      and every setting in shown(before) { listed.has(setting) or shown(after).has(setting) }
+  )
 }
 
 // Whether a fetch would show this option with this value.

@@ -25,6 +25,18 @@ proof fn loses_nothing(before: Setup, after: Setup, count: Size) {
   }
 }
 
+// A rule that reads the same values gives the same answer.
+proof fn stays_shown(before: Setup, after: Setup) {
+  require has_options_of(after, before), has_values_of(after, before)
+  claim every setting in shown(before) { shown(after).has(setting) }
+
+  prove every option in before.rule_set.options {
+    is_visible(option, before.values) == is_visible(option, after.values)
+  } by {
+    conditions.ignores_the_rest(option.visible_when, before.values, after.values)
+  }
+}
+
 proof fn comes_back(before: Setup, after: Setup) {
   require identical(after.rule_set, before.rule_set), has_wanted_values(after, shown(before))
   claim is_same(after, before)
