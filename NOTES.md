@@ -33,6 +33,5 @@ None.
 - A start that fails drops no value, unless it has `--drop-values` and it crashes or the disk fails while it's saving the new rules. A data folder is new until a start has listened with it.
 - A misspelled key in the rules file is rejected. With `STET_UNKNOWN_KEYS=warn` it's only logged, so a misspelled `visible_when` leaves its option always visible.
 - After a kill or a crash, a data file that was cut short can't be told from an unfinished write. The store starts with what's left, and logs any bytes that it sets aside. After a clean stop, it exits with 4.
-- After a kill or a crash, a different build of the store exits with 2. Start the old build and stop it with SIGTERM first, or set `DATA_NEW_RULES=1` for one start.
 - Each console is counted as if it held the largest reply, even while it's idle. One that doesn't fit in memory is disconnected with no reply.
 - A console is disconnected after 30 minutes without a request, after 10 seconds of silence within one, or if one takes over 30 seconds to arrive.

@@ -256,6 +256,23 @@ test "each form of rule in README.md means what it says" {
   })
 }
 
+test "an option is hidden along with one that it reads, if it repeats that one's rule" {
+  reads_delay = `{ "at_least": ["boot_delay", 3] }`
+  (rule, shown) = each<(Text, Str)>(
+    (reads_delay, "network_boot=false boot_countdown=false secure_chip=false"),
+    (
+      `{ "all_of": [{ "equals": ["network_boot", true] }, ` + reads_delay + "] }",
+      "network_boot=false secure_chip=false",
+    ),
+  )
+  rules_json = lab_rules.replace(`{ "at_least": ["boot_delay", 10] }`, rule)
+  scenarios.run(main, settings: flags, files: [("rules.json", rules_json)], () => {
+    expect menu("ann") == shown
+    expect set("ann", "network_boot", :flag(true)) == :accepted([])
+    expect menu("ann") == "network_boot=true boot_delay=5 boot_countdown=false secure_chip=false"
+  })
+}
+
 test "a rule with a mistake is rejected, with the reason" {
   levels = rules.max_condition_depth + 1
   too_deep = `{"all_of":[`.repeat(levels) + "]}".repeat(levels)
