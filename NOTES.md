@@ -13,21 +13,29 @@ None.
 7. When several of us edit at once, our writes and fetches happen one at a time, and a write that was accepted survives a crash.
 8. Unless I pass `--drop-values`, every setting that a fetch showed before a restart is shown with the same value after it, whatever rules file I give.
 9. A start that's refused, or that can't listen, costs me no value.
+10. A request for one machine changes nothing for the fleet or any other machine, and a machine with no own values shows just what the fleet shows.
+11. My own value on a machine stays, through fleet writes and restarts, until it's written, released or hidden there, or dropped with `--drop-values`.
+12. Rules 1 to 9 hold on each machine too, and a release counts as a write.
 
 ## Other rules that a user would notice
-- A store holds one setup, which the whole fleet shares. Run a store for each group of machines that has to differ.
-- There's no sign-in. Anyone who can reach the address can change any visible option.
+- There's no sign-in. Anyone who can reach the address can change any visible option, for the fleet or for any machine.
 - A rule reads values, and a hidden option counts as its default. So an option whose rule is still true of that default stays visible and keeps its value.
 - Visibility is judged once all of a write's resets are done. An option that would only be hidden partway through keeps its value.
-- An option that becomes visible again has its default, and not the value that it had before it was hidden.
+- An option that becomes visible again has its default, or on a machine the fleet's value, and not the value that it had before it was hidden.
 - A write to a hidden option is refused as hidden whatever its value is, even the default.
-- The reply and the log name a reset only if it changed the option's value.
+- The reply and the log name a reset only if it changed the option's value. But each own value that a fleet write costs is logged, even one that equals the default.
+- A fleet write's reply names only the fleet's resets. The log gives those first, and then the own values that were lost, machine by machine in the list's order. A followed value that it hides on a machine isn't logged for that machine.
+- A value that a machine kept as its own stays its own, even if the fleet's comes to equal it again.
+- Machine names are compared byte by byte, so `PC1` and `pc1` are two machines. A name that isn't UTF-8 isn't a text, so it gets `ff` and not `e3`.
+- A fetch with a bad machine name is logged as refused, as a write or a release is.
+- Under new rules, an option that's still visible on a machine, but doesn't allow the value that it showed, follows the fleet.
+- A dropped own value is listed for its machine even if the same setting is listed for the fleet.
 - The log isn't an audit trail. A reset or a dropped value is logged once the change is saved, so a crash or a failing disk just then can leave it out of the log. While the store is serving, lines are also dropped if standard error isn't read in time, and the log says how many. A line is cut at about 1,000 bytes.
 - If two technicians write the same option, the later write wins.
 - A fetch lists options in the rules file's order, except that each comes after those that its rule reads. Any of those that would come later move up to just before it, in the order that the rule names them. A write lists its resets in the same order.
 - A rule that reads its own option is a cycle.
 - A visible option keeps its value when its default changes, whether or not anyone has written it.
-- A start drops a setting if a fetch showed it under the saved rules, and a fetch under the new ones would lack it or show another value, even if that value is the old default or the new one.
+- A start drops a setting if a fetch, for the fleet or for a machine, showed it under the saved rules, and a fetch under the new ones would lack it or show another value, even if that value is the old default or the new one.
 - A start that would drop a setting exits with 2 and lists each one, unless it has `--drop-values`. That's checked before the address is tried, so without the flag a start that has both faults exits with 2.
 - With `--drop-values`, each option that was visible keeps its value if it still exists, is still visible and allows it. The log names just the settings that a refusal would have listed, and going back to the old rules doesn't restore them.
 - A start that fails drops no value, unless it has `--drop-values` and it crashes or the disk fails while it's saving the new rules. A data folder is new until a start has listened with it.
