@@ -8,7 +8,8 @@ import ./conditions { holds, reads }
 import ./rules { Option, RuleSet }
 import ./values { Setting, Value, is_allowed }
 
-pub type Setup { pub readonly rule_set: RuleSet, values: Map<Text, Value> }
+// The fleet's setup and each machine's share one copy of the rules.
+pub type Setup { pub readonly rule_set: Frozen<RuleSet>, pub readonly values: Map<Text, Value> }
   claim has_allowed_values(@rule_set, @values)
 
   // **Hidden options hold their defaults,** after every write, change of rules and restart.
@@ -89,7 +90,20 @@ pub fn Setup.new(take rule_set: RuleSet, wanted: [Setting] = []) -> Setup {
   }
 
   _ = reset_hidden(rule_set, edit values)
-  Setup { rule_set, values }
+  Setup { rule_set: Frozen.of(rule_set), values }
+}
+
+// Returns what a machine that has these own values holds, if this is the fleet's setup.
+pub fn Setup.with_own_values(self, own: Map<Text, Value>) -> Setup {
+  var values = copy @values
+  for option in @rule_set.options {
+    if own.get(option.name) is some(value) and option.kind.allows(value) {
+      values[option.name] = value
+    }
+  }
+
+  _ = reset_hidden(@rule_set, edit values)
+  Setup { rule_set: @rule_set, values }
 }
 
 pub fn Setup.visible_settings(self) -> List<Setting> {

@@ -7,7 +7,7 @@ const max_name_size = 100
 const name_bytes =
   ascii_set_where(byte => byte.is_letter() or byte.is_digit() or byte is '_' | '-' | '.')
 
-// The name of an option, or of one of its choices.
+// The name of an option, of one of its choices, or of a machine.
 pub type Name = Text
   where 1 <= it.size <= max_name_size and it.bytes.all(byte => name_bytes.has(byte)),
     "must be 1 to 100 letters, digits, _, - or ."
@@ -50,3 +50,16 @@ pub spec fn is_allowed(kind: Kind, value: Value) -> Bool {
 }
 
 pub data Setting { name: Text, value: Value }
+
+// A setting on a machine, which is either the machine's own or followed from the fleet.
+pub data MachineSetting { setting: Setting, is_own: Bool }
+
+// What a console can do to one machine's option.
+pub type Change = write(Setting) | release(option: Text)
+
+pub fn Change.option(self) -> Str {
+  match self {
+    :write(setting) => setting.name
+    :release(option) => option
+  }
+}

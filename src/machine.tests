@@ -1,0 +1,112 @@
+import ./conditions { Condition }
+import ./rules { Option, RuleSet }
+import ./values { Name }
+
+fn flag(name: Name, default: Bool, visible_when: Condition = :all_of([])) -> Option {
+  Option { name, kind: :flag, default: :flag(default), visible_when }
+}
+
+fn on(name: Str) -> Condition { :equals(name, :flag(true)) }
+
+fn off(name: Str) -> Condition { :equals(name, :flag(false)) }
+
+// Each is visible when the one before it is on.
+const chain: List<Option> = [flag("a", false), flag("b", false, on("a")), flag("c", false, on("b"))]
+
+// Reads settings such as "+a -b", in which a is on and b is off.
+fn parse(text: Str) -> List<Setting> {
+  text.words().map(word => Setting { name: word[1..], value: :flag(word[0] == '+') })
+}
+
+fn word(setting: Setting) -> Text {
+  (if setting.value == :flag(true) { "+" } else { "-" }) + setting.name
+}
+
+fn fleet_with(options: [Option], settings: Str) -> Setup {
+  Setup(RuleSet(options), parse(settings))
+}
+
+// Writes each of these settings, and returns all the resets.
+fn Machine.write(edit self, fleet: Setup, settings: Str) -> Text {
+  var resets = List<Setting>()
+  for setting in parse(settings) { resets.append(@change(fleet, :write(setting))) }
+  resets.map(word).join(" ")
+}
+
+fn Machine.release(edit self, fleet: Setup, option: Str) -> Text {
+  @change(fleet, :release(option)).map(word).join(" ")
+}
+
+// An own value is marked with a star.
+fn Machine.menu(self, fleet: Setup) -> Text {
+  @visible_settings(fleet)
+    .map(each => word(each.setting) + if each.is_own { "*" } else { "" })
+    .join(" ")
+}
+
+// ## Writing and releasing
+
+test "a value that's written is the machine's own, even if it equals the fleet's" {
+  fleet = fleet_with(chain, "+a +b")
+  var machine = Machine()
+  expect machine.menu(fleet) == "+a +b -c"
+  expect machine.write(fleet, "+b +c") == ""
+  expect machine.menu(fleet) == "+a +b* +c*"
+}
+
+test "a change is judged by the machine's values, and not by the fleet's" {
+  var shows_more = Machine(), shows_less = Machine()
+  expect shows_more.write(fleet_with(chain, "-a"), "+a +b") == ""
+  expect shows_more.menu(fleet_with(chain, "-a")) == "+a* +b* -c"
+
+  fleet = fleet_with(chain, "+a")
+  _ = shows_less.write(fleet, "-a")
+  expect shows_less.write(fleet, "+b") fails :hidden(["a"])
+  expect shows_less.release(fleet, "b") fails :hidden(["a"])
+  expect shows_less.write(fleet, "+d") fails :unknown_option
+  expect shows_less.release(fleet, "d") fails :unknown_option
+  expect shows_less.change(fleet, :write(Setting {
+    name: "a",
+    value: :number(1),
+  })) fails :invalid_value
+
+  expect shows_less.menu(fleet) == "-a*"
+}
+
+test "an option that's hidden loses its own value for good, and comes back following the fleet" {
+  fleet = fleet_with(chain, "+a +b +c")
+  var machine = Machine()
+  _ = machine.write(fleet, "-c")
+
+  // c held its default, so its reset isn't named.
+  expect machine.write(fleet, "-a") == "+b"
+  expect machine.write(fleet, "+a") == ""
+  expect machine.menu(fleet) == "+a* +b +c"
+}
+
+test "a release resets what a write of the fleet's value would" {
+  fleet = fleet_with(chain, "-a")
+  var machine = Machine()
+  _ = machine.write(fleet, "+a +b")
+  expect machine.release(fleet, "c") == ""
+  expect machine.menu(fleet) == "+a* +b* -c"
+
+  expect machine.release(fleet, "a") == "+b"
+  expect machine.own.is_empty()
+}
+
+test "an option that appears with the fleet's value can hide another" {
+  fleet = fleet_with(chain[..2] + [flag("c", false, off("b"))], "+a +b")
+  var machine = Machine()
+  expect machine.write(fleet, "-a +c") == "+b"
+  expect machine.release(fleet, "a") == "+c"
+  expect machine.menu(fleet) == "+a +b"
+}
+
+test "an own value that would only be hidden partway through a change is kept" {
+  fleet = fleet_with(chain[..2] + [flag("c", false, :any_of([off("a"), on("b")]))], "+a +b")
+  var machine = Machine()
+  _ = machine.write(fleet, "-a +c")
+  expect machine.write(fleet, "+a") == ""
+  expect machine.menu(fleet) == "+a* +b +c*"
+}
