@@ -43,6 +43,47 @@ pub fn Machine.change(edit self, fleet: Setup, change: Change) -> List<Setting> 
     .map(option => Setting { name: option.name, value: before.values[option.name] })
 }
 
+// Follows a write that took the fleet from `before` to `after`, and returns the own values that
+// this hid.
+pub fn Machine.follow_write(edit self, before: Setup, after: Setup, written: Str) -> List<Setting> {
+  own_settings = before.rule_set.options
+    .filter(option => @own.has(option.name))
+    .map(option => Setting { name: option.name, value: @own[option.name] })
+
+  was = before.with_own_values(@own)
+  for option in after.rule_set.options {
+    name = option.name
+    if name != written
+        and after.values[name] != was.values[name]
+        and option.visible_when.is_met(was.values) {
+      @own[name] = was.values[name]
+    }
+  }
+
+  _ = @forget_hidden(after)
+  own_settings.filter(setting => not @own.has(setting.name))
+}
+
+// Follows a change of rules that took the fleet from `before` to `after`. Returns the settings that
+// were dropped here, apart from followed ones that were dropped for the fleet too.
+pub fn Machine.follow_rules(edit self, before: Setup, after: Setup) -> List<Setting> {
+  was = before.with_own_values(@own)
+  old_own = replace(edit @own, Map())
+  for option in after.rule_set.options {
+    if was.visible_value(option.name) is some(value)
+        and option.kind.allows(value)
+        and (old_own.has(option.name) or value != after.values[option.name]) {
+      @own[option.name] = value
+    }
+  }
+
+  now = @forget_hidden(after)
+  was.visible_settings().filter(
+    setting => not now.shows(setting)
+      and (old_own.has(setting.name) or not before.shows(setting) or after.shows(setting))
+  )
+}
+
 // Forgets the own values of options that are hidden here, and returns this machine's setup.
 fn Machine.forget_hidden(edit self, fleet: Setup) -> Setup {
   setup = fleet.with_own_values(@own)

@@ -110,3 +110,90 @@ test "an own value that would only be hidden partway through a change is kept" {
   expect machine.write(fleet, "+a") == ""
   expect machine.menu(fleet) == "+a* +b +c*"
 }
+
+// ## When the fleet is written
+
+// Writes one of the fleet's settings, and returns the own values that the machine lost.
+fn Machine.after_write(edit self, edit fleet: Setup, setting_text: Str) -> Text {
+  setting = parse(setting_text)[0]
+  before = copy fleet
+  _ = fleet.write(setting)
+  @follow_write(before, fleet, setting.name).map(word).join(" ")
+}
+
+test "a fleet write reaches a machine that follows it, and costs the own values that it hides" {
+  var fleet = fleet_with(chain, "+a +b"), machine = Machine()
+  _ = machine.write(fleet, "-c")
+
+  // The fleet resets b, which the machine only followed. c is returned though it held its default.
+  expect machine.after_write(edit fleet, "-a") == "-c"
+  expect machine.own.is_empty()
+}
+
+test "an option that stays visible on a machine keeps its value when the fleet resets it" {
+  var fleet = fleet_with(chain, "+a +b -c"), machine = Machine()
+  _ = machine.write(fleet, "+a")
+  expect machine.after_write(edit fleet, "-a") == ""
+  expect machine.menu(fleet) == "+a* +b* -c"
+
+  for setting in ["+a", "+b", "+c"] { expect machine.after_write(edit fleet, setting) == "" }
+  expect machine.menu(fleet) == "+a* +b* +c"
+}
+
+test "an option that a fleet write reveals on a machine follows the fleet" {
+  options = [flag("a", false), flag("b", false), flag("c", false, :any_of([on("a"), on("b")]))]
+  var fleet = fleet_with(options, "+a +c"), machine = Machine()
+  expect machine.write(fleet, "-a") == "+c"
+  expect machine.after_write(edit fleet, "+b") == ""
+  expect machine.menu(fleet) == "-a* +b +c"
+}
+
+test "a machine doesn't keep a fleet value that was hidden there until the fleet reset it" {
+  are_same = Condition.any_of([:all_of([on("a"), on("b")]), :all_of([off("a"), off("b")])])
+  options = [flag("a", false), flag("b", false), flag("c", false, are_same)]
+  var fleet = fleet_with(options, "+c"), machine = Machine()
+  expect machine.write(fleet, "+a") == "+c"
+  expect machine.after_write(edit fleet, "+b") == ""
+  expect machine.menu(fleet) == "+a* +b -c"
+}
+
+// ## When the rules change
+
+// Changes the fleet's rules, and returns what's listed as dropped for the machine.
+fn Machine.after_rules(edit self, edit fleet: Setup, options: [Option]) -> Text {
+  before = copy fleet
+  _ = fleet.change_rules(RuleSet(options))
+  @follow_rules(before, fleet).map(word).join(" ")
+}
+
+test "a value that a machine showed becomes its own if new rules give the fleet another" {
+  var fleet = fleet_with(chain, "-a"), machine = Machine()
+  _ = machine.write(fleet, "+a")
+  expect machine.after_rules(edit fleet, [chain[0], flag("b", true, on("a")), flag("d", true)])
+    == ""
+  expect machine.menu(fleet) == "+a* -b* +d"
+}
+
+test "a dropped setting is listed for a machine unless it was followed and the fleet dropped it" {
+  options = [flag("a", false), flag("own", false), flag("both", false), flag("only_here", false)]
+  var fleet = fleet_with(options + [flag("only_shown_here", false, on("a"))], "")
+  var machine = Machine()
+  _ = machine.write(fleet, "+a -own")
+
+  expect machine.after_rules(edit fleet, [options[0], flag("only_here", false, off("a"))])
+    == "-own -only_here -only_shown_here"
+  expect machine.menu(fleet) == "+a*"
+}
+
+test "an own value that new rules don't allow is dropped, and its option follows the fleet" {
+  number = Option { name: "n", kind: :number(0, 9), default: :number(0) }
+  var fleet = Setup(RuleSet([number]), [Setting { name: "n", value: :number(4) }])
+  var machine = Machine()
+  _ = machine.change(fleet, :write(Setting { name: "n", value: :number(9) }))
+
+  before = copy fleet
+  expect fleet.change_rules(RuleSet([Option { ..number, kind: :number(0, 8) }])).is_empty()
+  expect machine.follow_rules(before, fleet) == [Setting { name: "n", value: :number(9) }]
+  expect machine.visible_settings(fleet)
+    == [MachineSetting { setting: Setting { name: "n", value: :number(4) }, is_own: false }]
+}

@@ -219,11 +219,16 @@ pub fn drops_only_what_was_listed(before: Setup, rule_set: RuleSet) -> ProofOnly
 }
 
 // Whether a fetch would show this option with this value.
-fn Setup.shows(self, setting: Setting) -> Bool {
+pub fn Setup.shows(self, setting: Setting) -> Bool {
   claim result == shown(self).has(setting)
 
-  option = @rule_set.find(setting.name) else return false
-  option.visible_when.is_met(@values) and @values[option.name] == setting.value
+  @visible_value(setting.name) == setting.value
+}
+
+// Returns none if the option is hidden or doesn't exist.
+pub fn Setup.visible_value(self, name: Str) -> read Value? {
+  option = try @rule_set.find(name)
+  if option.visible_when.is_met(@values) { @values[option.name] } else { none }
 }
 
 // Gives each hidden option its default, and returns the values that were lost. When an option's
