@@ -16,6 +16,7 @@ pub type Reply =
   | hidden
   | unknown_option
   | invalid_value
+  | too_many_machines
   | try_later    // The store couldn't do it just now, and nothing has changed.
   | unconfirmed  // The write may or may not have been saved.
   | malformed
@@ -87,6 +88,7 @@ pub fn encode_reply(reply: Reply) -> List<u8> {
     :hidden => [0xe0]
     :unknown_option => [0xe1]
     :invalid_value => [0xe2]
+    :too_many_machines => [0xe4]
     :try_later => [0xf0]
     :unconfirmed => [0xf1]
     :malformed => [0xff]
@@ -101,6 +103,7 @@ pub fn decode_reply(message: [u8]) -> Reply fails cursor.Error | Malformed {
     0xe0 => :hidden
     0xe1 => :unknown_option
     0xe2 => :invalid_value
+    0xe4 => :too_many_machines
     0xf0 => :try_later
     0xf1 => :unconfirmed
     0xff => :malformed

@@ -33,6 +33,7 @@ test "each reply has the tag that README.md gives it" {
     (:hidden, [0xe0]),
     (:unknown_option, [0xe1]),
     (:invalid_value, [0xe2]),
+    (:too_many_machines, [0xe4]),
     (:try_later, [0xf0]),
     (:unconfirmed, [0xf1]),
     (:malformed, [0xff]),

@@ -62,7 +62,11 @@ pub proof fn snapshot_reads_back(setup: Setup) {
   }
 }
 
-pub type Refusal = unknown_option | hidden(depends_on: List<Text>) | invalid_value
+pub type Refusal =
+  | unknown_option
+  | hidden(depends_on: List<Text>)
+  | invalid_value
+  | too_many_machines  // This is only for a write on a machine.
 
 // Gives each option its wanted value if the rules allow that, and otherwise its default.
 pub fn Setup.new(take rule_set: RuleSet, wanted: [Setting] = []) -> Setup {
@@ -351,6 +355,7 @@ spec fn is_reason(refusal: Refusal, setup: Setup, setting: Setting) -> Bool {
         and is_visible(option, setup.values)
         and not is_allowed(option.kind, setting.value)
     }
+    :too_many_machines => false
   }
 }
 

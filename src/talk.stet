@@ -108,6 +108,7 @@ spec fn is_reply_to(reply: Reply, refusal: Refusal) -> Bool {
     :unknown_option => reply is :unknown_option
     :hidden(_) => reply is :hidden
     :invalid_value => reply is :invalid_value
+    :too_many_machines => reply is :too_many_machines
   }
 }
 
@@ -126,6 +127,10 @@ fn refuse(setting: Setting, refusal: Refusal) -> Reply {
     :invalid_value => {
       fields.append([("reason", "invalid_value"), ("value", "{setting.value}")])
       :invalid_value
+    }
+    :too_many_machines => {
+      fields.push(("reason", "too_many_machines"))
+      :too_many_machines
     }
   }
 

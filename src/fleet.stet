@@ -1,0 +1,93 @@
+// The fleet's setup, and the machines that differ from it. Nothing here waits or uses a port.
+must only panic explicitly
+
+import ./machine { Machine }
+import ./rules { RuleSet }
+import ./setup { Refusal, Setup }
+import ./values { Change, MachineSetting, Name, Setting }
+
+const max_machines = 1000
+
+// `machines` has just those that have own values.
+pub type Fleet { pub readonly setup: Setup, machines: Map<Name, Machine> }
+
+// The values that a command took from options, by resetting or dropping them.
+pub data Lost {
+  settings: List<Setting>,              // on the fleet, or on the machine that the command was for
+  on_machines: List<MachineLoss> = [],  // on the machines that it reached, in the list's order
+}
+
+pub data MachineLoss { machine: Name, settings: List<Setting> }
+
+pub fn Lost.is_empty(self) -> Bool { @settings.is_empty() and @on_machines.is_empty() }
+
+pub fn Fleet.new(take setup: Setup) -> Fleet { Fleet { setup, machines: Map() } }
+
+// ## One machine
+
+pub fn Fleet.machine_names(self) -> List<Name> { @machines.keys().sorted() }
+
+pub fn Fleet.machine_settings(self, name: Name) -> List<MachineSetting> {
+  @machine(name).visible_settings(@setup)
+}
+
+// Returns why this change would be refused, or none if it would be accepted.
+pub fn Fleet.machine_refusal(self, name: Name, change: Change) -> Refusal? {
+  if @machine(name).refusal(@setup, change) is some(refusal) { return refusal }
+
+  is_full = @machines.size >= max_machines
+  if is_full and change is :write(_) and not @machines.has(name) {
+    :too_many_machines
+  } else {
+    none
+  }
+}
+
+pub fn Fleet.change_machine(edit self, name: Name, change: Change) -> Lost {
+  if @machine_refusal(name, change) is some(refusal) { fail refusal }
+
+  var machine = @machine(name)
+  resets = machine.change(@setup, change)
+  if machine.own.is_empty() { @machines.swap_remove(name) } else { @machines[name] = machine }
+  Lost { settings: resets }
+}
+
+fn Fleet.machine(self, name: Name) -> Machine { @machines.get(name) else Machine() }
+
+// ## The whole fleet
+
+pub fn Fleet.write(edit self, setting: Setting) -> Lost {
+  if @machines.is_empty() { return Lost { settings: @setup.write(setting) } }
+
+  before = copy @setup
+  resets = @setup.write(setting)
+  var losses = List<MachineLoss>()
+  for name, edit machine in @machines {
+    lost = machine.follow_write(before, @setup, setting.name)
+    if not lost.is_empty() { losses.push(MachineLoss { machine: name, settings: lost }) }
+  }
+
+  @machines.retain((_, machine) => not machine.own.is_empty())
+  losses.sort_by(loss => loss.machine[..])
+  Lost { settings: resets, on_machines: losses }
+}
+
+pub fn Fleet.change_rules(edit self, take rule_set: RuleSet) -> Lost {
+  before = copy @setup
+  dropped = @setup.change_rules(rule_set)
+  var losses = List<MachineLoss>()
+  for name, edit machine in @machines {
+    lost = machine.follow_rules(before, @setup)
+    if not lost.is_empty() { losses.push(MachineLoss { machine: name, settings: lost }) }
+  }
+
+  @machines.retain((_, machine) => not machine.own.is_empty())
+  losses.sort_by(loss => loss.machine[..])
+  Lost { settings: dropped, on_machines: losses }
+}
+
+// Returns the settings that a change to these rules would drop.
+pub fn Fleet.dropped_by(self, take rule_set: RuleSet) -> Lost {
+  var trial = copy self
+  trial.change_rules(rule_set)
+}

@@ -1,0 +1,58 @@
+import ./rules { Option }
+
+// b is visible when a is on.
+const options: List<Option> = [
+  Option { name: "a", kind: :flag, default: :flag(true) },
+  Option { name: "b", kind: :flag, default: :flag(false), visible_when: :equals("a", :flag(true)) },
+]
+
+const a_on = Setting { name: "a", value: :flag(true) }
+const a_off = Setting { name: "a", value: :flag(false) }
+const b_on = Setting { name: "b", value: :flag(true) }
+
+// Each of these machines has b on as its own value.
+fn fleet_of(names: [Name]) -> Fleet {
+  var fleet = Fleet(Setup(RuleSet(options)))
+  for name in names { expect fleet.change_machine(name, :write(b_on)).is_empty() }
+  fleet
+}
+
+test "a machine is listed, in byte order, for as long as it has an own value" {
+  var fleet = fleet_of(["m2", "m10", "M2", "m1"])
+  expect fleet.machine_names() == ["M2", "m1", "m10", "m2"]
+
+  _ = fleet.change_machine("m10", :release("b"))
+  _ = fleet.change_machine("other", :release("b"))
+  expect fleet.change_machine("other", :release("c")) fails :unknown_option
+  expect fleet.machine_names() == ["M2", "m1", "m2"]
+}
+
+test "a fleet write or new rules report each machine's losses in the list's order" {
+  var fleet = fleet_of(["z", "keeps", "y"])
+  _ = fleet.change_machine("keeps", :write(a_on))
+  on_y = MachineLoss { machine: "y", settings: [b_on] }
+  on_z = MachineLoss { machine: "z", settings: [b_on] }
+
+  expect fleet.dropped_by(RuleSet(options[..1])).on_machines
+    == [MachineLoss { machine: "keeps", settings: [b_on] }, on_y, on_z]
+  expect fleet.write(a_off) == Lost { settings: [], on_machines: [on_y, on_z] }
+  expect fleet.machine_names() == ["keeps"]
+
+  _ = fleet.change_rules(RuleSet([]))
+  expect fleet.machine_names().is_empty()
+}
+
+test "only a write that would make machine 1,001, and is otherwise acceptable, is refused for that" {
+  var fleet = fleet_of(List.filled_by(1000, i => Name("m{i}")))
+  expect fleet.change_machine("new", :write(b_on)) fails :too_many_machines
+  expect fleet.change_machine("new", :write(Setting {
+    name: "b",
+    value: :number(1),
+  })) fails :invalid_value
+
+  expect fleet.change_machine("new", :release("b")).is_empty()
+  expect fleet.change_machine("m0", :write(a_off)).settings == [b_on]
+
+  _ = fleet.change_machine("m0", :release("a"))
+  expect fleet.change_machine("new", :write(b_on)).is_empty()
+}
