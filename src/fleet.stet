@@ -1,6 +1,8 @@
 // The fleet's setup, and the machines that differ from it. Nothing here waits or uses a port.
 must only panic explicitly
 
+import bytes { Bytes }
+import server/state_machine
 import ./machine { Machine }
 import ./rules { RuleSet }
 import ./setup { Refusal, Setup }
@@ -90,4 +92,38 @@ pub fn Fleet.change_rules(edit self, take rule_set: RuleSet) -> Lost {
 pub fn Fleet.dropped_by(self, take rule_set: RuleSet) -> Lost {
   var trial = copy self
   trial.change_rules(rule_set)
+}
+
+// ## Snapshots
+
+// The fleet's row comes first. Each machine has its own, since together they may be too large to
+// copy.
+pub type Row = fleet(Setup) | machine(Name, Machine)
+
+pub Row is Bytes
+
+pub Fleet is state_machine.InRows {
+  fn each_row(self, save: fn(take Row)) {
+    save(:fleet(@setup))
+    for name, machine in @machines { save(:machine(name, machine)) }
+  }
+
+  fn restore(edit self, row: Row) {
+    match row {
+      :fleet(setup) => self = Fleet(setup)
+      :machine(name, machine) => {
+        if @machines.size >= max_machines or machine.own.is_empty() or not machine.fits(@setup) {
+          panic("a snapshot has only machines that the store could hold")
+        }
+
+        @machines[name] = machine
+      }
+    }
+  }
+
+  // Before there were machines, a snapshot was the fleet's setup.
+  fn restore_whole(edit self, saved: [u8]) -> Bool {
+    self = Fleet(bytes.try_decode<Setup>(saved) else return false)
+    true
+  }
 }

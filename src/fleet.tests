@@ -56,3 +56,25 @@ test "only a write that would make machine 1,001, and is otherwise acceptable, i
   _ = fleet.change_machine("m0", :release("a"))
   expect fleet.change_machine("new", :write(b_on)).is_empty()
 }
+
+// ## Snapshots
+
+fn read_back(fleet: Fleet) -> Fleet {
+  var rows = List<List<u8>>(), loaded = Fleet(Setup(RuleSet.empty()))
+  fleet.each_row(row => rows.push(bytes.encode(row)))
+  for row in rows {
+    loaded.restore(bytes.try_decode<Row>(row) else panic("a row is read back"))
+  }
+
+  loaded
+}
+
+test "a snapshot has the fleet's values, and each machine's own" {
+  var fleet = fleet_of(["keeps", "loses"])
+  _ = fleet.change_machine("keeps", :write(a_on))
+  _ = fleet.write(a_off)
+
+  loaded = read_back(fleet)
+  expect loaded.setup.visible_settings() == [a_off] and loaded.machine_names() == ["keeps"]
+  expect loaded.machine_settings("keeps") == fleet.machine_settings("keeps")
+}

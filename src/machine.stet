@@ -2,12 +2,21 @@
 // is worked out from the fleet's when it's needed.
 must only panic explicitly
 
+import bytes { Bytes }
 import ./setup { Refusal, Setup }
 import ./values { Change, MachineSetting, Setting, Value }
 
 pub type Machine { pub readonly own: Map<Text, Value> = Map() }
 
+pub Machine is Bytes
+
 pub fn Machine.new() -> Machine { Machine {} }
+
+// Whether each own value is one that the machine shows.
+pub fn Machine.fits(self, fleet: Setup) -> Bool {
+  setup = fleet.with_own_values(@own)
+  @own.all((name, value) => setup.visible_value(name) == value)
+}
 
 pub fn Machine.visible_settings(self, fleet: Setup) -> List<MachineSetting> {
   settings = fleet.with_own_values(@own).visible_settings()

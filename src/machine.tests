@@ -197,3 +197,15 @@ test "an own value that new rules don't allow is dropped, and its option follows
   expect machine.visible_settings(fleet)
     == [MachineSetting { setting: Setting { name: "n", value: :number(4) }, is_own: false }]
 }
+
+// ## Saved machines
+
+test "an own value doesn't fit if its option is hidden, unknown or of another kind" {
+  (name, value, fits) = each<(Text, Value, Bool)>(
+    ("a", :flag(true), true),
+    ("b", :flag(false), false),
+    ("d", :flag(true), false),
+    ("a", :number(1), false),
+  )
+  expect Machine { own: Map.of_pairs([(name, value)]) }.fits(fleet_with(chain, "")) == fits
+}

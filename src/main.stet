@@ -44,7 +44,7 @@ fn check_nothing_is_dropped(rule_set: RuleSet) {
   dropped = store.dropped_by(rule_set)
   if dropped.is_empty() { return }
 
-  for setting in dropped {
+  for setting in dropped.settings {
     logging.error("new rules would drop", [
       ("option", "{setting.name}"),
       ("value", "{setting.value}"),

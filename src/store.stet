@@ -1,9 +1,10 @@
-// Keeps the Setup in memory and saves it as a log of commands. Commands and queries run one at a
+// Keeps the Fleet in memory and saves it as a log of commands. Commands and queries run one at a
 // time, and nobody is told of a change until it's on disk.
 import bytes { Bytes }
 import error
 import logging
 import server/state_machine
+import ./fleet { Fleet, Lost }
 import ./rules { RuleSet }
 import ./setup { Refusal, Setup }
 import ./values { Setting }
@@ -13,14 +14,11 @@ pub type Command = write(Setting) | change_rules(RuleSet)
 
 pub Command is Bytes
 
-// The values that a command took from options, by resetting or dropping them.
-pub type Lost = List<Setting>
-
 pub type Query = visible_settings | rule_set | dropped_by(RuleSet)
 
 pub type Found = visible_settings(List<Setting>) | rule_set(RuleSet) | dropped(Lost)
 
-pub shared port Store = state_machine.Machine<Setup, Command, Query, Lost, Refusal, Found>
+pub shared port Store = state_machine.Machine<Fleet, Command, Query, Lost, Refusal, Found>
 
 // Loads what was saved in `folder`, and keeps the store open while `serve` runs. Until `use_rules`
 // is called, it has the rules that were saved, and a new store has no options.
@@ -28,8 +26,8 @@ pub fn run(folder: Path, serve: concurrent fn() fails error.Error) {
   state_machine.run(
     Store,
     folder,
-    () => Setup(RuleSet.empty()),
-    execute: (setup, command) => execute(edit setup, command),
+    () => Fleet(Setup(RuleSet.empty())),
+    execute: (fleet, command) => execute(edit fleet, command),
     look_up: look_up,
     serve: serve,
     precheck: precheck,
@@ -46,11 +44,11 @@ pub fn visible_settings() -> List<Setting> {
 
 // Returns the settings that `use_rules` would drop, and changes nothing.
 pub fn dropped_by(rule_set: RuleSet) -> Lost {
-  if has_rules(rule_set) { return [] }
+  if has_rules(rule_set) { return Lost { settings: [] } }
 
-  :dropped(settings) = state_machine.look_up(Store, :dropped_by(rule_set))
+  :dropped(lost) = state_machine.look_up(Store, :dropped_by(rule_set))
     else panic("a query gets its own kind of result")
-  settings
+  lost
 }
 
 // If the rules haven't changed this writes nothing, so the store can start on a full disk.
@@ -62,7 +60,7 @@ pub fn use_rules(rule_set: RuleSet) {
   }
 
   logging.info("rules changed")
-  for setting in lost {
+  for setting in lost.settings {
     logging.warn("value dropped by new rules", [
       ("option", "{setting.name}"),
       ("was", "{setting.value}"),
@@ -74,22 +72,22 @@ fn has_rules(rule_set: RuleSet) -> Bool {
   state_machine.look_up(Store, :rule_set) == :rule_set(rule_set)
 }
 
-fn execute(edit setup: Setup, command: Command) -> Lost {
+fn execute(edit fleet: Fleet, command: Command) -> Lost {
   match command {
-    :write(setting) => setup.write(setting)
-    :change_rules(rule_set) => setup.change_rules(rule_set)
+    :write(setting) => fleet.write(setting)
+    :change_rules(rule_set) => fleet.change_rules(rule_set)
   }
 }
 
 // Keeps refused writes out of the log on disk.
-fn precheck(setup: Setup, command: Command) {
-  if command is :write(setting) and setup.refusal(setting) is some(refusal) { fail refusal }
+fn precheck(fleet: Fleet, command: Command) {
+  if command is :write(setting) and fleet.setup.refusal(setting) is some(refusal) { fail refusal }
 }
 
-fn look_up(setup: Setup, query: Query) -> Found {
+fn look_up(fleet: Fleet, query: Query) -> Found {
   match query {
-    :visible_settings => :visible_settings(setup.visible_settings())
-    :rule_set => :rule_set(setup.rule_set)
-    :dropped_by(rule_set) => :dropped(setup.dropped_by(rule_set))
+    :visible_settings => :visible_settings(fleet.setup.visible_settings())
+    :rule_set => :rule_set(fleet.setup.rule_set)
+    :dropped_by(rule_set) => :dropped(fleet.dropped_by(rule_set))
   }
 }

@@ -74,7 +74,10 @@ fn answer_write(setting: Setting) -> Reply {
   claim before store.write(asked) { asked == setting }
 
   // **Replies.** A console is told just what the store made of its write.
-  claim every store.write(_) returned lost { result == :accepted(lost.map(reset => reset.name)) }
+  claim every store.write(_) returned lost {
+    result == :accepted(lost.settings.map(reset => reset.name))
+  }
+
   claim every store.write(_) failed failure {
     match failure {
       Refusal(refusal) => is_reply_to(result, refusal)
@@ -92,7 +95,7 @@ fn answer_write(setting: Setting) -> Reply {
     }
   }
 
-  for reset in lost {
+  for reset in lost.settings {
     logging.info("option reset", [
       ("option", "{reset.name}"),
       ("was", "{reset.value}"),
@@ -100,7 +103,7 @@ fn answer_write(setting: Setting) -> Reply {
     ])
   }
 
-  :accepted(lost.map(reset => reset.name))
+  :accepted(lost.settings.map(reset => reset.name))
 }
 
 spec fn is_reply_to(reply: Reply, refusal: Refusal) -> Bool {
