@@ -20,14 +20,18 @@ pub fn reply_frame(reply: Reply) -> List<u8> { protocol.frame(protocol.encode_re
 // Sends a request on the named connection, which stays open. If no reply comes, it returns none and
 // hangs up, so that a late reply isn't taken for the next one.
 pub fn ask(console: Str, request: Request) -> Reply? {
-  frame = write_bytes(console, request_frame(request), 5s).bytes()
+  protocol.decode_reply(try ask_bytes(console, protocol.encode_request(request)))
+}
+
+pub fn ask_bytes(console: Str, message: [u8]) -> List<u8>? {
+  frame = write_bytes(console, protocol.frame(message), 5s).bytes()
   size = frame.be32(0) else {
     close(console)
     return none
   }
 
   expect frame.size == protocol.header_size + size
-  protocol.decode_reply(frame[protocol.header_size..])
+  copy frame[protocol.header_size..]
 }
 
 pub fn set(console: Str, name: Str, value: Value) -> Reply? {
@@ -38,4 +42,28 @@ pub fn set(console: Str, name: Str, value: Value) -> Reply? {
 pub fn menu(console: Str) -> Text {
   :settings(settings) = (ask(console, :fetch) else panic("no reply")) else panic("not settings")
   settings.map(setting => "{setting.name}={setting.value}").join(" ")
+}
+
+// ## Machines
+
+pub fn set_on(machine: Str, name: Str, value: Value) -> Reply? {
+  ask("machines", :change_machine(machine, :write(Setting { name, value })))
+}
+
+pub fn release(machine: Str, name: Str) -> Reply? {
+  ask("machines", :change_machine(machine, :release(name)))
+}
+
+// Returns what a machine shows, as `menu` does, with a star after each own value.
+pub fn menu_of(machine: Str) -> Text {
+  reply = ask("machines", :fetch_machine(machine)) else panic("no reply")
+  :machine_settings(settings) = reply else panic("not a machine's settings")
+  settings
+    .map(each => "{each.setting.name}={each.setting.value}" + if each.is_own { "*" } else { "" })
+    .join(" ")
+}
+
+pub fn listed_machines() -> List<Text> {
+  :machines(names) = (ask("machines", :list_machines) else panic("no reply")) else panic("no list")
+  names
 }

@@ -8,7 +8,8 @@ import server/scenarios {
   run_command, send_sigterm, set_disk_fault, start, start_build, wait, write_bytes, write_file,
 }
 import ./consoles {
-  ask, dropping_start, flags, lab_rules, menu, plain_start, reply_frame, request_frame, set,
+  ask, ask_bytes, dropping_start, flags, lab_rules, listed_machines, menu, menu_of, plain_start,
+  release, reply_frame, request_frame, set, set_on,
 }
 import ./model { Model }
 import ./protocol { Reply, Request }
@@ -537,8 +538,7 @@ const narrowed_rules = lab_rules.replace("[0, 60]", "[0, 30]")
 
 // Runs a scene whose store showed the six under lab.json, and was then stopped or killed.
 fn with_the_six(scene: fn()) {
-  with_server(() => {
-    for setting in the_six[..5] { expect ask("ann", :write(setting)) == :accepted([]) }
+  with_fleet(() => {
     if each(true, false) { kill() } else { send_sigterm() }
     scene()
   })
@@ -667,6 +667,113 @@ test "whatever fails during a start without the flag, no setting is dropped" {
     power_loss()
     write_file("rules.json", lab_rules)
     expect_started(plain_start, [], the_six)
+  })
+}
+
+// ## Machines
+
+const menu_of_six = "network_boot=true boot_delay=45 boot_countdown=true secure_chip=true"
+  + " encryption=aes256 network_unlock=false"
+
+// Runs a scene whose store is running, and shows the six for the fleet.
+fn with_fleet(scene: fn()) {
+  with_server(() => {
+    for setting in the_six[..5] { expect ask("ann", :write(setting)) == :accepted([]) }
+    scene()
+  })
+}
+
+test "a write and a release on one machine change no other, nor the fleet" {
+  with_fleet(() => {
+    expect menu_of("pc1") == menu_of_six
+    expect ask_bytes("ann", [0x06]) == [0x84, 0]
+
+    since = checkpoint()
+    expect ask_bytes("ann", concat([[0x04, 3], "pc1", [0x0a], "boot_delay", [2, 0x10]]))
+      == concat([[0x82, 1, 0x0e], "boot_countdown"])
+    expect menu_of("pc1")
+      == "network_boot=true boot_delay=8* secure_chip=true encryption=aes256 network_unlock=false"
+    expect menu("ann") == menu_of_six and menu_of("pc2") == menu_of_six
+    expect ask_bytes("ann", [0x06]) == concat([[0x84, 1, 3], "pc1"])
+    expect since.was_logged(
+      `reset option="boot_countdown" was="true" after_write_of="boot_delay" machine="pc1"`
+    )
+
+    expect set_on("pc1", "boot_countdown", :flag(true)) == :hidden
+    expect release("pc1", "boot_countdown") == :hidden
+    refusal = `refused option="boot_countdown" reason=hidden depends_on="boot_delay" machine="pc1"`
+    expect since.log_lines().count(line => line.contains(refusal)) == 2
+
+    expect ask_bytes("ann", concat([[0x05, 3], "pc1", [0x0a], "boot_delay"])) == [0x82, 0]
+    expect menu_of("pc1") == menu_of_six and listed_machines().is_empty()
+  })
+}
+
+test "a bad machine name is refused before any other reason, and the connection stays open" {
+  with_fleet(() => {
+    machine = each<Text>("", "pc 1", "m".repeat(101))
+    since = checkpoint()
+    expect ask("machines", :fetch_machine(machine)) == :invalid_machine
+    set_disk_fault(:full, optional: true)  // These shouldn't reach the disk.
+    for option in ["boot_delay", "nope"] {
+      expect set_on(machine, option, :number(8)) == :invalid_machine
+      expect release(machine, option) == :invalid_machine
+    }
+
+    expect since.log_lines().count(line => line.contains("invalid_machine machine=\"{machine}\""))
+      == 5
+    expect menu_of("m".repeat(100)) == menu_of_six
+  })
+}
+
+test "a refused change, or a release of a followed option, doesn't list its machine" {
+  with_fleet(() => {
+    since = checkpoint()
+    expect set_on("pc1", "nope", :flag(true)) == :unknown_option
+    expect release("pc1", "nope") == :unknown_option
+    expect set_on("pc1", "boot_delay", :number(61)) == :invalid_value
+    expect since.was_logged(`reason=invalid_value value="61" machine="pc1"`)
+    expect count_writes_containing("pc1") == 0
+
+    expect release("pc1", "boot_delay") == :accepted([])
+    expect listed_machines().is_empty()
+    expect ask_bytes("ann", [0x06, 0]) == [0xff]
+  })
+}
+
+test "at most 1,000 machines have own values" {
+  with_fleet(() => {
+    for i in 0..1000 {
+      expect set_on("m{i}", "boot_delay", :number(20)) == :accepted([])
+    }
+
+    names = listed_machines()
+    expect names.size == 1000 and names[..4].join(" ") == "m0 m1 m10 m100"
+
+    since = checkpoint()
+    expect set_on("pc1", "boot_delay", :number(20)) == :too_many_machines
+    expect since.was_logged(`refused option="boot_delay" reason=too_many_machines machine="pc1"`)
+    expect set_on("pc1", "boot_delay", :number(61)) == :invalid_value
+    expect menu_of("pc1") == menu_of_six
+    expect set_on("m7", "boot_delay", :number(21)) == :accepted([])
+    expect release("m0", "boot_delay") == :accepted([])
+    expect set_on("pc1", "boot_delay", :number(20)) == :accepted([])
+
+    expect set("ann", "network_boot", :flag(false)) == :accepted(["boot_delay", "boot_countdown"])
+    expect listed_machines().is_empty()
+  })
+}
+
+test "a machine's write is put off on a full disk, and is unconfirmed if its sync fails" {
+  with_fleet(() => {
+    if each(true, false) {
+      set_disk_fault(:full)
+      expect set_on("pc1", "boot_delay", :number(8)) == :try_later
+      expect menu_of("pc1") == menu_of_six
+    } else {
+      set_disk_fault(:error)
+      expect set_on("pc1", "boot_delay", :number(8)) == :unconfirmed
+    }
   })
 }
 

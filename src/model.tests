@@ -12,6 +12,7 @@ pub fn Model.answer(edit self, request: Request) -> Reply {
   match request {
     :fetch => :settings(@shown())
     :write(setting) => @write(setting)
+    else => panic("the model has no machines yet")
   }
 }
 

@@ -6,16 +6,25 @@ must only panic explicitly
 
 import cursor { Cursor }
 import leb128
-import ./values { Setting, Value }
+import ./values { Change, MachineSetting, Setting, Value }
 
-pub type Request = fetch | write(Setting)
+// A machine's name is any text here, since a bad one is refused and doesn't end the connection.
+pub type Request =
+  | fetch
+  | write(Setting)
+  | fetch_machine(machine: Text)
+  | change_machine(machine: Text, change: Change)
+  | list_machines
 
 pub type Reply =
   | settings(List<Setting>)
   | accepted(reset: List<Text>)
+  | machine_settings(List<MachineSetting>)
+  | machines(List<Text>)
   | hidden
   | unknown_option
   | invalid_value
+  | invalid_machine
   | too_many_machines
   | try_later    // The store couldn't do it just now, and nothing has changed.
   | unconfirmed  // The write may or may not have been saved.
@@ -56,6 +65,24 @@ pub fn encode_request(request: Request) -> List<u8> {
       put_setting(edit out, setting)
       out
     }
+    :fetch_machine(machine) => {
+      var out: List<u8> = [0x03]
+      put_text(edit out, machine)
+      out
+    }
+    :change_machine(machine, :write(setting)) => {
+      var out: List<u8> = [0x04]
+      put_text(edit out, machine)
+      put_setting(edit out, setting)
+      out
+    }
+    :change_machine(machine, :release(option)) => {
+      var out: List<u8> = [0x05]
+      put_text(edit out, machine)
+      put_text(edit out, option)
+      out
+    }
+    :list_machines => [0x06]
   }
 }
 
@@ -64,6 +91,10 @@ pub fn decode_request(message: [u8]) -> Request fails cursor.Error | Malformed {
   request: Request = match input.u8() {
     0x01 => :fetch
     0x02 => :write(read_setting(edit input))
+    0x03 => :fetch_machine(read_text(edit input))
+    0x04 => :change_machine(read_text(edit input), :write(read_setting(edit input)))
+    0x05 => :change_machine(read_text(edit input), :release(read_text(edit input)))
+    0x06 => :list_machines
     else => fail Malformed {}
   }
 
@@ -85,9 +116,20 @@ pub fn encode_reply(reply: Reply) -> List<u8> {
       put_texts(edit out, reset)
       out
     }
+    :machine_settings(settings) => {
+      var out: List<u8> = [0x83]
+      put_machine_settings(edit out, settings)
+      out
+    }
+    :machines(names) => {
+      var out: List<u8> = [0x84]
+      put_texts(edit out, names)
+      out
+    }
     :hidden => [0xe0]
     :unknown_option => [0xe1]
     :invalid_value => [0xe2]
+    :invalid_machine => [0xe3]
     :too_many_machines => [0xe4]
     :try_later => [0xf0]
     :unconfirmed => [0xf1]
@@ -100,9 +142,12 @@ pub fn decode_reply(message: [u8]) -> Reply fails cursor.Error | Malformed {
   reply: Reply = match input.u8() {
     0x81 => :settings(read_settings(edit input))
     0x82 => :accepted(read_texts(edit input))
+    0x83 => :machine_settings(read_machine_settings(edit input))
+    0x84 => :machines(read_texts(edit input))
     0xe0 => :hidden
     0xe1 => :unknown_option
     0xe2 => :invalid_value
+    0xe3 => :invalid_machine
     0xe4 => :too_many_machines
     0xf0 => :try_later
     0xf1 => :unconfirmed
@@ -277,6 +322,77 @@ fn read_settings(edit input: Cursor) -> List<Setting> {
     }
 
     found.push(read_setting(edit input))
+  }
+
+  found
+}
+
+// ## A machine's settings
+
+spec fn machine_setting_bytes(each: MachineSetting) -> List<u8> {
+  setting_bytes(each.setting) + if each.is_own { [1] } else { [0] }
+}
+
+fn put_machine_setting(edit out: List<u8>, each: MachineSetting) {
+  claim out == old out + machine_setting_bytes(each)
+
+  put_setting(edit out, each.setting)
+  out.push(if each.is_own { 1 } else { 0 })
+}
+
+fn read_machine_setting(edit input: Cursor) -> MachineSetting {
+  claim every each: MachineSetting {
+    if (old input.rest).starts_with(machine_setting_bytes(each)) {
+      succeeds and result == each and old input.rest == machine_setting_bytes(each) + input.rest
+    }
+  }
+
+  setting = read_setting(edit input)
+  match input.u8() {
+    0 => MachineSetting { setting, is_own: false }
+    1 => MachineSetting { setting, is_own: true }
+    else => fail Malformed {}
+  }
+}
+
+spec fn machine_settings_bytes(settings: [MachineSetting]) -> List<u8> {
+  leb128.encoding(settings.size) + settings.flat_map(machine_setting_bytes)
+}
+
+fn put_machine_settings(edit out: List<u8>, settings: [MachineSetting]) {
+  claim out == old out + machine_settings_bytes(settings)
+
+  leb128.put(edit out, u64(settings.size))
+  for i, setting in settings {
+    invariant out
+      == old out + leb128.encoding(settings.size) + settings[..i].flat_map(machine_setting_bytes)
+
+    put_machine_setting(edit out, setting)
+  }
+}
+
+fn read_machine_settings(edit input: Cursor) -> List<MachineSetting> {
+  claim every settings: List<MachineSetting> {
+    if (old input.rest).starts_with(machine_settings_bytes(settings)) {
+      succeeds
+        and result == settings
+        and old input.rest == machine_settings_bytes(settings) + input.rest
+    }
+  }
+
+  count = input.varint_size()
+  var found = List<MachineSetting>()
+  for i in 0..count {
+    invariant every settings: List<MachineSetting> {
+      if (old input.rest).starts_with(machine_settings_bytes(settings)) {
+        count == settings.size
+          and found == settings[..i]
+          and old input.rest
+            == leb128.encoding(count) + settings[..i].flat_map(machine_setting_bytes) + input.rest
+      }
+    }
+
+    found.push(read_machine_setting(edit input))
   }
 
   found

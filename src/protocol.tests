@@ -27,12 +27,34 @@ test "a write, worked by hand" {
   expect decode_request([0x02, 2, 'o', 'n', 2, 60]) == request
 }
 
+test "each request for a machine, worked by hand" {
+  write = Change.write(Setting { name: "on", value: :number(8) })
+  (request, message) = each<(Request, List<u8>)>(
+    (:fetch_machine("pc"), [0x03, 2, 'p', 'c']),
+    (:change_machine("pc", write), [0x04, 2, 'p', 'c', 2, 'o', 'n', 2, 16]),
+    (:change_machine("pc", :release("on")), [0x05, 2, 'p', 'c', 2, 'o', 'n']),
+    (:list_machines, [0x06]),
+  )
+  expect encode_request(request) == message
+}
+
+test "a machine's settings, worked by hand" {
+  settings: List<MachineSetting> = [
+    MachineSetting { setting: Setting { name: "a", value: :flag(false) }, is_own: true },
+    MachineSetting { setting: Setting { name: "b", value: :number(1) }, is_own: false },
+  ]
+  expect encode_reply(:machine_settings(settings)) == [0x83, 2, 1, 'a', 0, 1, 1, 'b', 2, 2, 0]
+  expect decode_reply([0x83, 1, 1, 'a', 0, 2]) fails Malformed {}
+}
+
 test "each reply has the tag that README.md gives it" {
   (reply, message) = each<(Reply, List<u8>)>(
     (:accepted(["a", "bc"]), [0x82, 2, 1, 'a', 2, 'b', 'c']),
+    (:machines(["a", "bc"]), [0x84, 2, 1, 'a', 2, 'b', 'c']),
     (:hidden, [0xe0]),
     (:unknown_option, [0xe1]),
     (:invalid_value, [0xe2]),
+    (:invalid_machine, [0xe3]),
     (:too_many_machines, [0xe4]),
     (:try_later, [0xf0]),
     (:unconfirmed, [0xf1]),

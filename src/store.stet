@@ -7,16 +7,26 @@ import server/state_machine
 import ./fleet { Fleet, Lost }
 import ./rules { RuleSet }
 import ./setup { Refusal, Setup }
-import ./values { Setting }
+import ./values { Change, MachineSetting, Name, Setting }
 
 // A change of rules is logged too, so a restart replays each write under the rules of its time.
-pub type Command = write(Setting) | change_rules(RuleSet)
+pub type Command = write(Setting) | change_machine(Name, Change) | change_rules(RuleSet)
 
 pub Command is Bytes
 
-pub type Query = visible_settings | rule_set | dropped_by(RuleSet)
+pub type Query =
+  | visible_settings
+  | machine_settings(Name)
+  | machine_names
+  | rule_set
+  | dropped_by(RuleSet)
 
-pub type Found = visible_settings(List<Setting>) | rule_set(RuleSet) | dropped(Lost)
+pub type Found =
+  | visible_settings(List<Setting>)
+  | machine_settings(List<MachineSetting>)
+  | machine_names(List<Name>)
+  | rule_set(RuleSet)
+  | dropped(Lost)
 
 pub shared port Store = state_machine.Machine<Fleet, Command, Query, Lost, Refusal, Found>
 
@@ -40,6 +50,22 @@ pub fn visible_settings() -> List<Setting> {
   :visible_settings(settings) = state_machine.look_up(Store, :visible_settings)
     else panic("a query gets its own kind of result")
   settings
+}
+
+pub fn change_machine(machine: Name, change: Change) -> Lost {
+  state_machine.execute(Store, :change_machine(machine, change))
+}
+
+pub fn machine_settings(machine: Name) -> List<MachineSetting> {
+  :machine_settings(settings) = state_machine.look_up(Store, :machine_settings(machine))
+    else panic("a query gets its own kind of result")
+  settings
+}
+
+pub fn machine_names() -> List<Name> {
+  :machine_names(names) =
+    state_machine.look_up(Store, :machine_names) else panic("a query gets its own kind of result")
+  names
 }
 
 // Returns the settings that `use_rules` would drop, and changes nothing.
@@ -68,6 +94,14 @@ pub fn use_rules(rule_set: RuleSet) {
   }
 }
 
+// Adds a machine's name to a log line's fields, unless the line is about the fleet.
+pub fn log_fields(
+  machine: Str?,
+  take fields: List<(LogLine, LogLine)>,
+) -> List<(LogLine, LogLine)> {
+  if machine is some(name) { fields + [("machine", "{name}")] } else { fields }
+}
+
 fn has_rules(rule_set: RuleSet) -> Bool {
   state_machine.look_up(Store, :rule_set) == :rule_set(rule_set)
 }
@@ -75,18 +109,27 @@ fn has_rules(rule_set: RuleSet) -> Bool {
 fn execute(edit fleet: Fleet, command: Command) -> Lost {
   match command {
     :write(setting) => fleet.write(setting)
+    :change_machine(machine, change) => fleet.change_machine(machine, change)
     :change_rules(rule_set) => fleet.change_rules(rule_set)
   }
 }
 
 // Keeps refused writes out of the log on disk.
 fn precheck(fleet: Fleet, command: Command) {
-  if command is :write(setting) and fleet.setup.refusal(setting) is some(refusal) { fail refusal }
+  refusal = match command {
+    :write(setting) => fleet.setup.refusal(setting)
+    :change_machine(machine, change) => fleet.machine_refusal(machine, change)
+    :change_rules(_) => none
+  }
+
+  if refusal is some(reason) { fail reason }
 }
 
 fn look_up(fleet: Fleet, query: Query) -> Found {
   match query {
     :visible_settings => :visible_settings(fleet.setup.visible_settings())
+    :machine_settings(machine) => :machine_settings(fleet.machine_settings(machine))
+    :machine_names => :machine_names(fleet.machine_names())
     :rule_set => :rule_set(fleet.setup.rule_set)
     :dropped_by(rule_set) => :dropped(fleet.dropped_by(rule_set))
   }

@@ -4,10 +4,11 @@ import logging
 import net
 import tasks
 import server/listener
+import ./fleet { Lost }
 import ./protocol { Reply, Request }
 import ./setup { Refusal }
 import ./store
-import ./values { Setting }
+import ./values { Change, Name, Setting }
 
 const max_request_size = 1024
 
@@ -53,31 +54,61 @@ fn answer(request: Request) -> Reply {
   match request {
     :fetch => answer_fetch()
     :write(setting) => answer_write(setting)
+    :fetch_machine(machine) => {
+      name = Name.of(machine) else return refuse_name("fetch refused", machine)
+      answer_machine_fetch(name)
+    }
+    :change_machine(machine, change) => {
+      name = Name.of(machine) else return refuse_name("write refused", machine, change.option())
+      answer_machine_change(name, change)
+    }
+    :list_machines => answer_list()
   }
 }
+
+// ## Fetches
 
 fn answer_fetch() -> Reply {
   claim store.visible_settings.calls.size == 1
   claim every store.visible_settings() returned settings { result == :settings(settings) }
   claim if store.visible_settings failed { result is :try_later }
 
-  settings = store.visible_settings() catch failure {
-    logging.error("fetch failed", [("error", "{failure}")])
-    return :try_later
-  }
-
+  settings = store.visible_settings() catch failure { return put_off_fetch(failure) }
   :settings(settings)
 }
+
+fn answer_machine_fetch(machine: Name) -> Reply {
+  claim store.machine_settings.calls.size == 1
+  claim before store.machine_settings(asked) { asked == machine }
+  claim every store.machine_settings(_) returned settings { result == :machine_settings(settings) }
+  claim if store.machine_settings failed { result is :try_later }
+
+  settings = store.machine_settings(machine) catch failure { return put_off_fetch(failure) }
+  :machine_settings(settings)
+}
+
+fn answer_list() -> Reply {
+  claim store.machine_names.calls.size == 1
+  claim every store.machine_names() returned names { result == :machines(names) }
+  claim if store.machine_names failed { result is :try_later }
+
+  names = store.machine_names() catch failure { return put_off_fetch(failure) }
+  :machines(names)
+}
+
+fn put_off_fetch(failure: error.Error) -> Reply {
+  logging.error("fetch failed", [("error", "{failure}")])
+  :try_later
+}
+
+// ## Writes and releases
 
 fn answer_write(setting: Setting) -> Reply {
   claim store.write.calls.size == 1
   claim before store.write(asked) { asked == setting }
 
   // **Replies.** A console is told just what the store made of its write.
-  claim every store.write(_) returned lost {
-    result == :accepted(lost.settings.map(reset => reset.name))
-  }
-
+  claim every store.write(_) returned lost { is_acceptance(result, lost) }
   claim every store.write(_) failed failure {
     match failure {
       Refusal(refusal) => is_reply_to(result, refusal)
@@ -87,23 +118,37 @@ fn answer_write(setting: Setting) -> Reply {
 
   lost = store.write(setting) catch failure {
     match failure {
-      Refusal(refusal) => return refuse(setting, refusal)
-      error.Error(cause) => {
-        logging.error("write failed", [("option", "{setting.name}"), ("error", "{cause}")])
-        return if cause.had_no_effect() { :try_later } else { :unconfirmed }
-      }
+      Refusal(refusal) => return refuse(none, :write(setting), refusal)
+      error.Error(cause) => return report_failure(none, setting.name, cause)
     }
   }
 
-  for reset in lost.settings {
-    logging.info("option reset", [
-      ("option", "{reset.name}"),
-      ("was", "{reset.value}"),
-      ("after_write_of", "{setting.name}"),
-    ])
+  accept(none, setting.name, lost)
+}
+
+fn answer_machine_change(machine: Name, change: Change) -> Reply {
+  claim store.change_machine.calls.size == 1
+  claim before store.change_machine(name, asked) { name == machine and asked == change }
+  claim every store.change_machine(_, _) returned lost { is_acceptance(result, lost) }
+  claim every store.change_machine(_, _) failed failure {
+    match failure {
+      Refusal(refusal) => is_reply_to(result, refusal)
+      error.Error(cause) => result == if cause.had_no_effect() { :try_later } else { :unconfirmed }
+    }
   }
 
-  :accepted(lost.settings.map(reset => reset.name))
+  lost = store.change_machine(machine, change) catch failure {
+    match failure {
+      Refusal(refusal) => return refuse(machine, change, refusal)
+      error.Error(cause) => return report_failure(machine, change.option(), cause)
+    }
+  }
+
+  accept(machine, change.option(), lost)
+}
+
+spec fn is_acceptance(reply: Reply, lost: Lost) -> Bool {
+  reply is :accepted(names) and names == lost.settings.map(reset => reset.name)
 }
 
 spec fn is_reply_to(reply: Reply, refusal: Refusal) -> Bool {
@@ -115,9 +160,22 @@ spec fn is_reply_to(reply: Reply, refusal: Refusal) -> Bool {
   }
 }
 
-// Logs a refused write, and returns its reply.
-fn refuse(setting: Setting, refusal: Refusal) -> Reply {
-  var fields: List<(LogLine, LogLine)> = [("option", "{setting.name}")]
+// These log what became of a change, and return its reply. `machine` is none for the fleet.
+
+fn accept(machine: Str?, option: Str, lost: Lost) -> Reply {
+  for reset in lost.settings {
+    logging.info("option reset", store.log_fields(machine, [
+      ("option", "{reset.name}"),
+      ("was", "{reset.value}"),
+      ("after_write_of", "{option}"),
+    ]))
+  }
+
+  :accepted(lost.settings.map(reset => reset.name))
+}
+
+fn refuse(machine: Str?, change: Change, refusal: Refusal) -> Reply {
+  var fields: List<(LogLine, LogLine)> = [("option", "{change.option()}")]
   reply: Reply = match refusal {
     :unknown_option => {
       fields.push(("reason", "unknown_option"))
@@ -128,7 +186,8 @@ fn refuse(setting: Setting, refusal: Refusal) -> Reply {
       :hidden
     }
     :invalid_value => {
-      fields.append([("reason", "invalid_value"), ("value", "{setting.value}")])
+      fields.push(("reason", "invalid_value"))
+      if change is :write(setting) { fields.push(("value", "{setting.value}")) }
       :invalid_value
     }
     :too_many_machines => {
@@ -137,8 +196,24 @@ fn refuse(setting: Setting, refusal: Refusal) -> Reply {
     }
   }
 
-  logging.warn("write refused", fields)
+  logging.warn("write refused", store.log_fields(machine, fields))
   reply
+}
+
+fn refuse_name(message: LogLine, machine: Str, option: Str? = none) -> Reply {
+  var fields: List<(LogLine, LogLine)> = []
+  if option is some(name) { fields.push(("option", "{name}")) }
+  fields.push(("reason", "invalid_machine"))
+  logging.warn(message, store.log_fields(machine, fields))
+  :invalid_machine
+}
+
+fn report_failure(machine: Str?, option: Str, cause: error.Error) -> Reply {
+  logging.error("write failed", store.log_fields(machine, [
+    ("option", "{option}"),
+    ("error", "{cause}"),
+  ]))
+  if cause.had_no_effect() { :try_later } else { :unconfirmed }
 }
 
 // The listener calls this whenever a connection ends, unless handle_connection returned normally.
