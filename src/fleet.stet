@@ -23,6 +23,14 @@ pub data MachineLoss { machine: Name, settings: List<Setting> }
 
 pub fn Lost.is_empty(self) -> Bool { @settings.is_empty() and @on_machines.is_empty() }
 
+// Visits each setting in order, with the machine that it reached, if any.
+pub fn Lost.each(self, visit: fn(Str?, Setting)) {
+  for setting in @settings { visit(none, setting) }
+  for loss in @on_machines {
+    for setting in loss.settings { visit(loss.machine, setting) }
+  }
+}
+
 pub fn Fleet.new(take setup: Setup) -> Fleet { Fleet { setup, machines: Map() } }
 
 // ## One machine

@@ -44,12 +44,12 @@ fn check_nothing_is_dropped(rule_set: RuleSet) {
   dropped = store.dropped_by(rule_set)
   if dropped.is_empty() { return }
 
-  for setting in dropped.settings {
-    logging.error("new rules would drop", [
+  dropped.each((machine, setting) => {
+    logging.error("new rules would drop", store.log_fields(machine, [
       ("option", "{setting.name}"),
       ("value", "{setting.value}"),
-    ])
-  }
+    ]))
+  })
 
   fail config.exit_error(2, "nothing was changed. --drop-values would allow this start")
 }

@@ -86,12 +86,12 @@ pub fn use_rules(rule_set: RuleSet) {
   }
 
   logging.info("rules changed")
-  for setting in lost.settings {
-    logging.warn("value dropped by new rules", [
+  lost.each((machine, setting) => {
+    logging.warn("value dropped by new rules", log_fields(machine, [
       ("option", "{setting.name}"),
       ("was", "{setting.value}"),
-    ])
-  }
+    ]))
+  })
 }
 
 // Adds a machine's name to a log line's fields, unless the line is about the fleet.

@@ -163,13 +163,13 @@ spec fn is_reply_to(reply: Reply, refusal: Refusal) -> Bool {
 // These log what became of a change, and return its reply. `machine` is none for the fleet.
 
 fn accept(machine: Str?, option: Str, lost: Lost) -> Reply {
-  for reset in lost.settings {
-    logging.info("option reset", store.log_fields(machine, [
+  lost.each((reached, reset) => {
+    logging.info("option reset", store.log_fields(reached else machine, [
       ("option", "{reset.name}"),
       ("was", "{reset.value}"),
       ("after_write_of", "{option}"),
     ]))
-  }
+  })
 
   :accepted(lost.settings.map(reset => reset.name))
 }
