@@ -1,3 +1,7 @@
+import random
+import ./model { Model }
+import ./protocol { Request }
+import ./random_rules { machine_names, random_change, random_rules }
 import ./rules { Option }
 
 // b is visible when a is on.
@@ -77,4 +81,49 @@ test "a snapshot has the fleet's values, and each machine's own" {
   loaded = read_back(fleet)
   expect loaded.setup.visible_settings() == [a_off] and loaded.machine_names() == ["keeps"]
   expect loaded.machine_settings("keeps") == fleet.machine_settings("keeps")
+}
+
+// ## Against the model
+
+fn expect_same(fleet: Fleet, plain: Model) {
+  expect fleet.setup.visible_settings() == plain.shown()
+  expect fleet.machine_names() == plain.machines()
+  for name in machine_names { expect fleet.machine_settings(name) == plain.shown_on(name) }
+}
+
+fn Fleet.apply(edit self, request: Request) -> Lost {
+  match request {
+    :write(setting) => @write(setting)
+    :change_machine(name, change) => @change_machine(Name(name), change)
+    else => panic("not a change")
+  }
+}
+
+test "random changes, new rules and snapshots agree with the model on every machine" (seed: u64) {
+  var rng = random.new(seed), plain = Model { options: random_rules(edit rng) }
+  var fleet = Fleet(Setup(RuleSet(plain.options)))
+  for _ in 0..4 {
+    for _ in 0..60 {
+      request = random_change(edit rng, plain.options)
+      (reply, lost) = plain.answer_and_log(request)
+      match reply {
+        :accepted(_) => expect fleet.apply(request) == lost
+        :hidden => expect fleet.apply(request) fails :hidden(_)
+        :unknown_option => expect fleet.apply(request) fails :unknown_option
+        :invalid_value => expect fleet.apply(request) fails :invalid_value
+        else => panic("not a reply to a change")
+      }
+
+      expect_same(fleet, plain)
+    }
+
+    fleet = read_back(fleet)
+    expect_same(fleet, plain)
+
+    new_options = random_rules(edit rng, plain.options)
+    dropped = plain.change_rules(new_options)
+    expect fleet.dropped_by(RuleSet(new_options)) == dropped
+    expect fleet.change_rules(RuleSet(new_options)) == dropped
+    expect_same(fleet, plain)
+  }
 }

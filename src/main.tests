@@ -11,9 +11,10 @@ import ./consoles {
   ask, ask_bytes, dropping_start, flags, lab_rules, listed_machines, menu, menu_of, plain_start,
   release, reply_frame, request_frame, set, set_on,
 }
+import ./fleet { MachineLoss }
 import ./model { Model }
 import ./protocol { Reply, Request }
-import ./random_rules { random_rules, random_setting }
+import ./random_rules { machine_names, random_change, random_rules, random_setting }
 import ./rules { Option }
 import ./values { Setting, Value }
 
@@ -395,28 +396,63 @@ fn stop_somehow(edit rng: random.Rng) {
   }
 }
 
-// Expects that the log has one line of this event for each of these values, and no others.
-fn expect_logged(since: scenarios.Checkpoint, event: Str, lost: [Setting]) {
-  lines = since.log_lines().filter(line => line.contains(event))
-  expect lines.size == lost.size
-  for i, setting in lost {
-    expect lines[i].contains("{event} option=\"{setting.name}\" was=\"{setting.value}\"")
+// Returns the rest of each log line that has this event.
+fn logged(since: scenarios.Checkpoint, event: Str) -> List<Text> {
+  since.log_lines().filter_map(line => line.cut_text("{event} ").1.map(rest => Text(rest)))
+}
+
+// Returns how the log gives each of these settings, with its value under this label.
+fn log_texts(settings: [Setting], label: Str, rest: Str) -> List<Text> {
+  settings.map(setting => "option=\"{setting.name}\" {label}=\"{setting.value}\"{rest}")
+}
+
+fn loss_texts(losses: [MachineLoss], label: Str, rest: Str = "") -> List<Text> {
+  losses.flat_map(loss => log_texts(loss.settings, label, "{rest} machine=\"{loss.machine}\""))
+}
+
+// Expects that the log has one line for each of these dropped values, and no others.
+fn expect_dropped(since: scenarios.Checkpoint, lost: [Setting], on_machines: [MachineLoss] = []) {
+  expect logged(since, "value dropped by new rules")
+    == log_texts(lost, "was", "") + loss_texts(on_machines, "was")
+}
+
+// Makes a write or a release, and expects the model's reply and log.
+fn expect_change(console: Str, edit plain: Model, request: Request) {
+  since = checkpoint()
+  (reply, lost) = plain.answer_and_log(request)
+  expect ask(console, request) == reply
+  expect since.was_logged("write refused") == (reply is not :accepted(_))
+
+  cause = match request {
+    :write(setting) => " after_write_of=\"{setting.name}\""
+    :change_machine(machine, change) =>
+      " after_write_of=\"{change.option()}\" machine=\"{machine}\""
+    else => panic("not a change")
   }
+
+  expect logged(since, "option reset")
+    == log_texts(lost.settings, "was", cause) + loss_texts(lost.on_machines, "was", cause)
+}
+
+const every_fetch: List<Request> =
+  [Request.fetch, Request.list_machines] + machine_names.map(name => Request.fetch_machine(name))
+
+fn expect_shown(console: Str, edit plain: Model) {
+  for request in every_fetch { expect ask(console, request) == plain.answer(request) }
 }
 
 // Starts without --drop-values, and expects a refusal that lists just these settings.
-fn expect_refused(dropped: [Setting]) {
+fn expect_refused(dropped: [Setting], on_machines: [MachineLoss] = []) {
   since = checkpoint()
   start(plain_start)
   expect since.exit_codes() == [2] and since.output().is_empty()
 
-  lines = since.log_lines().filter(line => line.contains("drop"))
-  expect lines.size == dropped.size + 1
-  for i, setting in dropped {
-    expect lines[i].ends_with("would drop option=\"{setting.name}\" value=\"{setting.value}\"")
-  }
+  listed = log_texts(dropped, "value", "") + loss_texts(on_machines, "value")
+  expect logged(since, "would drop") == listed
 
-  expect lines[dropped.size].contains("--drop-values would allow this start")
+  lines = since.log_lines().filter(line => line.contains("drop"))
+  expect lines.size == listed.size + 1
+  expect lines[listed.size].contains("--drop-values would allow this start")
 }
 
 test "the server's replies and log agree with the model across restarts and new rules" (seed: u64) {
@@ -424,17 +460,8 @@ test "the server's replies and log agree with the model across restarts and new 
   first_rules = rules_file(plain.options)
   scenarios.run(main, settings: flags, files: [("rules.json", first_rules)], () => {
     for round in 0..4 {
-      console = "console-{round}"
-      for _ in 0..12 {
-        before = plain.shown()
-        since = checkpoint()
-        request = Request.write(random_setting(edit rng, plain.options))
-        reply = plain.answer(request)
-        expect ask(console, request) == reply
-
-        reset = if reply is :accepted(names) { names } else { [] }
-        expect_logged(since, "option reset", before.filter(each => reset.has(each.name)))
-        expect since.was_logged("write refused") == (reply is not :accepted(_))
+      for _ in 0..24 {
+        expect_change("console-{round}", edit plain, random_change(edit rng, plain.options))
       }
 
       stop_somehow(edit rng)
@@ -446,12 +473,12 @@ test "the server's replies and log agree with the model across restarts and new 
 
       write_file("rules.json", rules_file(options))
       dropped = plain.change_rules(options)
-      if not dropped.is_empty() { expect_refused(dropped) }
+      if not dropped.is_empty() { expect_refused(dropped.settings, dropped.on_machines) }
 
       since = checkpoint()
       start(if dropped.is_empty() and rng.below(2) == 0 { plain_start } else { dropping_start })
-      expect_logged(since, "value dropped by new rules", dropped)
-      expect ask("after-{round}", :fetch) == plain.answer(:fetch)
+      expect_dropped(since, dropped.settings, dropped.on_machines)
+      expect_shown("after-{round}", edit plain)
     }
   })
 }
@@ -494,7 +521,8 @@ test "after a failed start, the old build and rules have every value that they h
   var rng = random.new(seed), plain = Model { options: json.decode<List<Option>>(lab_rules) }
   with_server(() => {
     for obstacle in Obstacle.all {
-      for request in first_writes + [Request.write(random_setting(edit rng, plain.options))] {
+      fleet_write = Request.write(random_setting(edit rng, plain.options))
+      for request in first_writes + [fleet_write, random_change(edit rng, plain.options)] {
         expect ask("before-{obstacle}", request) == plain.answer(request)
       }
 
@@ -502,7 +530,7 @@ test "after a failed start, the old build and rules have every value that they h
       since = checkpoint()
       start_build(0, plain_start)
       expect not since.was_logged("another build stopped")
-      expect ask("after-{obstacle}", :fetch) == plain.answer(:fetch)
+      expect_shown("after-{obstacle}", edit plain)
     }
   })
 }
@@ -555,7 +583,7 @@ fn edited_rules(change: fn(edit List<Option>)) -> Text {
 fn expect_started(arguments: [Text], dropped: [Setting], shown: [Setting]) {
   since = checkpoint()
   start(arguments)
-  expect_logged(since, "value dropped by new rules", dropped)
+  expect_dropped(since, dropped)
   expect ask("after", :fetch) == :settings(shown)
   close("after")
 }
@@ -775,11 +803,6 @@ test "a machine's write is put off on a full disk, and is unconfirmed if its syn
       expect set_on("pc1", "boot_delay", :number(8)) == :unconfirmed
     }
   })
-}
-
-// Returns the rest of each log line that has this event.
-fn logged(since: scenarios.Checkpoint, event: Str) -> List<Text> {
-  since.log_lines().filter_map(line => line.cut_text("{event} ").1.map(rest => Text(rest)))
 }
 
 test "a fleet write reaches the machines that follow it, and logs the own values that it costs" {

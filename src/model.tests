@@ -1,39 +1,72 @@
-// A slow, plain store, written from the words of SPEC.md and NOTES.md. It shares the real one's
-// types and none of its code, and it only uses a dependency order to list options.
+// A slow, plain store, written from the words of SPEC.md, README.md and NOTES.md. It shares the
+// real one's types and none of its code, and it only uses a dependency order to list options.
 import ./conditions { Condition }
+import ./fleet { Lost, MachineLoss }
 import ./protocol { Reply, Request }
 import ./rules { Option }
-import ./values { Kind, Setting, Value }
+import ./values { Change, Kind, MachineSetting, Name, Setting, Value }
 
-// `written` has the values that were written and haven't been reset since.
-pub data Model { options: List<Option>, written: Map<Text, Value> = Map() }
+pub data Model {
+  options: List<Option>,
+  written: Map<Text, Value> = Map(),      // the fleet's values that haven't been reset since
+  own: Map<(Text, Text), Value> = Map(),  // by machine and option
+}
 
-pub fn Model.answer(edit self, request: Request) -> Reply {
+pub fn Model.answer(edit self, request: Request) -> Reply { @answer_and_log(request).0 }
+
+// Also returns the resets that the log should have.
+pub fn Model.answer_and_log(edit self, request: Request) -> (Reply, Lost) {
+  nothing = Lost { settings: [] }
   match request {
-    :fetch => :settings(@shown())
-    :write(setting) => @write(setting)
-    else => panic("the model has no machines yet")
+    :fetch_machine(machine) | :change_machine(machine, _) if Name.of(machine) is none =>
+      (:invalid_machine, nothing)
+    :fetch => (:settings(@shown()), nothing)
+    :fetch_machine(machine) => (:machine_settings(@shown_on(machine)), nothing)
+    :list_machines => (:machines(@machines()), nothing)
+    :write(setting) => {
+      if @refusal(none, setting) is some(reply) { return (reply, nothing) }
+      accepted(@write(setting))
+    }
+    :change_machine(machine, change) => {
+      if @machine_refusal(machine, change) is some(reply) { return (reply, nothing) }
+      accepted(Lost { settings: @change_machine(machine, change) })
+    }
   }
 }
 
-pub fn Model.shown(self) -> List<Setting> {
-  visible = @listed().filter(option => @is_true(option.visible_when))
-  visible.map(option => Setting { name: option.name, value: @value(option.name) })
+pub fn Model.shown(self, machine: Str? = none) -> List<Setting> {
+  visible = @listed().filter(option => @is_true(machine, option.visible_when))
+  visible.map(option => Setting { name: option.name, value: @value(machine, option.name) })
+}
+
+pub fn Model.shown_on(self, machine: Str) -> List<MachineSetting> {
+  @shown(machine)
+    .map(setting => MachineSetting { setting, is_own: @own.has((machine, setting.name)) })
+}
+
+pub fn Model.machines(self) -> List<Name> {
+  Set.of(@own.keys().map(key => Name(key.0))).keys().sorted()
 }
 
 // Returns the settings that were dropped: a fetch showed them before, and doesn't now.
-pub fn Model.change_rules(edit self, options: [Option]) -> List<Setting> {
-  before = @shown()
+pub fn Model.change_rules(edit self, options: [Option]) -> Lost {
+  before = copy self
   self = Model { options }
-  for setting in before {
-    if options.any(each => each.name == setting.name and permits(each.kind, setting.value)) {
-      @written[setting.name] = setting.value
-    }
+  for setting in before.shown() {
+    if @permits(setting) { @written[setting.name] = setting.value }
   }
 
   _ = @forget_hidden()
   after = @shown()
-  before.filter(setting => not after.has(setting))
+  var lost = Lost { settings: before.shown().filter(setting => not after.has(setting)) }
+  for machine in before.machines() {
+    showed = before.shown_on(machine)
+    @keep(machine, showed)
+    listed = showed.filter(each => each.is_own or not lost.settings.has(each.setting))
+    @add_losses(edit lost, machine, listed)
+  }
+
+  lost
 }
 
 pub fn permits(kind: Kind, value: Value) -> Bool {
@@ -45,25 +78,92 @@ pub fn permits(kind: Kind, value: Value) -> Bool {
   }
 }
 
-fn Model.write(edit self, setting: Setting) -> Reply {
-  option = @options.first_where(each => each.name == setting.name) else return :unknown_option
-  if not @is_true(option.visible_when) { return :hidden }
-  if not permits(option.kind, setting.value) { return :invalid_value }
-
-  @written[setting.name] = setting.value
-  :accepted(@forget_hidden())
+fn Model.permits(self, setting: Setting) -> Bool {
+  @options.any(each => each.name == setting.name and permits(each.kind, setting.value))
 }
 
-// Resets the hidden options, and returns the names of those that lost a value.
-fn Model.forget_hidden(edit self) -> List<Text> {
-  var reset = List<Text>()
-  for hidden in @listed().filter(each => not @is_true(each.visible_when)) {
+fn accepted(lost: Lost) -> (Reply, Lost) {
+  (:accepted(lost.settings.map(setting => setting.name)), lost)
+}
+
+fn Model.refusal(self, machine: Str?, setting: Setting) -> Reply? {
+  option = @options.first_where(each => each.name == setting.name) else return :unknown_option
+  if not @is_true(machine, option.visible_when) { return :hidden }
+  if not permits(option.kind, setting.value) { return :invalid_value }
+  none
+}
+
+fn Model.write(edit self, setting: Setting) -> Lost {
+  before = copy self
+  @written[setting.name] = setting.value
+  var lost = Lost { settings: @forget_hidden() }
+  for machine in before.machines() {
+    showed = before.shown_on(machine)
+    @keep(machine, showed.filter(each => each.is_own or each.setting.name != setting.name))
+    @add_losses(edit lost, machine, showed.filter(each => each.is_own))
+  }
+
+  lost
+}
+
+// Resets the fleet's hidden options, and returns the values that they lost.
+fn Model.forget_hidden(edit self) -> List<Setting> {
+  var reset = List<Setting>()
+  for hidden in @listed().filter(each => not @is_true(none, each.visible_when)) {
     if @written.swap_remove(hidden.name) is some(value) and value != hidden.default {
-      reset.push(hidden.name)
+      reset.push(Setting { name: hidden.name, value })
     }
   }
 
   reset
+}
+
+fn Model.machine_refusal(self, machine: Str, change: Change) -> Reply? {
+  match change {
+    :write(setting) => {
+      if @refusal(machine, setting) is some(reply) { return reply }
+      others = @machines().count(other => other != machine)
+      if others == 1000 { :too_many_machines } else { none }
+    }
+    :release(name) => {
+      if not @options.any(each => each.name == name) { return :unknown_option }
+      @refusal(machine, Setting { name, value: @value(none, name) })
+    }
+  }
+}
+
+// Returns the settings that it hid, where that changed a value.
+fn Model.change_machine(edit self, machine: Str, change: Change) -> List<Setting> {
+  before = @shown(machine)
+  match change {
+    :write(setting) => @own[(machine, setting.name)] = setting.value
+    :release(name) => @own.swap_remove((machine, name))
+  }
+
+  after = @shown(machine)
+  hidden = before.filter(setting => not after.any(each => each.name == setting.name))
+  for setting in hidden { @own.swap_remove((machine, setting.name)) }
+  hidden.filter(setting => @value(machine, setting.name) != setting.value)
+}
+
+// Has a machine keep each of these values whose option is still visible there and allows it. It's
+// own if it was before, or if the fleet's now differs.
+fn Model.keep(edit self, machine: Str, showed: [MachineSetting]) {
+  allowed = showed.filter(each => @permits(each.setting))
+  for each in allowed { @own[(machine, each.setting.name)] = each.setting.value }
+
+  shown = @shown(machine)
+  for MachineSetting { setting, is_own } in allowed {
+    if not shown.has(setting) or not (is_own or @value(none, setting.name) != setting.value) {
+      @own.swap_remove((machine, setting.name))
+    }
+  }
+}
+
+// Adds those of these settings that the machine no longer shows.
+fn Model.add_losses(self, edit lost: Lost, machine: Name, showed: [MachineSetting]) {
+  settings = showed.map(each => each.setting).filter(setting => not @shown(machine).has(setting))
+  if not settings.is_empty() { lost.on_machines.push(MachineLoss { machine, settings }) }
 }
 
 // The options in the file's order, except that each comes after those that its rule reads.
@@ -87,19 +187,21 @@ pub fn names_in(condition: Condition) -> List<Text> {
   }
 }
 
-fn Model.value(self, name: Str) -> Value {
+// An option's value on a machine, or for the fleet if there's none.
+fn Model.value(self, machine: Str?, name: Str) -> Value {
   option = @options.first_where(each => each.name == name) else panic("no such option")
-  if @is_true(option.visible_when) and @written.get(name) is some(value) { return value }
-  option.default
+  if not @is_true(machine, option.visible_when) { return option.default }
+  if machine is some(own_name) { return @own.get((own_name, name)) else @value(none, name) }
+  @written.get(name) else option.default
 }
 
-fn Model.is_true(self, condition: Condition) -> Bool {
+fn Model.is_true(self, machine: Str?, condition: Condition) -> Bool {
   match condition {
-    :equals(name, value) => @value(name) == value
-    :at_least(name, bound) => @value(name) is :number(number) and not number < bound
-    :at_most(name, bound) => @value(name) is :number(number) and not number > bound
-    :all_of(parts) => parts.count(part => @is_true(part)) == parts.size
-    :any_of(parts) => parts.count(part => @is_true(part)) > 0
-    :none_of(parts) => parts.count(part => @is_true(part)) == 0
+    :equals(name, value) => @value(machine, name) == value
+    :at_least(name, bound) => @value(machine, name) is :number(number) and not number < bound
+    :at_most(name, bound) => @value(machine, name) is :number(number) and not number > bound
+    :all_of(parts) => parts.count(part => @is_true(machine, part)) == parts.size
+    :any_of(parts) => parts.count(part => @is_true(machine, part)) > 0
+    :none_of(parts) => parts.count(part => @is_true(machine, part)) == 0
   }
 }

@@ -2,10 +2,13 @@
 import random { Rng }
 import ./conditions { Condition }
 import ./model
+import ./protocol { Request }
 import ./rules { Option }
 import ./values { Kind, Name, Setting, Value }
 
 const option_names: List<Name> = ["a", "b", "c", "d", "e", "f", "g"]
+
+pub const machine_names: List<Name> = ["m2", "m10", "M"]
 
 // There are few enough of these for a write to meet a bound. They include numbers that need a long
 // varint or don't fit in a float, and choices that look like other values in JSON.
@@ -48,6 +51,16 @@ pub fn random_setting(edit rng: Rng, options: [Option]) -> Setting {
 
   option = pick(edit rng, options)
   Setting { name: option.name, value: value_of(edit rng, option.kind) }
+}
+
+// Half of these write the fleet, and the rest write or release an option on one of the machines.
+pub fn random_change(edit rng: Rng, options: [Option]) -> Request {
+  setting = random_setting(edit rng, options)
+  match rng.below(8) {
+    0..=3 => :write(setting)
+    4 => :change_machine(pick(edit rng, machine_names), :release(setting.name))
+    else => :change_machine(pick(edit rng, machine_names), :write(setting))
+  }
 }
 
 // Returns a condition that reads only these options.
