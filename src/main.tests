@@ -1038,6 +1038,23 @@ const racing_requests: List<Request> = first_writes + [
   write_of("network_unlock", :flag(true)),
 ]
 
+fn write_on(machine: Str, name: Str, value: Value) -> Request {
+  :change_machine(machine, :write(Setting { name, value }))
+}
+
+// The fleet's writes here give the machines own values, or cost them some, depending on the order.
+const machine_requests: List<Request> = [
+  write_of("network_boot", :flag(false)),
+  write_of("secure_chip", :flag(false)),
+  write_on("m2", "network_boot", :flag(true)),
+  write_on("m2", "encryption", :choice("aes128")),
+  write_on("m10", "boot_delay", :number(0)),
+  write_on("m10", "secure_chip", :flag(true)),
+  :change_machine("m2", :release("network_boot")),
+  :fetch_machine("m2"),
+  :list_machines,
+]
+
 // Makes the first writes, and returns a model that has made them too.
 fn prepare_race() -> Model {
   var plain = Model { options: json.decode<List<Option>>(lab_rules) }
@@ -1057,9 +1074,9 @@ fn record(console: Str, request: Request) -> Call<Request, Reply> {
 }
 
 // Has three consoles each make some requests, all at the same time.
-fn race(requests_each: Size) -> List<Call<Request, Reply>> {
+fn race(requests_each: Size, requests: [Request] = racing_requests) -> List<Call<Request, Reply>> {
   concurrency_check.merge(tasks.map_index(3, i => {
-    List.filled_by(requests_each, _ => record("console-{i}", sim.one_of(racing_requests)))
+    List.filled_by(requests_each, _ => record("console-{i}", sim.one_of(requests)))
   }))
 }
 
@@ -1094,10 +1111,38 @@ test "whatever fails, no accepted write is lost, and no reset is left half done"
   })
 }
 
+test "consoles that edit machines and the fleet at once get the replies of some order" {
+  with_server(() => {
+    plain = prepare_race()
+    calls = simulate(only: [], () => race(5, machine_requests))
+    expect calls.all(call => call.result is some(reply) and reply is not :try_later)
+
+    history = calls + every_fetch.map(request => record("last", request))
+    expect concurrency_check.find_violation(plain, history, fits) is none
+  })
+}
+
+test "whatever fails, no machine loses a write, or is left out of a write to the fleet" {
+  set_time_limit(120s)
+  with_server(() => {
+    var plain = prepare_race()
+    for request in machine_requests[2..5] { expect_change("first", edit plain, request) }
+    history = simulate(() => race(2, machine_requests))
+
+    power_loss()
+    start([])
+    last = every_fetch.map(request => record("last", request))
+    expect last.all(call => call.result is some(reply) and reply is not :try_later)
+    expect concurrency_check.find_violation(plain, history + last, fits) is none
+  })
+}
+
 test "whatever fails while the rules change, the values that they allow are kept" {
   set_time_limit(120s)
   with_server(() => {
     var plain = prepare_race()
+    expect_change("first", edit plain, write_on("m2", "boot_delay", :number(15)))
+    expect_change("first", edit plain, write_on("m10", "boot_delay", :number(25)))
     new_rules = lab_rules.replace("[0, 60]", "[0, 20]")
     write_file("rules.json", new_rules)
     _ = plain.change_rules(json.decode<List<Option>>(new_rules))
@@ -1107,11 +1152,11 @@ test "whatever fails while the rules change, the values that they allow are kept
       start(dropping_start)
     })
 
-    expect ask("after", :fetch) == plain.answer(:fetch)
+    expect_shown("after", edit plain)
     request = write_of("boot_delay", :number(20))
     expect ask("after", request) == plain.answer(request)
     power_loss()
     start([])
-    expect ask("last", :fetch) == plain.answer(:fetch)
+    expect_shown("last", edit plain)
   })
 }
