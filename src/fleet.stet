@@ -69,11 +69,15 @@ fn Fleet.machine(self, name: Name) -> Machine { @machines.get(name) else Machine
 pub fn Fleet.write(edit self, setting: Setting) -> Lost {
   if @machines.is_empty() { return Lost { settings: @setup.write(setting) } }
 
-  before = copy @setup
+  // Each machine's values have to be worked out, which for every option could take seconds.
+  related = @setup.rule_set.around(setting.name)
+  before = @setup.limited_to(related)
   resets = @setup.write(setting)
+  after = @setup.limited_to(related)
+
   var losses = List<MachineLoss>()
   for name, edit machine in @machines {
-    lost = machine.follow_write(before, @setup, setting.name)
+    lost = machine.follow_write(before, after, setting.name)
     if not lost.is_empty() { losses.push(MachineLoss { machine: name, settings: lost }) }
   }
 

@@ -53,7 +53,7 @@ pub fn Machine.change(edit self, fleet: Setup, change: Change) -> List<Setting> 
 }
 
 // Follows a write that took the fleet from `before` to `after`, and returns the own values that
-// this hid.
+// this hid. Those setups may leave out the options that the write can't affect.
 pub fn Machine.follow_write(edit self, before: Setup, after: Setup, written: Str) -> List<Setting> {
   own_settings = before.rule_set.options
     .filter(option => @own.has(option.name))

@@ -114,6 +114,31 @@ pub fn RuleSet.empty() -> RuleSet { RuleSet {} }
 
 pub fn RuleSet.find(self, name: Str) -> read Option? { @options[try @positions.get(name)] }
 
+// Returns just the options that a write of `name` can hide or reveal, and all that they depend on.
+pub fn RuleSet.around(self, name: Str) -> RuleSet {
+  var needed = Set<Text>()
+  for option in @options {
+    if option.visible_when.names().any(other => other == name or needed.has(other)) {
+      needed.add(option.name)
+    }
+  }
+
+  for option in reverse @options {
+    if needed.has(option.name) { needed.extend(option.visible_when.names()) }
+  }
+
+  var part = RuleSet {}
+  for option in @options {
+    if needed.has(option.name) {
+      part.add(option) catch _ {
+        panic("an option is only needed along with all that it reads")
+      }
+    }
+  }
+
+  part
+}
+
 // An option can only read those that were added before it.
 fn RuleSet.add(edit self, option: Option) {
   claim if succeeds { @options == old @options + [option] and @is_sound(option) }

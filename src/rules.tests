@@ -122,3 +122,16 @@ test "a rule may be nested max_condition_depth deep" {
   deep.visible_when = :all_of([deep.visible_when])
   expect RuleSet.new([deep]) fails :too_deep("a")
 }
+
+test "around an option are those that it can hide, and all that they depend on" {
+  rule_set = RuleSet([
+    flag("a"),
+    flag("b", ["a"]),
+    flag("other"),
+    flag("sibling", ["a"]),
+    flag("c", ["b"]),
+    flag("d", ["c", "other"]),
+  ])
+  expect rule_set.around("b").options.map(option => Text(option.name)).join(" ") == "a b other c d"
+  expect rule_set.around(each("d", "unknown")).options.is_empty()
+}

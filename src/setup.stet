@@ -110,6 +110,13 @@ pub fn Setup.with_own_values(self, own: Map<Text, Value>) -> Setup {
   Setup { rule_set: @rule_set, values }
 }
 
+// Returns this setup with only some of its options.
+pub fn Setup.limited_to(self, rule_set: RuleSet) -> Setup {
+  var values = Map<Text, Value>()
+  for option in rule_set.options { values[option.name] = @values[option.name] }
+  Setup { rule_set: Frozen.of(rule_set), values }
+}
+
 pub fn Setup.visible_settings(self) -> List<Setting> {
   // **Fetching** gives exactly the visible options, with their values.
   claim result == shown(self)
