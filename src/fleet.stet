@@ -44,22 +44,20 @@ pub fn Fleet.machine_settings(self, name: Name) -> List<MachineSetting> {
 // Returns why this change would be refused, or none if it would be accepted.
 pub fn Fleet.machine_refusal(self, name: Name, change: Change) -> Refusal? {
   if @machine(name).refusal(@setup, change) is some(refusal) { return refusal }
-
-  is_full = @machines.size >= max_machines
-  if is_full and change is :write(_) and not @machines.has(name) {
-    :too_many_machines
-  } else {
-    none
-  }
+  if @has_room_for(name, change) { none } else { :too_many_machines }
 }
 
 pub fn Fleet.change_machine(edit self, name: Name, change: Change) -> Lost {
-  if @machine_refusal(name, change) is some(refusal) { fail refusal }
-
   var machine = @machine(name)
   resets = machine.change(@setup, change)
+  if not @has_room_for(name, change) { fail Refusal.too_many_machines }
+
   if machine.own.is_empty() { @machines.swap_remove(name) } else { @machines[name] = machine }
   Lost { settings: resets }
+}
+
+fn Fleet.has_room_for(self, name: Name, change: Change) -> Bool {
+  @machines.size < max_machines or @machines.has(name) or change is :release(_)
 }
 
 fn Fleet.machine(self, name: Name) -> Machine { @machines.get(name) else Machine() }

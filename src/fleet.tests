@@ -106,6 +106,10 @@ test "random changes, new rules and snapshots agree with the model on every mach
     for _ in 0..60 {
       request = random_change(edit rng, plain.options)
       (reply, lost) = plain.answer_and_log(request)
+      if request is :change_machine(name, change) {
+        expect (fleet.machine_refusal(Name(name), change) is none) == (reply is :accepted(_))
+      }
+
       match reply {
         :accepted(_) => expect fleet.apply(request) == lost
         :hidden => expect fleet.apply(request) fails :hidden(_)

@@ -25,19 +25,24 @@ pub fn Machine.visible_settings(self, fleet: Setup) -> List<MachineSetting> {
 
 // Returns why this change would be refused, or none if it would be accepted.
 pub fn Machine.refusal(self, fleet: Setup, change: Change) -> Refusal? {
+  refusal_of(change, fleet, fleet.with_own_values(@own))
+}
+
+// A release is judged as a write of the fleet's value would be.
+fn refusal_of(change: Change, fleet: Setup, on_machine: Setup) -> Refusal? {
   value = match change {
     :write(setting) => setting.value
     :release(option) => fleet.values.get(option) else return :unknown_option
   }
 
-  fleet.with_own_values(@own).refusal(Setting { name: change.option(), value })
+  on_machine.refusal(Setting { name: change.option(), value })
 }
 
 // Returns the options that were reset on this machine, with the values that they lost.
 pub fn Machine.change(edit self, fleet: Setup, change: Change) -> List<Setting> {
-  if @refusal(fleet, change) is some(refusal) { fail refusal }
-
   before = fleet.with_own_values(@own)
+  if refusal_of(change, fleet, before) is some(refusal) { fail refusal }
+
   match change {
     :write(setting) => @own[setting.name] = setting.value
     :release(option) => @own.swap_remove(option)
