@@ -8,7 +8,7 @@ import ./rules { RuleSet }
 import ./setup { Refusal, Setup }
 import ./values { Change, MachineSetting, Name, Setting }
 
-const max_machines = 1000
+pub const max_machines = 1000
 
 // `machines` has just those that have own values.
 pub type Fleet { pub readonly setup: Setup, machines: Map<Name, Machine> }

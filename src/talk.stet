@@ -15,16 +15,23 @@ const max_request_size = 1024
 // What building and sending a reply takes for each option in it, at most.
 const reply_memory_per_option = 1024
 
+// The same for each name in the list of machines, or each own value that a fleet write costs.
+const memory_per_entry = 512
+
 // A console that doesn't read its reply keeps it in memory, so with more options fewer are let in.
 pub fn listener_options(option_count: Size) -> listener.Options {
   memory = (20 << 10) + option_count * reply_memory_per_option
+
+  // A fleet write may cost every machine all of its own values. Those are only held until they're
+  // logged, so they don't count against the number of consoles.
+  loss_memory = fleet.max_machines * (option_count + 1) * memory_per_entry
   listener.Options {
     idle_timeout: 30m,  // A technician may leave a console open between changes.
     read_timeout: 10s,
     request_read_timeout: 30s,
     shutdown_timeout: 4s,
     memory_per_connection: memory,
-    limits: tasks.Limits { cpu: :per_slice(10s), memory: (1 << 20) + memory },
+    limits: tasks.Limits { cpu: :per_slice(10s), memory: (1 << 20) + memory + loss_memory },
   }
 }
 
@@ -34,6 +41,12 @@ pub fn handle_connection(edit connection: listener.Connection) {
 
     // A bad request closes the connection, since the client may be speaking some other protocol.
     request = read_request(edit connection) else return send(edit connection, :malformed)
+
+    // With few options, the list is larger than what a console is counted as holding.
+    if request is :list_machines {
+      connection.reserve_memory(fleet.max_machines * memory_per_entry)
+    }
+
     send(edit connection, answer(request))
   }
 }
@@ -163,13 +176,14 @@ spec fn is_reply_to(reply: Reply, refusal: Refusal) -> Bool {
 // These log what became of a change, and return its reply. `machine` is none for the fleet.
 
 fn accept(machine: Str?, option: Str, lost: Lost) -> Reply {
-  lost.each((reached, reset) => {
-    logging.info("option reset", store.log_fields(reached else machine, [
-      ("option", "{reset.name}"),
-      ("was", "{reset.value}"),
-      ("after_write_of", "{option}"),
-    ]))
-  })
+  log_resets(machine, option, lost.settings)
+  for loss in lost.on_machines {
+    log_resets(loss.machine, option, loss.settings)
+
+    // All of these at once could take longer than a console may hold the core. The write is saved,
+    // so the logging goes on during a shutdown.
+    _ = tasks.yield_now()
+  }
 
   :accepted(lost.settings.map(reset => reset.name))
 }
@@ -214,6 +228,16 @@ fn report_failure(machine: Str?, option: Str, cause: error.Error) -> Reply {
     ("error", "{cause}"),
   ]))
   if cause.had_no_effect() { :try_later } else { :unconfirmed }
+}
+
+fn log_resets(machine: Str?, option: Str, resets: [Setting]) {
+  for reset in resets {
+    logging.info("option reset", store.log_fields(machine, [
+      ("option", "{reset.name}"),
+      ("was", "{reset.value}"),
+      ("after_write_of", "{option}"),
+    ]))
+  }
 }
 
 // The listener calls this whenever a connection ends, unless handle_connection returned normally.

@@ -7,6 +7,7 @@ import subprocess
 
 PORT = int(os.environ["PORT"])
 FETCH = b"\x01"
+LIST = b"\x06"
 
 
 def varint(n):
@@ -25,8 +26,29 @@ def write(name, choice):
     return b"\x02" + setting(name, choice)
 
 
+def fetch_on(machine):
+    return b"\x03" + text(machine)
+
+
+def write_on(machine, name, choice):
+    return b"\x04" + text(machine) + setting(name, choice)
+
+
+def release(machine, name):
+    return b"\x05" + text(machine) + text(name)
+
+
 def accepted(reset):
     return b"\x82" + varint(len(reset)) + b"".join(map(text, reset))
+
+
+def machines(names):
+    return b"\x84" + varint(len(names)) + b"".join(map(text, names))
+
+
+def machine_settings(names, choice, own):
+    flagged = (setting(name, choice) + bytes([name in own]) for name in names)
+    return b"\x83" + varint(len(names)) + b"".join(flagged)
 
 
 def settings(names, choice):

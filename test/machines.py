@@ -1,0 +1,82 @@
+#!/usr/bin/env python3
+"""Runs the built server with 1,000 machines, whose names and values are the longest."""
+import shutil
+import time
+from concurrent.futures import ThreadPoolExecutor
+
+from harness import (LIST, accepted, ask, connect, exit_code, fetch_on, machine_settings, machines,
+                     release, running, write, write_on)
+
+MACHINES = [f"m{i:099}" for i in range(1000)]
+CONSOLES = 100
+USUAL, OTHER = "u" * 100, "o" * 100
+FIRST, SECOND = "first".ljust(100, "_"), "second".ljust(100, "_")
+
+
+def option(name, needs=()):
+    """It's visible when those that it needs have the other value, as each does by default."""
+    rule = {"all_of": [{"equals": [each, OTHER]} for each in needs]}
+    return {"name": name, "kind": {"choice": [USUAL, OTHER]}, "default": OTHER, "visible_when": rule}
+
+
+def at_once(machine_names, request, reply):
+    def ask_all(names):
+        with connect() as console:
+            for name in names:
+                assert ask(request(name), console) == reply
+
+    with ThreadPoolExecutor(CONSOLES) as pool:
+        list(pool.map(ask_all, [machine_names[i::CONSOLES] for i in range(CONSOLES)]))
+
+
+def log_lines(event):
+    return [line.partition(event)[2].strip() for line in open("server.log") if event in line]
+
+
+def gain_and_lose_many_own_values():
+    """One fleet write gives every machine 100 own values, and another costs it them all."""
+    names = [f"{i:0100}" for i in range(100)]
+    rules = [option(FIRST), option(SECOND)] + [option(name, [FIRST, SECOND]) for name in names]
+    with running(rules) as server, connect() as console:
+        for name in names:
+            assert ask(write(name, USUAL), console) == accepted([])
+        at_once(MACHINES, lambda machine: write_on(machine, FIRST, OTHER), accepted([]))
+        assert ask(write_on("another", FIRST, OTHER), console) == b"\xe4"
+        at_once(MACHINES, lambda _: LIST, machines(MACHINES))
+        assert ask(write(FIRST, USUAL), console) == accepted(names)
+        server.terminate()
+        assert server.wait(60) == 0
+
+    assert exit_code(rules[:2]) == 2
+    assert log_lines("would drop") == [
+        f'option="{name}" value="{USUAL}" machine="{machine}"'
+        for machine in MACHINES for name in names
+    ]
+
+    with running(rules) as server, connect() as console:
+        assert ask(write(SECOND, USUAL), console) == accepted([])
+        server.terminate()
+        assert server.wait(60) == 0
+    assert log_lines("option reset") == [
+        f'option="{name}" was="{USUAL}" after_write_of="{SECOND}" machine="{machine}"'
+        for machine in MACHINES for name in names
+    ]
+
+
+def use_the_most_options():
+    names = [FIRST, SECOND] + [f"{i:0100}" for i in range(9998)]
+    rules = [option(FIRST), option(SECOND, [FIRST])] + [option(name) for name in names[2:]]
+    with running(rules), connect() as console:
+        at_once(MACHINES, lambda machine: write_on(machine, SECOND, OTHER), accepted([]))
+        at_once(MACHINES[:CONSOLES], fetch_on, machine_settings(names, OTHER, {SECOND}))
+        assert ask(release(MACHINES[0], SECOND), console) == accepted([])
+        assert ask(LIST, console) == machines(MACHINES[1:])
+        assert ask(write(FIRST, USUAL), console) == accepted([])
+        assert ask(LIST, console) == machines([])
+
+
+for check in [gain_and_lose_many_own_values, use_the_most_options]:
+    began = time.monotonic()
+    check()
+    shutil.rmtree("data")
+    print(f"{check.__name__}: {time.monotonic() - began:.1f} s")
