@@ -37,6 +37,7 @@ pub fn run(folder: Path, serve: concurrent fn() fails error.Error) {
     Store,
     folder,
     () => Fleet(Setup(RuleSet.empty())),
+    config: state_machine.Config<Command> { may_grow: may_grow(_) },
     execute: (fleet, command) => execute(edit fleet, command),
     look_up: look_up,
     serve: serve,
@@ -113,6 +114,9 @@ fn execute(edit fleet: Fleet, command: Command) -> Lost {
     :change_rules(rule_set) => fleet.change_rules(rule_set)
   }
 }
+
+// When memory is short, a release is still accepted, so that a console can make room.
+fn may_grow(command: Command) -> Bool { command is not :change_machine(_, :release(_)) }
 
 // Keeps refused writes out of the log on disk.
 fn precheck(fleet: Fleet, command: Command) {

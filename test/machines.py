@@ -1,8 +1,10 @@
 #!/usr/bin/env python3
 """Runs the built server with 1,000 machines, whose names and values are the longest."""
+import os
 import shutil
 import time
 from concurrent.futures import ThreadPoolExecutor
+from unittest import mock
 
 from harness import (LIST, accepted, ask, connect, exit_code, fetch_on, machine_settings, machines,
                      release, running, write, write_on)
@@ -75,7 +77,20 @@ def use_the_most_options():
         assert ask(LIST, console) == machines([])
 
 
-for check in [gain_and_lose_many_own_values, use_the_most_options]:
+def release_when_memory_is_short():
+    """One fleet write would give the machines a million own values, which don't fit."""
+    names = [f"{i:0100}" for i in range(1000)]
+    rules = [option(FIRST)] + [option(name, [FIRST]) for name in names]
+    with mock.patch.dict(os.environ, STET_MEMORY="200M"), running(rules), connect() as console:
+        for name in names:
+            assert ask(write(name, USUAL), console) == accepted([])
+        at_once(MACHINES, lambda machine: write_on(machine, FIRST, OTHER), accepted([]))
+        assert ask(write(FIRST, USUAL), console) == b"\xf0"
+        assert ask(release(MACHINES[0], FIRST), console) == accepted([])
+        assert ask(LIST, console) == machines(MACHINES[1:])
+
+
+for check in [gain_and_lose_many_own_values, use_the_most_options, release_when_memory_is_short]:
     began = time.monotonic()
     check()
     shutil.rmtree("data")
