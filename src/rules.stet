@@ -116,19 +116,38 @@ pub fn RuleSet.find(self, name: Str) -> read Option? { @options[try @positions.g
 
 // Returns just the options that a write of `name` can hide or reveal, and all that they depend on.
 pub fn RuleSet.around(self, name: Str) -> RuleSet {
+  claim is_around(result, self, name)
+
   var needed = Set<Text>()
-  for option in @options {
+  for at, option in @options {
+    invariant every other in needed {
+      @positions.get(other) is some(i) and i < at and @positions.get(name) is some(j) and j < i
+    }
+
+    invariant every i in 0..at {
+      if reads_any(@options[i], name, needed) { needed.has(@options[i].name) }
+    }
+
     if option.visible_when.names().any(other => other == name or needed.has(other)) {
       needed.add(option.name)
     }
   }
 
+  spec dependents = needed
+  prove has_dependents(self, name, dependents)
   for option in reverse @options {
+    invariant every other in dependents { needed.has(other) }
+
     if needed.has(option.name) { needed.extend(option.visible_when.names()) }
   }
 
   var part = RuleSet {}
-  for option in @options {
+  for at, option in @options {
+    invariant every each in part.options { @options.has(each) }
+    invariant every i in 0..at {
+      if needed.has(@options[i].name) { part.options.has(@options[i]) }
+    }
+
     if needed.has(option.name) {
       part.add(option) catch _ {
         panic("an option is only needed along with all that it reads")
@@ -225,6 +244,29 @@ fn cycle_problem(options: [Option], nodes: [u32]) -> Problem {
 
   if path.is_empty() { panic("a cycle isn't empty") }
   :cycle(path.map(option => Text(option.name)))
+}
+
+// ## What a write can affect, for claims
+
+pub spec fn is_around(part: RuleSet, whole: RuleSet, name: Str) -> Bool {
+  (every option in part.options { whole.options.has(option) }) and any dependents: Set<Text> {
+    has_dependents(whole, name, dependents) and every option in whole.options {
+      if dependents.has(option.name) { part.options.has(option) }
+    }
+  }
+}
+
+// Whether these include every option that reads `name`, directly or through others.
+pub spec fn has_dependents(rule_set: RuleSet, name: Str, dependents: Set<Text>) -> Bool {
+  not dependents.has(name) and every option in rule_set.options {
+    if reads_any(option, name, dependents) { dependents.has(option.name) }
+  }
+}
+
+pub spec fn reads_any(option: Option, name: Str, others: Set<Text>) -> Bool {
+  any other: Text {
+    reads(option.visible_when, other) and (other == name or others.has(other))
+  }
 }
 
 // ## What each problem means, for claims

@@ -21,7 +21,7 @@ spec fn has_allowed_values(rule_set: RuleSet, values: Map<Text, Value>) -> Bool 
   }
 }
 
-spec fn is_visible(option: Option, values: Map<Text, Value>) -> Bool {
+pub spec fn is_visible(option: Option, values: Map<Text, Value>) -> Bool {
   holds(option.visible_when, values)
 }
 
@@ -99,21 +99,47 @@ pub fn Setup.new(take rule_set: RuleSet, wanted: [Setting] = []) -> Setup {
 
 // Returns what a machine that has these own values holds, if this is the fleet's setup.
 pub fn Setup.with_own_values(self, own: Map<Text, Value>) -> Setup {
+  claim is_same(result, on_machine(self, own)) and has_visibility_of(result, on_machine(self, own))
+
   var values = copy @values
-  for option in @rule_set.options {
+  for at, option in @rule_set.options {
+    invariant has_allowed_values(@rule_set, values)
+    invariant every i, each in @rule_set.options {
+      values.get(each.name)
+        == if i < at { own_or_followed(each, self, own) } else { @values[each.name] }
+    }
+
     if own.get(option.name) is some(value) and option.kind.allows(value) {
       values[option.name] = value
     }
   }
 
   _ = reset_hidden(@rule_set, edit values)
-  Setup { rule_set: @rule_set, values }
+  setup = Setup { rule_set: @rule_set, values }
+  proof has_one_outcome(self, own, setup)
+  setup
 }
 
 // Returns this setup with only some of its options.
 pub fn Setup.limited_to(self, rule_set: RuleSet) -> Setup {
+  proved require every option in rule_set.options { @rule_set.options.has(option) }
+  claim identical(result.rule_set, rule_set) and has_values_of(self, result)
+
   var values = Map<Text, Value>()
-  for option in rule_set.options { values[option.name] = @values[option.name] }
+  for at, option in rule_set.options {
+    invariant every i in 0..at {
+      values.get(rule_set.options[i].name) == @values.get(rule_set.options[i].name)
+    }
+
+    values[option.name] = @values[option.name]
+  }
+
+  prove every option in rule_set.options {
+    is_visible(option, values) == is_visible(option, @values)
+  } by {
+    conditions.ignores_the_rest(option.visible_when, values, @values)
+  }
+
   Setup { rule_set: Frozen.of(rule_set), values }
 }
 
@@ -238,6 +264,8 @@ pub fn Setup.shows(self, setting: Setting) -> Bool {
 
 // Returns none if the option is hidden or doesn't exist.
 pub fn Setup.visible_value(self, name: Str) -> read Value? {
+  claim result == if is_shown(self, name) { @values.get(name) } else { none }
+
   option = try @rule_set.find(name)
   if option.visible_when.is_met(@values) { @values[option.name] } else { none }
 }
@@ -321,17 +349,17 @@ fn reset_hidden(rule_set: RuleSet, edit values: Map<Text, Value>) -> List<Settin
 // ## Terms for claims
 
 // The visible options, with their values.
-spec fn shown(setup: Setup) -> List<Setting> {
+pub spec fn shown(setup: Setup) -> List<Setting> {
   setup.rule_set.options
     .filter(option => is_visible(option, setup.values))
     .map(option => setting_of(option, setup.values))
 }
 
-spec fn is_shown(setup: Setup, name: Str) -> Bool {
+pub spec fn is_shown(setup: Setup, name: Str) -> Bool {
   any option in setup.rule_set.options { option.name == name and is_visible(option, setup.values) }
 }
 
-spec fn setting_of(option: Option, values: Map<Text, Value>) -> Setting {
+pub spec fn setting_of(option: Option, values: Map<Text, Value>) -> Setting {
   Setting { name: option.name, value: values.get(option.name) else option.default }
 }
 
@@ -339,7 +367,7 @@ spec fn has_changed(option: Option, before: Map<Text, Value>, after: Map<Text, V
   before.get(option.name) != after.get(option.name)
 }
 
-spec fn accepts(setup: Setup, setting: Setting) -> Bool {
+pub spec fn accepts(setup: Setup, setting: Setting) -> Bool {
   any option in setup.rule_set.options {
     option.name == setting.name
       and is_visible(option, setup.values)
@@ -348,7 +376,7 @@ spec fn accepts(setup: Setup, setting: Setting) -> Bool {
 }
 
 // Whether this is the right reason to refuse a write. No write has two.
-spec fn is_reason(refusal: Refusal, setup: Setup, setting: Setting) -> Bool {
+pub spec fn is_reason(refusal: Refusal, setup: Setup, setting: Setting) -> Bool {
   options = setup.rule_set.options
   match refusal {
     :unknown_option => every option in options { option.name != setting.name }
@@ -412,19 +440,56 @@ spec fn is_carried_over(before: Setup, after: Setup) -> Bool {
   }
 }
 
-spec fn has_options_of(setup: Setup, other: Setup) -> Bool {
+pub spec fn has_options_of(setup: Setup, other: Setup) -> Bool {
   every option in other.rule_set.options { setup.rule_set.options.has(option) }
 }
 
-spec fn has_values_of(setup: Setup, other: Setup) -> Bool {
+pub spec fn has_values_of(setup: Setup, other: Setup) -> Bool {
   every option in other.rule_set.options { not has_changed(option, other.values, setup.values) }
+}
+
+pub spec fn has_visibility_of(setup: Setup, other: Setup) -> Bool {
+  every option in other.rule_set.options {
+    is_visible(option, setup.values) == is_visible(option, other.values)
+  }
+}
+
+// **A machine's values.** An option holds its default if it's hidden by the machine's values, or
+// else the machine's own value, or else the fleet's. Only one setup does that.
+pub spec fn on_machine(fleet: Setup, own: Map<Text, Value>) -> Setup {
+  opaque
+
+  claim identical(result.rule_set, fleet.rule_set)
+  claim every option in fleet.rule_set.options {
+    is_right_on_machine(option, result.values, fleet, own)
+  }
+
+  Setup { rule_set: fleet.rule_set, values: first_values(fleet, own, fleet.rule_set.options.size) }
+}
+
+pub spec fn is_right_on_machine(
+  option: Option,
+  values: Map<Text, Value>,
+  fleet: Setup,
+  own: Map<Text, Value>,
+) -> Bool {
+  values.get(option.name)
+    == if is_visible(option, values) { own_or_followed(option, fleet, own) } else { option.default }
+}
+
+pub spec fn own_or_followed(option: Option, fleet: Setup, own: Map<Text, Value>) -> Value {
+  if own.get(option.name) is some(value) and is_allowed(option.kind, value) {
+    value
+  } else {
+    fleet.values.get(option.name) else option.default
+  }
 }
 
 spec fn is_snapshot(saved: SavedSetup, setup: Setup) -> Bool {
   identical(saved.rule_set, setup.rule_set) and saved.settings == shown(setup)
 }
 
-spec fn is_same(setup: Setup, other: Setup) -> Bool {
+pub spec fn is_same(setup: Setup, other: Setup) -> Bool {
   identical(setup.rule_set, other.rule_set)
     and has_values_of(setup, other)
     and shown(setup) == shown(other)

@@ -1,4 +1,4 @@
-// Why values survive a change of rules or a restart.
+// Why values survive a change of rules or a restart, and why a machine has just one setup.
 part of setup
 
 proof fn carries_over(before: Setup, after: Setup) {
@@ -54,5 +54,116 @@ proof fn comes_back(before: Setup, after: Setup) {
     options,
     option => is_visible(option, before.values),
     option => is_visible(option, after.values),
+  )
+}
+
+// ## Machines
+
+// The fleet's values, with the first `count` options given those that they have on a machine.
+spec fn first_values(fleet: Setup, own: Map<Text, Value>, count: Size) -> Map<Text, Value> {
+  claim has_allowed_values(fleet.rule_set, result)
+  claim every i, option in fleet.rule_set.options {
+    if i < count <= fleet.rule_set.options.size { is_right_on_machine(option, result, fleet, own) }
+  }
+
+  if count == 0 or count > fleet.rule_set.options.size { return fleet.values }
+
+  before = first_values(fleet, own, count - 1)
+  option = fleet.rule_set.options[count - 1]
+  value = if is_visible(option, before) {
+    own_or_followed(option, fleet, own)
+  } else {
+    option.default
+  }
+
+  values = with_value(before, option.name, value)
+  prove every i in 0..count {
+    is_visible(fleet.rule_set.options[i], values) == is_visible(fleet.rule_set.options[i], before)
+  } by {
+    conditions.ignores_the_rest(fleet.rule_set.options[i].visible_when, values, before)
+  }
+
+  values
+}
+
+// A spec function can't edit a Map itself.
+fn with_value(values: Map<Text, Value>, name: Str, value: Value) -> Map<Text, Value> {
+  var edited = copy values
+  if edit edited.get(name) is some(held) { held = value }
+  edited
+}
+
+// Take some options that read only each other. If each has the same value in `a` and `b` whenever
+// it has the same visibility, then they all have the same of both.
+pub proof fn agree(
+  rule_set: RuleSet,
+  a: Map<Text, Value>,
+  b: Map<Text, Value>,
+  is_taken: fn(Str) -> Bool,
+) {
+  require are_alike(rule_set, a, b, is_taken)
+  claim every option in rule_set.options {
+    if is_taken(option.name) {
+      a.get(option.name) == b.get(option.name) and is_visible(option, a) == is_visible(option, b)
+    }
+  }
+
+  first_agree(rule_set, a, b, is_taken, rule_set.options.size)
+}
+
+pub spec fn are_alike(
+  rule_set: RuleSet,
+  a: Map<Text, Value>,
+  b: Map<Text, Value>,
+  is_taken: fn(Str) -> Bool,
+) -> Bool {
+  every option in rule_set.options {
+    if is_taken(option.name) {
+      (every name: Text {
+        if reads(option.visible_when, name) { is_taken(name) }
+      })
+        and if is_visible(option, a) == is_visible(option, b) {
+          a.get(option.name) == b.get(option.name)
+        }
+    }
+  }
+}
+
+proof fn first_agree(
+  rule_set: RuleSet,
+  a: Map<Text, Value>,
+  b: Map<Text, Value>,
+  is_taken: fn(Str) -> Bool,
+  count: Size,
+) {
+  require are_alike(rule_set, a, b, is_taken), count <= rule_set.options.size
+  claim every i in 0..count {
+    option = rule_set.options[i]
+    if is_taken(option.name) {
+      a.get(option.name) == b.get(option.name) and is_visible(option, a) == is_visible(option, b)
+    }
+  }
+
+  if count > 0 {
+    first_agree(rule_set, a, b, is_taken, count - 1)
+    option = rule_set.options[count - 1]
+    if is_taken(option.name) { conditions.ignores_the_rest(option.visible_when, a, b) }
+  }
+}
+
+pub proof fn has_one_outcome(fleet: Setup, own: Map<Text, Value>, setup: Setup) {
+  require identical(setup.rule_set, fleet.rule_set)
+  require every option in fleet.rule_set.options {
+    is_right_on_machine(option, setup.values, fleet, own)
+  }
+
+  claim is_same(setup, on_machine(fleet, own)) and has_visibility_of(setup, on_machine(fleet, own))
+
+  other = on_machine(fleet, own)
+  agree(fleet.rule_set, setup.values, other.values, _ => true)
+  filter_same(
+    fleet.rule_set.options,
+    option => is_visible(option, setup.values),
+    option => is_visible(option, other.values),
   )
 }
