@@ -3,15 +3,22 @@ must only panic explicitly
 
 import bytes { Bytes }
 import server/state_machine
-import ./machine { Machine }
+import ./machine as one_machine {
+  Machine, are_lost, dropped_settings, follows_rules, follows_write, is_changed, is_sound,
+  is_verdict, keeps_other_values, resets, shown_on,
+}
 import ./rules { RuleSet }
-import ./setup { Refusal, Setup }
-import ./values { Change, MachineSetting, Name, Setting }
+import ./setup { Refusal, Setup, has_changed, is_shown, on_machine, setting_of, shown }
+import ./values { Change, MachineSetting, Name, Setting, Value }
 
 pub const max_machines = 1000
 
 // `machines` has just those that have own values.
 pub type Fleet { pub readonly setup: Setup, machines: Map<Name, Machine> }
+  claim @machines.size <= max_machines
+  claim every _, machine in @machines {
+    not machine.own.is_empty() and is_sound(@setup, machine.own)
+  }
 
 // The values that a command took from options, by resetting or dropping them.
 pub data Lost {
@@ -21,7 +28,11 @@ pub data Lost {
 
 pub data MachineLoss { machine: Name, settings: List<Setting> }
 
-pub fn Lost.is_empty(self) -> Bool { @settings.is_empty() and @on_machines.is_empty() }
+pub fn Lost.is_empty(self) -> Bool {
+  claim result == (@settings.size == 0 and @on_machines.size == 0)
+
+  @settings.is_empty() and @on_machines.is_empty()
+}
 
 // Visits each setting in order, with the machine that it reached, if any.
 pub fn Lost.each(self, visit: fn(Str?, Setting)) {
@@ -35,25 +46,62 @@ pub fn Fleet.new(take setup: Setup) -> Fleet { Fleet { setup, machines: Map() } 
 
 // ## One machine
 
-pub fn Fleet.machine_names(self) -> List<Name> { @machines.keys().sorted() }
+pub fn Fleet.machine_names(self) -> List<Name> {
+  // **The list** has just the machines that have own values, once each and in byte order.
+  claim every name: Name { result.has(name) == not own_values(self, name).is_empty() }
+  claim result.size == @machines.size and result.is_sorted()
+
+  @machines.keys().sorted()
+}
 
 pub fn Fleet.machine_settings(self, name: Name) -> List<MachineSetting> {
+  // **Fetching** gives exactly the options that are visible on the machine, with their values.
+  claim result == shown_on(@setup, own_values(self, name))
+
+  // **A machine with no own values** shows just what the fleet shows.
+  claim if own_values(self, name).is_empty() {
+    result.map(each => each.setting) == shown(@setup) and every each in result { not each.is_own }
+  }
+
   @machine(name).visible_settings(@setup)
 }
 
 // Returns why this change would be refused, or none if it would be accepted.
 pub fn Fleet.machine_refusal(self, name: Name, change: Change) -> Refusal? {
+  claim is_right_verdict(result, self, name, change)
+
   if @machine(name).refusal(@setup, change) is some(refusal) { return refusal }
   if @has_room_for(name, change) { none } else { :too_many_machines }
 }
 
 pub fn Fleet.change_machine(edit self, name: Name, change: Change) -> Lost {
+  // **Refusals.** A change is judged by the machine's values. One that's refused changes nothing.
+  claim if succeeds { is_right_verdict(none, old self, name, change) }
+  claim if fails Refusal(refusal) { is_right_verdict(refusal, old self, name, change) }
+  claim if fails { identical(self, old self) }
+
+  // **Resets.** One that's accepted takes effect, and returns just the values that it hid.
+  claim if succeeds {
+    is_changed(@setup, own_values(old self, name), own_values(self, name), change)
+      and result.settings == resets(setup_on(old self, name), setup_on(self, name))
+      and result.on_machines.is_empty()
+  }
+
+  // **No harm.** It changes nothing for the fleet or another machine, and on this one any other
+  // option that stays visible keeps its value.
+  claim identical(@setup, old @setup)
+  claim every other: Name {
+    other == name or identical(own_values(self, other), own_values(old self, other))
+  }
+
+  claim keeps_other_values(setup_on(old self, name), setup_on(self, name), change.option())
+
   var machine = @machine(name)
-  resets = machine.change(@setup, change)
+  lost = machine.change(@setup, change)
   if not @has_room_for(name, change) { fail Refusal.too_many_machines }
 
   if machine.own.is_empty() { @machines.swap_remove(name) } else { @machines[name] = machine }
-  Lost { settings: resets }
+  Lost { settings: lost }
 }
 
 fn Fleet.has_room_for(self, name: Name, change: Change) -> Bool {
@@ -65,36 +113,166 @@ fn Fleet.machine(self, name: Name) -> Machine { @machines.get(name) else Machine
 // ## The whole fleet
 
 pub fn Fleet.write(edit self, setting: Setting) -> Lost {
-  if @machines.is_empty() { return Lost { settings: @setup.write(setting) } }
+  // Machines make no difference to what a write does for the fleet.
+  claim succeeds == setup.accepts(old @setup, setting)
+  claim if fails { identical(self, old self) }
+  claim if fails Refusal(refusal) { setup.is_reason(refusal, old @setup, setting) }
+  claim if succeeds {
+    @setup.values.get(setting.name) == setting.value
+      and one_machine.is_after_write(old @setup, @setup, setting.name)
+      and result.settings
+        == @setup.rule_set.options
+          .filter(
+            option => option.name != setting.name
+              and has_changed(option, (old @setup).values, @setup.values)
+          )
+          .map(option => setting_of(option, (old @setup).values))
+  }
+
+  // **Fleet writes** reach every machine, and report just the own values that they cost.
+  claim if succeeds {
+    every name: Name {
+      follows_write(
+        old @setup,
+        @setup,
+        setting.name,
+        own_values(old self, name),
+        own_values(self, name),
+      )
+    }
+  }
+
+  claim if succeeds {
+    every loss in result.on_machines {
+      are_lost(loss.settings, own_values(old self, loss.machine), own_values(self, loss.machine))
+    }
+  }
+
+  claim if succeeds {
+    every name: Name {
+      names_machine(result.on_machines, name)
+        or are_lost([], own_values(old self, name), own_values(self, name))
+    }
+  }
+
+  if @machines.is_empty() {
+    fleet_resets = @setup.write(setting)
+    proof one_machine.follows_write_unaided(old @setup, @setup, setting.name)
+    return Lost { settings: fleet_resets }
+  }
 
   // Each machine's values have to be worked out, which for every option could take seconds.
   related = @setup.rule_set.around(setting.name)
   before = @setup.limited_to(related)
-  resets = @setup.write(setting)
+  fleet_resets = @setup.write(setting)
   after = @setup.limited_to(related)
 
   var losses = List<MachineLoss>()
   for name, edit machine in @machines {
+    invariant every each: Name { @machines.has(each) == (old @machines).has(each) }
+    invariant every each, done in @machines {
+      was = (old @machines)[each]
+      if _rest.has(each) {
+        identical(done, was)
+      } else {
+        is_sound(@setup, done.own)
+          and follows_write(old @setup, @setup, setting.name, was.own, done.own)
+          and (names_machine(losses, each) or are_lost([], was.own, done.own))
+      }
+    }
+
+    invariant every loss in losses {
+      @machines.has(loss.machine)
+        and not _rest.has(loss.machine)
+        and are_lost(loss.settings, (old @machines)[loss.machine].own, @machines[loss.machine].own)
+    }
+
+    spec old_own = machine.own
+    proof one_machine.part_agrees(before, old @setup, old_own)
     lost = machine.follow_write(before, after, setting.name)
+    proof one_machine.follows_everywhere(
+      old @setup,
+      @setup,
+      before,
+      after,
+      setting.name,
+      old_own,
+      machine.own,
+    )
     if not lost.is_empty() { losses.push(MachineLoss { machine: name, settings: lost }) }
   }
 
+  spec followed = @machines
   @machines.retain((_, machine) => not machine.own.is_empty())
+  prove every name, machine in followed {
+    own_values(self, name) == machine.own
+      and identical(setup_on(self, name), on_machine(@setup, machine.own))
+  }
+
   losses.sort_by(loss => loss.machine[..])
-  Lost { settings: resets, on_machines: losses }
+  proof one_machine.follows_write_unaided(old @setup, @setup, setting.name)
+  Lost { settings: fleet_resets, on_machines: losses }
 }
 
 pub fn Fleet.change_rules(edit self, take rule_set: RuleSet) -> Lost {
+  // Machines make no difference to what new rules do for the fleet.
+  claim identical(@setup.rule_set.value, rule_set) and setup.is_carried_over(old @setup, @setup)
+  claim result.settings == shown(old @setup).filter(setting => not shown(@setup).has(setting))
+
+  // **New rules** reach every machine, and report just the settings that are to be listed for it.
+  claim every name: Name {
+    follows_rules(old @setup, @setup, own_values(old self, name), own_values(self, name))
+  }
+
+  claim every loss in result.on_machines {
+    loss.settings == dropped_on(old self, self, loss.machine)
+  }
+
+  claim every name: Name {
+    names_machine(result.on_machines, name) or dropped_on(old self, self, name).is_empty()
+  }
+
   before = copy @setup
   dropped = @setup.change_rules(rule_set)
   var losses = List<MachineLoss>()
   for name, edit machine in @machines {
+    invariant every each: Name { @machines.has(each) == (old @machines).has(each) }
+    invariant every each, done in @machines {
+      was = (old @machines)[each]
+      if _rest.has(each) {
+        identical(done, was)
+      } else {
+        is_sound(@setup, done.own)
+          and follows_rules(before, @setup, was.own, done.own)
+          and (names_machine(losses, each)
+            or dropped_settings(before, @setup, was.own, on_machine(@setup, done.own)).is_empty())
+      }
+    }
+
+    invariant every loss in losses {
+      @machines.has(loss.machine)
+        and not _rest.has(loss.machine)
+        and loss.settings == dropped_settings(
+          before,
+          @setup,
+          (old @machines)[loss.machine].own,
+          on_machine(@setup, @machines[loss.machine].own),
+        )
+    }
+
     lost = machine.follow_rules(before, @setup)
     if not lost.is_empty() { losses.push(MachineLoss { machine: name, settings: lost }) }
   }
 
+  spec followed = @machines
   @machines.retain((_, machine) => not machine.own.is_empty())
+  prove every name, machine in followed {
+    own_values(self, name) == machine.own
+      and identical(setup_on(self, name), on_machine(@setup, machine.own))
+  }
+
   losses.sort_by(loss => loss.machine[..])
+  proof one_machine.follows_rules_unaided(before, @setup)
   Lost { settings: dropped, on_machines: losses }
 }
 
@@ -102,6 +280,86 @@ pub fn Fleet.change_rules(edit self, take rule_set: RuleSet) -> Lost {
 pub fn Fleet.dropped_by(self, take rule_set: RuleSet) -> Lost {
   var trial = copy self
   trial.change_rules(rule_set)
+}
+
+// ## Harm that never happens
+
+// **A fleet write** gives its value to each machine that shows the option and follows it. It
+// changes no other value that stays visible on a machine, and only takes an own value by hiding it.
+pub fn write_harms_no_machine(before: Fleet, setting: Setting, name: Name) -> ProofOnly<Bool> {
+  claim result
+
+  var after = copy before
+  _ = after.write(setting) catch _ { return proof_only(identical(after, before)) }
+  spec was = setup_on(before, name)
+  spec now = setup_on(after, name)
+  proof setup.stays_visible(was.rule_set, was.values, now.values, setting.name)
+  spec old_own = own_values(before, name)
+  spec own = own_values(after, name)
+  prove is_sound(before.setup, old_own)
+  prove follows_write(before.setup, after.setup, setting.name, old_own, own)
+  prove keeps_other_values(was, now, setting.name)
+  prove every option in was.rule_set.options {
+    if old_own.get(option.name) is some(value) {
+      own.get(option.name) == if setup.is_visible(option, now.values) { value } else { none }
+    }
+  }
+
+  prove every option, value in old_own {
+    own.get(option) == if is_shown(now, option) { value } else { none }
+  }
+
+  prove if is_shown(was, setting.name) { is_shown(now, setting.name) }
+  prove if is_shown(was, setting.name) {
+    now.values.get(setting.name) == (old_own.get(setting.name) else setting.value)
+  }
+
+  proof_only(
+    (if is_shown(was, setting.name) {
+      is_shown(now, setting.name)
+        and now.values.get(setting.name)
+          == (own_values(before, name).get(setting.name) else setting.value)
+    })
+      and keeps_other_values(was, now, setting.name)
+      and every option,
+    value in own_values(before, name) {
+      own_values(after, name).get(option) == if is_shown(now, option) { value } else { none }
+    },
+  )
+}
+
+// **Asking first.** The list that's given beforehand is the one that the change returns. Any other
+// setting that a fetch showed, for the fleet or a machine, is still shown with the same value, and
+// is still own if it was.
+pub fn drops_only_what_was_listed(before: Fleet, rule_set: RuleSet, name: Name) -> ProofOnly<Bool> {
+  claim result
+
+  listed = before.dropped_by(rule_set)
+  var after = copy before
+  dropped = after.change_rules(rule_set)
+  proof one_machine.keeps_or_lists(
+    before.setup,
+    after.setup,
+    own_values(before, name),
+    own_values(after, name),
+  )
+  prove every setting in dropped_on(before, after, name) { lists_on(dropped, name, setting) }
+  proof_only(
+    identical(dropped, listed)
+      and (every setting in shown(before.setup) {
+        listed.settings.has(setting) or shown(after.setup).has(setting)
+      })
+      and (every setting in shown(setup_on(before, name)) {
+        lists_on(listed, name, setting)
+          or listed.settings.has(setting)
+          or shown(setup_on(after, name)).has(setting)
+      })
+      and every option,
+    value in own_values(before, name) {
+      lists_on(listed, name, Setting { name: option, value })
+        or own_values(after, name).get(option) == value
+    },
+  )
 }
 
 // ## Snapshots
@@ -135,5 +393,38 @@ pub Fleet is state_machine.InRows {
   fn restore_whole(edit self, saved: [u8]) -> Bool {
     self = Fleet(bytes.try_decode<Setup>(saved) else return false)
     true
+  }
+}
+
+// ## Terms for claims
+
+spec fn own_values(fleet: Fleet, name: Name) -> Map<Text, Value> {
+  if fleet.machines.get(name) is some(machine) { machine.own } else { Map() }
+}
+
+spec fn setup_on(fleet: Fleet, name: Name) -> Setup {
+  on_machine(fleet.setup, own_values(fleet, name))
+}
+
+spec fn dropped_on(before: Fleet, after: Fleet, name: Name) -> List<Setting> {
+  dropped_settings(before.setup, after.setup, own_values(before, name), setup_on(after, name))
+}
+
+spec fn lists_on(lost: Lost, name: Name, setting: Setting) -> Bool {
+  any loss in lost.on_machines { loss.machine == name and loss.settings.has(setting) }
+}
+
+spec fn names_machine(losses: [MachineLoss], name: Name) -> Bool {
+  any loss in losses { loss.machine == name }
+}
+
+// Whether this is the right reason to refuse a change, or else it's right to accept it.
+spec fn is_right_verdict(refusal: Refusal?, fleet: Fleet, name: Name, change: Change) -> Bool {
+  own = own_values(fleet, name)
+  makes_too_many = change is :write(_) and own.is_empty() and fleet.machines.size == 1000
+  if refusal is some(:too_many_machines) {
+    makes_too_many and is_verdict(none, fleet.setup, own, change)
+  } else {
+    is_verdict(refusal, fleet.setup, own, change) and (refusal is not none or not makes_too_many)
   }
 }

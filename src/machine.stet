@@ -2,9 +2,15 @@
 // is worked out from the fleet's when it's needed.
 must only panic explicitly
 
+part machine_lemmas
+
 import bytes { Bytes }
-import ./setup { Refusal, Setup }
-import ./values { Change, MachineSetting, Setting, Value }
+import ./conditions
+import ./rules { Option }
+import ./setup {
+  Refusal, Setup, accepts, is_alike, is_reason, is_shown, is_visible, on_machine, setting_of, shown,
+}
+import ./values { Change, MachineSetting, Setting, Value, is_allowed }
 
 pub type Machine { pub readonly own: Map<Text, Value> = Map() }
 
@@ -14,32 +20,50 @@ pub fn Machine.new() -> Machine { Machine {} }
 
 // Whether each own value is one that the machine shows.
 pub fn Machine.fits(self, fleet: Setup) -> Bool {
-  setup = fleet.with_own_values(@own)
-  @own.all((name, value) => setup.visible_value(name) == value)
+  claim result == is_sound(fleet, @own)
+
+  here = fleet.with_own_values(@own)
+  @own.all((name, value) => here.visible_value(name) == value)
 }
 
 pub fn Machine.visible_settings(self, fleet: Setup) -> List<MachineSetting> {
+  claim result == shown_on(fleet, @own)
+
   settings = fleet.with_own_values(@own).visible_settings()
   settings.map(setting => MachineSetting { setting, is_own: @own.has(setting.name) })
 }
 
 // Returns why this change would be refused, or none if it would be accepted.
 pub fn Machine.refusal(self, fleet: Setup, change: Change) -> Refusal? {
+  claim is_verdict(result, fleet, @own, change)
+
   refusal_of(change, fleet, fleet.with_own_values(@own))
 }
 
 // A release is judged as a write of the fleet's value would be.
-fn refusal_of(change: Change, fleet: Setup, on_machine: Setup) -> Refusal? {
+fn refusal_of(change: Change, fleet: Setup, here: Setup) -> Refusal? {
   value = match change {
     :write(setting) => setting.value
     :release(option) => fleet.values.get(option) else return :unknown_option
   }
 
-  on_machine.refusal(Setting { name: change.option(), value })
+  here.refusal(Setting { name: change.option(), value })
 }
 
 // Returns the options that were reset on this machine, with the values that they lost.
 pub fn Machine.change(edit self, fleet: Setup, change: Change) -> List<Setting> {
+  proved require is_sound(fleet, @own)
+  claim is_sound(fleet, @own)
+  claim if succeeds { is_verdict(none, fleet, old @own, change) }
+  claim if succeeds { is_changed(fleet, old @own, @own, change) }
+  claim if succeeds {
+    result == resets(on_machine(fleet, old @own), on_machine(fleet, @own))
+  }
+
+  claim if fails { identical(self, old self) }
+  claim if fails Refusal(refusal) { is_verdict(refusal, fleet, old @own, change) }
+  claim keeps_other_values(on_machine(fleet, old @own), on_machine(fleet, @own), change.option())
+
   before = fleet.with_own_values(@own)
   if refusal_of(change, fleet, before) is some(refusal) { fail refusal }
 
@@ -48,7 +72,15 @@ pub fn Machine.change(edit self, fleet: Setup, change: Change) -> List<Setting> 
     :release(option) => @own.swap_remove(option)
   }
 
+  spec edited = @own
   after = @forget_hidden(fleet)
+  proof changes(fleet, old @own, edited, change)
+  proof filter_same(
+    fleet.rule_set.options,
+    option => before.values[option.name] != option.default
+      and not option.visible_when.is_met(after.values),
+    option => is_reset(option, on_machine(fleet, old @own), on_machine(fleet, @own)),
+  )
   fleet.rule_set.options
     .filter(
       option => before.values[option.name] != option.default
@@ -60,12 +92,27 @@ pub fn Machine.change(edit self, fleet: Setup, change: Change) -> List<Setting> 
 // Follows a write that took the fleet from `before` to `after`, and returns the own values that
 // this hid. Those setups may leave out the options that the write can't affect.
 pub fn Machine.follow_write(edit self, before: Setup, after: Setup, written: Str) -> List<Setting> {
+  proved require identical(before.rule_set, after.rule_set), shows_own_values(before, @own)
+  claim follows_write(before, after, written, old @own, @own)
+  claim has_same_others(after, old @own, @own)
+  claim are_lost(result, old @own, @own)
+
   own_settings = before.rule_set.options
     .filter(option => @own.has(option.name))
     .map(option => Setting { name: option.name, value: @own[option.name] })
 
   was = before.with_own_values(@own)
-  for option in after.rule_set.options {
+  for at, option in after.rule_set.options {
+    invariant has_same_others(after, old @own, @own)
+    invariant every i, each in after.rule_set.options {
+      @own.get(each.name)
+        == if i < at and is_kept_from_write(each, was, after, written) {
+          was.values.get(each.name)
+        } else {
+          (old @own).get(each.name)
+        }
+    }
+
     name = option.name
     if name != written
         and after.values[name] != was.values[name]
@@ -75,15 +122,42 @@ pub fn Machine.follow_write(edit self, before: Setup, after: Setup, written: Str
   }
 
   _ = @forget_hidden(after)
+  prove every option in before.rule_set.options {
+    if (old @own).get(option.name) is some(value) {
+      own_settings.has(Setting { name: option.name, value })
+    }
+  }
+
+  prove every setting in own_settings { (old @own).get(setting.name) == setting.value }
+  prove every setting: Setting {
+    if (old @own).get(setting.name) == setting.value and not @own.has(setting.name) {
+      own_settings.has(setting)
+    }
+  }
+
   own_settings.filter(setting => not @own.has(setting.name))
 }
 
 // Follows a change of rules that took the fleet from `before` to `after`. Returns the settings that
 // were dropped here, apart from followed ones that were dropped for the fleet too.
 pub fn Machine.follow_rules(edit self, before: Setup, after: Setup) -> List<Setting> {
+  claim is_sound(after, @own)
+  claim follows_rules(before, after, old @own, @own)
+  claim result == dropped_settings(before, after, old @own, on_machine(after, @own))
+
   was = before.with_own_values(@own)
   old_own = replace(edit @own, Map())
-  for option in after.rule_set.options {
+  for at, option in after.rule_set.options {
+    invariant has_same_others(after, Map(), @own)
+    invariant every i, each in after.rule_set.options {
+      @own.get(each.name)
+        == if i < at and is_kept_from_rules(each, was, after, old_own) {
+          was.values.get(each.name)
+        } else {
+          none
+        }
+    }
+
     if was.visible_value(option.name) is some(value)
         and option.kind.allows(value)
         and (old_own.has(option.name) or value != after.values[option.name]) {
@@ -92,6 +166,12 @@ pub fn Machine.follow_rules(edit self, before: Setup, after: Setup) -> List<Sett
   }
 
   now = @forget_hidden(after)
+  proof filter_same(
+    shown(was),
+    setting => not now.shows(setting)
+      and (old_own.has(setting.name) or not before.shows(setting) or after.shows(setting)),
+    setting => is_listed(setting, before, after, old_own, on_machine(after, @own)),
+  )
   was.visible_settings().filter(
     setting => not now.shows(setting)
       and (old_own.has(setting.name) or not before.shows(setting) or after.shows(setting))
@@ -100,12 +180,221 @@ pub fn Machine.follow_rules(edit self, before: Setup, after: Setup) -> List<Sett
 
 // Forgets the own values of options that are hidden here, and returns this machine's setup.
 fn Machine.forget_hidden(edit self, fleet: Setup) -> Setup {
-  setup = fleet.with_own_values(@own)
-  for option in fleet.rule_set.options {
-    if @own.has(option.name) and not option.visible_when.is_met(setup.values) {
+  claim is_alike(result, on_machine(fleet, old @own)) and is_alike(result, on_machine(fleet, @own))
+  claim has_same_others(fleet, old @own, @own)
+  claim every option in fleet.rule_set.options {
+    @own.get(option.name)
+      == if is_visible(option, result.values) { (old @own).get(option.name) } else { none }
+  }
+
+  here = fleet.with_own_values(@own)
+  for at, option in fleet.rule_set.options {
+    invariant has_same_others(fleet, old @own, @own)
+    invariant every i, each in fleet.rule_set.options {
+      @own.get(each.name)
+        == if i >= at or is_visible(each, here.values) { (old @own).get(each.name) } else { none }
+    }
+
+    if @own.has(option.name) and not option.visible_when.is_met(here.values) {
       @own.swap_remove(option.name)
     }
   }
 
-  setup
+  proof setup.has_one_outcome(fleet, @own, here)
+  here
+}
+
+// ## Terms for claims
+
+// Each own value is for an option that's visible on the machine and allows it.
+pub spec fn is_sound(fleet: Setup, own: Map<Text, Value>) -> Bool {
+  opaque
+  shows_own_values(fleet, own) and every name: Text {
+    if own.has(name) { has_option(fleet, name) }
+  }
+}
+
+pub spec fn shows_own_values(fleet: Setup, own: Map<Text, Value>) -> Bool {
+  every option in fleet.rule_set.options {
+    if own.get(option.name) is some(value) {
+      is_visible(option, on_machine(fleet, own).values) and is_allowed(option.kind, value)
+    }
+  }
+}
+
+pub spec fn has_option(fleet: Setup, name: Str) -> Bool {
+  any option in fleet.rule_set.options { option.name == name }
+}
+
+// Own values that aren't for any of this setup's options are left as they were.
+pub spec fn has_same_others(
+  fleet: Setup,
+  old_own: Map<Text, Value>,
+  own: Map<Text, Value>,
+) -> Bool {
+  every name: Text {
+    has_option(fleet, name) or own.get(name) == old_own.get(name)
+  }
+}
+
+// Every option but this one, if it was visible and still is, has the value that it had.
+pub spec fn keeps_other_values(was: Setup, now: Setup, changed: Str) -> Bool {
+  every option in was.rule_set.options {
+    if option.name != changed
+        and is_visible(option, was.values)
+        and is_visible(option, now.values) {
+      now.values.get(option.name) == was.values.get(option.name)
+    }
+  }
+}
+
+pub spec fn shown_on(fleet: Setup, own: Map<Text, Value>) -> List<MachineSetting> {
+  shown(on_machine(fleet, own))
+    .map(setting => MachineSetting { setting, is_own: own.has(setting.name) })
+}
+
+// The write that a change is judged as. A release of an unknown option is refused for any value.
+pub spec fn as_write(change: Change, fleet: Setup) -> Setting {
+  match change {
+    :write(setting) => setting
+    :release(name) => Setting { name, value: fleet.values.get(name) else :flag(false) }
+  }
+}
+
+// Whether this is the right reason to refuse a change, or else it's right to accept it.
+pub spec fn is_verdict(
+  refusal: Refusal?,
+  fleet: Setup,
+  own: Map<Text, Value>,
+  change: Change,
+) -> Bool {
+  if refusal is some(reason) {
+    is_reason(reason, on_machine(fleet, own), as_write(change, fleet))
+  } else {
+    accepts(on_machine(fleet, own), as_write(change, fleet))
+  }
+}
+
+// A write's value becomes own, a release's option follows the fleet, and every other own value
+// stays unless its option is now hidden.
+pub spec fn is_changed(
+  fleet: Setup,
+  old_own: Map<Text, Value>,
+  own: Map<Text, Value>,
+  change: Change,
+) -> Bool {
+  written = as_write(change, fleet)
+  now = on_machine(fleet, own)
+  every option in fleet.rule_set.options {
+    if option.name == written.name {
+      is_visible(option, now.values)
+        and now.values.get(option.name) == written.value
+        and own.has(option.name) == (change is :write(_))
+    } else {
+      own.get(option.name)
+        == if is_visible(option, now.values) { old_own.get(option.name) } else { none }
+    }
+  }
+}
+
+// The options that became hidden, where that changed a value.
+pub spec fn resets(was: Setup, now: Setup) -> List<Setting> {
+  was.rule_set.options
+    .filter(option => is_reset(option, was, now))
+    .map(option => setting_of(option, was.values))
+}
+
+spec fn is_reset(option: Option, was: Setup, now: Setup) -> Bool {
+  is_visible(option, was.values)
+    and not is_visible(option, now.values)
+    and was.values.get(option.name) != now.values.get(option.name)
+}
+
+// An option that stays visible has the value that it showed as its own if it did before, or if the
+// fleet's now differs and wasn't the one written. No other option has an own value.
+pub spec fn follows_write(
+  before: Setup,
+  after: Setup,
+  written: Str,
+  old_own: Map<Text, Value>,
+  own: Map<Text, Value>,
+) -> Bool {
+  opaque
+  was = on_machine(before, old_own)
+  every option in after.rule_set.options {
+    is_own = is_visible(option, on_machine(after, own).values)
+      and (old_own.has(option.name) or is_kept_from_write(option, was, after, written))
+    own.get(option.name) == if is_own { was.values.get(option.name) } else { none }
+  }
+}
+
+spec fn is_kept_from_write(option: Option, was: Setup, after: Setup, written: Str) -> Bool {
+  option.name != written
+    and is_visible(option, was.values)
+    and was.values.get(option.name) != after.values.get(option.name)
+}
+
+// Whether these are just the own values that are gone.
+pub spec fn are_lost(
+  settings: [Setting],
+  old_own: Map<Text, Value>,
+  own: Map<Text, Value>,
+) -> Bool {
+  opaque
+  every setting: Setting {
+    settings.has(setting)
+      == (old_own.get(setting.name) == setting.value and not own.has(setting.name))
+  }
+}
+
+// An option that stays visible, and allows the value that it showed, has that as its own if it did
+// before or if the fleet's now differs. No other option has an own value.
+pub spec fn follows_rules(
+  before: Setup,
+  after: Setup,
+  old_own: Map<Text, Value>,
+  own: Map<Text, Value>,
+) -> Bool {
+  opaque
+  was = on_machine(before, old_own)
+  every option in after.rule_set.options {
+    is_own = is_visible(option, on_machine(after, own).values)
+      and is_kept_from_rules(option, was, after, old_own)
+    own.get(option.name) == if is_own { was.values.get(option.name) } else { none }
+  }
+}
+
+spec fn is_kept_from_rules(
+  option: Option,
+  was: Setup,
+  after: Setup,
+  old_own: Map<Text, Value>,
+) -> Bool {
+  is_shown(was, option.name)
+    and was.values.get(option.name) is some(value)
+    and is_allowed(option.kind, value)
+    and (old_own.has(option.name) or after.values.get(option.name) != value)
+}
+
+// What the machine showed and no longer does, apart from followed settings that the fleet dropped.
+pub spec fn dropped_settings(
+  before: Setup,
+  after: Setup,
+  old_own: Map<Text, Value>,
+  now: Setup,
+) -> List<Setting> {
+  opaque
+  shown(on_machine(before, old_own))
+    .filter(setting => is_listed(setting, before, after, old_own, now))
+}
+
+spec fn is_listed(
+  setting: Setting,
+  before: Setup,
+  after: Setup,
+  old_own: Map<Text, Value>,
+  now: Setup,
+) -> Bool {
+  is_listed_for_fleet = shown(before).has(setting) and not shown(after).has(setting)
+  not shown(now).has(setting) and (old_own.has(setting.name) or not is_listed_for_fleet)
 }

@@ -99,7 +99,7 @@ pub fn Setup.new(take rule_set: RuleSet, wanted: [Setting] = []) -> Setup {
 
 // Returns what a machine that has these own values holds, if this is the fleet's setup.
 pub fn Setup.with_own_values(self, own: Map<Text, Value>) -> Setup {
-  claim is_same(result, on_machine(self, own)) and has_visibility_of(result, on_machine(self, own))
+  claim is_alike(result, on_machine(self, own))
 
   var values = copy @values
   for at, option in @rule_set.options {
@@ -221,6 +221,7 @@ pub fn Setup.change_rules(edit self, take rule_set: RuleSet) -> List<Setting> {
 
   before = @visible_settings()
   self = Setup(rule_set, before)
+  proof carries_over(old self, self)  // Without this, the search is slow.
   prove if has_options_of(self, old self) { has_values_of(self, old self) } by {
     loses_nothing(old self, self, (old @rule_set).options.size)
   }
@@ -233,26 +234,6 @@ pub fn Setup.change_rules(edit self, take rule_set: RuleSet) -> List<Setting> {
 
   proof filter_same(before, setting => not @shows(setting), setting => not shown(self).has(setting))
   before.filter(setting => not @shows(setting))
-}
-
-// Returns the settings that a change to these rules would drop.
-pub fn Setup.dropped_by(self, take rule_set: RuleSet) -> List<Setting> {
-  var trial = copy self
-  trial.change_rules(rule_set)
-}
-
-// **Asking first.** The list that's given beforehand is the one that the change returns. Any other
-// setting that a fetch showed is still shown, with the same value.
-pub fn drops_only_what_was_listed(before: Setup, rule_set: RuleSet) -> ProofOnly<Bool> {
-  claim result
-
-  listed = before.dropped_by(rule_set)
-  var after = copy before
-  dropped = after.change_rules(rule_set)
-  proof_only(
-    dropped == listed
-      and every setting in shown(before) { listed.has(setting) or shown(after).has(setting) }
-  )
 }
 
 // Whether a fetch would show this option with this value.
@@ -363,7 +344,7 @@ pub spec fn setting_of(option: Option, values: Map<Text, Value>) -> Setting {
   Setting { name: option.name, value: values.get(option.name) else option.default }
 }
 
-spec fn has_changed(option: Option, before: Map<Text, Value>, after: Map<Text, Value>) -> Bool {
+pub spec fn has_changed(option: Option, before: Map<Text, Value>, after: Map<Text, Value>) -> Bool {
   before.get(option.name) != after.get(option.name)
 }
 
@@ -429,7 +410,7 @@ spec fn is_for(option: Option, setting: Setting) -> Bool {
   setting.name == option.name and is_allowed(option.kind, setting.value)
 }
 
-spec fn is_carried_over(before: Setup, after: Setup) -> Bool {
+pub spec fn is_carried_over(before: Setup, after: Setup) -> Bool {
   every option in after.rule_set.options {
     is_kept = is_shown(before, option.name)
       and is_visible(option, after.values)
@@ -448,8 +429,8 @@ pub spec fn has_values_of(setup: Setup, other: Setup) -> Bool {
   every option in other.rule_set.options { not has_changed(option, other.values, setup.values) }
 }
 
-pub spec fn has_visibility_of(setup: Setup, other: Setup) -> Bool {
-  every option in other.rule_set.options {
+pub spec fn is_alike(setup: Setup, other: Setup) -> Bool {
+  is_same(setup, other) and every option in other.rule_set.options {
     is_visible(option, setup.values) == is_visible(option, other.values)
   }
 }
@@ -464,6 +445,10 @@ pub spec fn on_machine(fleet: Setup, own: Map<Text, Value>) -> Setup {
     is_right_on_machine(option, result.values, fleet, own)
   }
 
+  // **With no own values,** that's the fleet's setup.
+  claim if own.is_empty() { identical(result, fleet) }
+
+  if own.is_empty() { return fleet }
   Setup { rule_set: fleet.rule_set, values: first_values(fleet, own, fleet.rule_set.options.size) }
 }
 
@@ -489,7 +474,7 @@ spec fn is_snapshot(saved: SavedSetup, setup: Setup) -> Bool {
   identical(saved.rule_set, setup.rule_set) and saved.settings == shown(setup)
 }
 
-pub spec fn is_same(setup: Setup, other: Setup) -> Bool {
+spec fn is_same(setup: Setup, other: Setup) -> Bool {
   identical(setup.rule_set, other.rule_set)
     and has_values_of(setup, other)
     and shown(setup) == shown(other)

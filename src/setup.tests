@@ -142,7 +142,6 @@ test "random writes, changes of rules and snapshots agree with the model" (seed:
 
     options = random_rules(edit rng, plain.options)
     dropped = plain.change_rules(options).settings
-    expect setup.dropped_by(RuleSet(options)) == dropped
     expect setup.change_rules(RuleSet(options)) == dropped
     expect setup.visible_settings() == plain.shown()
   }

@@ -157,7 +157,7 @@ pub proof fn has_one_outcome(fleet: Setup, own: Map<Text, Value>, setup: Setup) 
     is_right_on_machine(option, setup.values, fleet, own)
   }
 
-  claim is_same(setup, on_machine(fleet, own)) and has_visibility_of(setup, on_machine(fleet, own))
+  claim is_alike(setup, on_machine(fleet, own))
 
   other = on_machine(fleet, own)
   agree(fleet.rule_set, setup.values, other.values, _ => true)
@@ -166,4 +166,31 @@ pub proof fn has_one_outcome(fleet: Setup, own: Map<Text, Value>, setup: Setup) 
     option => is_visible(option, setup.values),
     option => is_visible(option, other.values),
   )
+}
+
+// An option's rule reads only earlier options, so a change to its value can't hide it.
+pub proof fn stays_visible(
+  rule_set: RuleSet,
+  a: Map<Text, Value>,
+  b: Map<Text, Value>,
+  changed: Str,
+) {
+  require every option in rule_set.options {
+    if option.name != changed and is_visible(option, a) == is_visible(option, b) {
+      a.get(option.name) == b.get(option.name)
+    }
+  }
+
+  claim every option in rule_set.options {
+    if option.name == changed { is_visible(option, a) == is_visible(option, b) }
+  }
+
+  if rule_set.options.find_where(option => option.name == changed) is some(position) {
+    agree(rule_set, a, b, name => is_among(rule_set, position, name))
+    conditions.ignores_the_rest(rule_set.options[position].visible_when, a, b)
+  }
+}
+
+spec fn is_among(rule_set: RuleSet, count: Int, name: Str) -> Bool {
+  any i, option in rule_set.options { i < count and option.name == name }
 }
