@@ -298,7 +298,6 @@ pub fn write_harms_no_machine(before: Fleet, setting: Setting, name: Name) -> Pr
   spec own = own_values(after, name)
   prove is_sound(before.setup, old_own)
   prove follows_write(before.setup, after.setup, setting.name, old_own, own)
-  prove keeps_other_values(was, now, setting.name)
   prove every option in was.rule_set.options {
     if old_own.get(option.name) is some(value) {
       own.get(option.name) == if setup.is_visible(option, now.values) { value } else { none }

@@ -199,6 +199,4 @@ pub proof fn follows_rules_unaided(before: Setup, after: Setup) {
   require setup.is_carried_over(before, after)
   claim follows_rules(before, after, Map(), Map())
   claim dropped_settings(before, after, Map(), after).is_empty()
-
-  filter_none(shown(before), setting => is_listed(setting, before, after, Map(), after))
 }

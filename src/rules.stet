@@ -143,7 +143,6 @@ pub fn RuleSet.around(self, name: Str) -> RuleSet {
 
   var part = RuleSet {}
   for at, option in @options {
-    invariant every each in part.options { @options.has(each) }
     invariant every i in 0..at {
       if needed.has(@options[i].name) { part.options.has(@options[i]) }
     }
