@@ -293,37 +293,19 @@ pub fn write_harms_no_machine(before: Fleet, setting: Setting, name: Name) -> Pr
   _ = after.write(setting) catch _ { return proof_only(identical(after, before)) }
   spec was = setup_on(before, name)
   spec now = setup_on(after, name)
-  proof setup.stays_visible(was.rule_set, was.values, now.values, setting.name)
   spec old_own = own_values(before, name)
   spec own = own_values(after, name)
-  prove is_sound(before.setup, old_own)
-  prove follows_write(before.setup, after.setup, setting.name, old_own, own)
-  prove every option in was.rule_set.options {
-    if old_own.get(option.name) is some(value) {
-      own.get(option.name) == if setup.is_visible(option, now.values) { value } else { none }
-    }
-  }
-
-  prove every option, value in old_own {
+  proof one_machine.keeps_unless_hidden(before.setup, after.setup, setting, old_own, own)
+  spec is_reached = is_shown(now, setting.name)
+    and now.values.get(setting.name) == (old_own.get(setting.name) else setting.value)
+  spec keeps_own_values = every option, value in old_own {
     own.get(option) == if is_shown(now, option) { value } else { none }
   }
 
-  prove if is_shown(was, setting.name) { is_shown(now, setting.name) }
-  prove if is_shown(was, setting.name) {
-    now.values.get(setting.name) == (old_own.get(setting.name) else setting.value)
-  }
-
   proof_only(
-    (if is_shown(was, setting.name) {
-      is_shown(now, setting.name)
-        and now.values.get(setting.name)
-          == (own_values(before, name).get(setting.name) else setting.value)
-    })
+    (is_reached or not is_shown(was, setting.name))
       and keeps_other_values(was, now, setting.name)
-      and every option,
-    value in own_values(before, name) {
-      own_values(after, name).get(option) == if is_shown(now, option) { value } else { none }
-    },
+      and keeps_own_values
   )
 }
 
@@ -343,21 +325,23 @@ pub fn drops_only_what_was_listed(before: Fleet, rule_set: RuleSet, name: Name) 
     own_values(after, name),
   )
   prove every setting in dropped_on(before, after, name) { lists_on(dropped, name, setting) }
+  spec keeps_on_fleet = every setting in shown(before.setup) {
+    listed.settings.has(setting) or shown(after.setup).has(setting)
+  }
+
+  spec keeps_on_machine = every setting in shown(setup_on(before, name)) {
+    lists_on(listed, name, setting)
+      or listed.settings.has(setting)
+      or shown(setup_on(after, name)).has(setting)
+  }
+
+  spec keeps_own_values = every option, value in own_values(before, name) {
+    lists_on(listed, name, Setting { name: option, value })
+      or own_values(after, name).get(option) == value
+  }
+
   proof_only(
-    identical(dropped, listed)
-      and (every setting in shown(before.setup) {
-        listed.settings.has(setting) or shown(after.setup).has(setting)
-      })
-      and (every setting in shown(setup_on(before, name)) {
-        lists_on(listed, name, setting)
-          or listed.settings.has(setting)
-          or shown(setup_on(after, name)).has(setting)
-      })
-      and every option,
-    value in own_values(before, name) {
-      lists_on(listed, name, Setting { name: option, value })
-        or own_values(after, name).get(option) == value
-    },
+    identical(dropped, listed) and keeps_on_fleet and keeps_on_machine and keeps_own_values
   )
 }
 

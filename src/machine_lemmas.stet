@@ -1,4 +1,4 @@
-// Why a change to one option leaves the rest of a machine as it should.
+// Why a machine ends up as it should after a change of its own, a fleet write or new rules.
 part of machine
 
 // An option's rule reads only earlier options, so a change to its own value can't hide it.
@@ -134,7 +134,40 @@ pub proof fn follows_everywhere(
   prove follows_write(before, after, written, old_own, own)
 }
 
-// ## Following new rules
+// ## What following the fleet keeps
+
+pub proof fn keeps_unless_hidden(
+  before: Setup,
+  after: Setup,
+  written: Setting,
+  old_own: Map<Text, Value>,
+  own: Map<Text, Value>,
+) {
+  require is_after_write(before, after, written.name),
+    after.values.get(written.name) == written.value
+  require is_sound(before, old_own), follows_write(before, after, written.name, old_own, own)
+  claim keeps_other_values(on_machine(before, old_own), on_machine(after, own), written.name)
+  claim every name, value in old_own {
+    own.get(name) == if is_shown(on_machine(after, own), name) { value } else { none }
+  }
+
+  claim if is_shown(on_machine(before, old_own), written.name) {
+    is_shown(on_machine(after, own), written.name)
+      and on_machine(after, own).values.get(written.name)
+        == (old_own.get(written.name) else written.value)
+  }
+
+  was = on_machine(before, old_own)
+  now = on_machine(after, own)
+  setup.stays_visible(was.rule_set, was.values, now.values, written.name)
+  prove every option in was.rule_set.options {
+    if old_own.get(option.name) is some(value) {
+      own.get(option.name) == if is_visible(option, now.values) { value } else { none }
+    }
+  }
+
+  prove if is_shown(was, written.name) { is_shown(now, written.name) }
+}
 
 pub proof fn keeps_or_lists(
   before: Setup,
