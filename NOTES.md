@@ -27,10 +27,10 @@ None.
 - A fleet write's reply names only the fleet's resets. The log gives those first, and then the own values that were lost, machine by machine in the list's order. A followed value that it hides on a machine isn't logged for that machine.
 - A value that a machine kept as its own stays its own, even if the fleet's comes to equal it again.
 - Machine names are compared byte by byte, so `PC1` and `pc1` are two machines. A name that isn't UTF-8 isn't a text, so it gets `ff` and not `e3`.
-- A fetch with a bad machine name is logged as refused, as a write or a release is.
+- A refused release is logged as a refused write. A fetch with a bad machine name is logged as refused too.
 - Under new rules, an option that's still visible on a machine, but doesn't allow the value that it showed, follows the fleet.
 - A dropped own value is listed for its machine even if the same setting is listed for the fleet.
-- The log isn't an audit trail. A reset or a dropped value is logged once the change is saved, so a crash or a failing disk just then can leave it out of the log. While the store is serving, lines are also dropped if standard error isn't read in time, and the log says how many. A line is cut at about 1,000 bytes.
+- The log isn't an audit trail. A reset or a dropped value is logged once the change is saved, so a crash or a failing disk just then can leave it out of the log. While the store is serving, lines are also dropped if standard error isn't read in time, and the log says how many. Each field of a line is cut at about 1,000 bytes.
 - If two technicians write the same option, the later write wins.
 - A fetch lists options in the rules file's order, except that each comes after those that its rule reads. Any of those that would come later move up to just before it, in the order that the rule names them. A write lists its resets in the same order.
 - A rule that reads its own option is a cycle.
@@ -41,5 +41,5 @@ None.
 - A start that fails drops no value, unless it has `--drop-values` and it crashes or the disk fails while it's saving the new rules. A data folder is new until a start has listened with it.
 - A misspelled key in the rules file is rejected. With `STET_UNKNOWN_KEYS=warn` it's only logged, so a misspelled `visible_when` leaves its option always visible.
 - After a kill or a crash, a data file that was cut short can't be told from an unfinished write. The store starts with what's left, and logs any bytes that it sets aside. After a clean stop, it exits with 4.
-- Each console is counted as if it held the largest reply, even while it's idle. One that doesn't fit in memory is disconnected with no reply.
+- Each console is counted as if it held the largest fetch, even while it's idle. One that doesn't fit in memory is disconnected with no reply. A list of machines waits for memory if that's short, and its console is disconnected if it waits too long.
 - A console is disconnected after 30 minutes without a request, after 10 seconds of silence within one, or if one takes over 30 seconds to arrive.
