@@ -84,7 +84,8 @@ def release_when_memory_is_short():
     with mock.patch.dict(os.environ, STET_MEMORY="200M"), running(rules), connect() as console:
         for name in names:
             assert ask(write(name, USUAL), console) == accepted([])
-        at_once(MACHINES, lambda machine: write_on(machine, FIRST, OTHER), accepted([]))
+        for machine in MACHINES:
+            assert ask(write_on(machine, FIRST, OTHER), console) == accepted([])
         assert ask(write(FIRST, USUAL), console) == b"\xf0"
         assert ask(release(MACHINES[0], FIRST), console) == accepted([])
         assert ask(LIST, console) == machines(MACHINES[1:])
