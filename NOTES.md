@@ -1,7 +1,7 @@
 # Notes
 
 ## Open questions
-None.
+- What should a copy do if an own value that the target keeps would hide one of the source's? Say that `pc1` has its own `boot_delay`, and `pc2` has `network_boot` false as its own. The ticket doesn't say. For now the whole copy is refused with `e0`, since skipping `boot_delay` would break rule 13, and taking `network_boot` from `pc2` would break rule 11.
 
 ## Rules that must always hold
 1. A write to an option that's hidden at that moment is refused, and a refused write changes nothing.
@@ -13,9 +13,11 @@ None.
 7. When several of us edit at once, our writes and fetches happen one at a time, and a write that was accepted survives a crash.
 8. Unless I pass `--drop-values`, every setting that a fetch showed before a restart is shown with the same value after it, whatever rules file I give.
 9. A start that's refused, or that can't listen, costs me no value.
-10. A request for one machine changes nothing for the fleet or any other machine, and a machine with no own values shows just what the fleet shows.
-11. My own value on a machine stays, through fleet writes and restarts, until it's written, released or hidden there, or dropped with `--drop-values`.
-12. Rules 1 to 9 hold on each machine too, and a release counts as a write.
+10. A request for one machine, or a copy to it, changes nothing for the fleet or any other machine, and a machine with no own values shows just what the fleet shows.
+11. My own value on a machine stays, through fleet writes and restarts, until it's written, released, replaced by a copy or hidden there, or dropped with `--drop-values`.
+12. Rules 1 to 9 hold on each machine too, and a release counts as a write. A copy counts as one write of all the source's own values, whose options have to be visible once it's done.
+13. After an accepted copy, the target shows each of the source's own values, as its own.
+14. A copy happens whole or not at all. No fetch shows a part of one, even after a crash.
 
 ## Other rules that a user would notice
 - There's no sign-in. Anyone who can reach the address can change any visible option, for the fleet or for any machine.
@@ -28,6 +30,8 @@ None.
 - A value that a machine kept as its own stays its own, even if the fleet's comes to equal it again.
 - Machine names are compared byte by byte, so `PC1` and `pc1` are two machines. A name that isn't UTF-8 isn't a text, so it gets `ff` and not `e3`.
 - A refused release is logged as a refused write. A fetch with a bad machine name is logged as refused too.
+- If several of a copy's options would be hidden, the log names only the first, in the order of a fetch. An own value that a copy replaces isn't a reset, and isn't logged.
+- A copy that changes nothing is saved like any other, so it too gets `f0` when the disk is full or memory is short.
 - Under new rules, an option that's still visible on a machine, but doesn't allow the value that it showed, follows the fleet.
 - A dropped own value is listed for its machine even if the same setting is listed for the fleet.
 - The log isn't an audit trail. A reset or a dropped value is logged once the change is saved, so a crash or a failing disk just then can leave it out of the log. While the store is serving, lines are also dropped if standard error isn't read in time, and the log says how many. Each field of a line is cut at about 1,000 bytes.
