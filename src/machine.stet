@@ -75,13 +75,39 @@ pub fn Machine.change(edit self, fleet: Setup, change: Change) -> List<Setting> 
   spec edited = @own
   after = @forget_hidden(fleet)
   proof changes(fleet, old @own, edited, change)
-  proof filter_same(
-    fleet.rule_set.options,
-    option => before.values[option.name] != option.default
-      and not option.visible_when.is_met(after.values),
-    option => is_reset(option, on_machine(fleet, old @own), on_machine(fleet, @own)),
+  resets_between(before, after)
+}
+
+// Returns why a copy from `source` would be refused, or none if it would be accepted. It's judged
+// with all of its values in place, since one of them may reveal another.
+pub fn Machine.copy_refusal(self, fleet: Setup, source: Machine) -> Refusal? {
+  here = fleet.with_own_values(merged(@own, source.own))
+  option = try fleet.rule_set.options.first_where(
+    each => source.own.has(each.name) and not each.visible_when.is_met(here.values)
   )
-  fleet.rule_set.options
+  :hidden_after_copy(option.name, option.visible_when.names())
+}
+
+// Gives this machine all of the source's own values in one step. Returns the options that were
+// reset here, with the values that they lost.
+pub fn Machine.copy_from(edit self, fleet: Setup, source: Machine) -> List<Setting> {
+  if @copy_refusal(fleet, source) is some(refusal) { fail refusal }
+
+  before = fleet.with_own_values(@own)
+  @own = merged(@own, source.own)
+  after = @forget_hidden(fleet)
+  resets_between(before, after)
+}
+
+fn merged(own: Map<Text, Value>, copied: Map<Text, Value>) -> Map<Text, Value> {
+  var both = copy own
+  for name, value in copied { both[name] = value }
+  both
+}
+
+// Returns the options that are hidden in `after` and lost a value, with the values that they had.
+fn resets_between(before: Setup, after: Setup) -> List<Setting> {
+  before.rule_set.options
     .filter(
       option => before.values[option.name] != option.default
         and not option.visible_when.is_met(after.values)

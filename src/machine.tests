@@ -111,6 +111,72 @@ test "an own value that would only be hidden partway through a change is kept" {
   expect machine.menu(fleet) == "+a* +b +c*"
 }
 
+// ## Copying
+
+// Returns a machine that was given these writes.
+fn machine_with(fleet: Setup, settings: Str) -> Machine {
+  var machine = Machine()
+  _ = machine.write(fleet, settings)
+  machine
+}
+
+// Copies from a machine that was given these writes, and returns the resets.
+fn Machine.copy_of(edit self, fleet: Setup, settings: Str) -> Text {
+  @copy_from(fleet, machine_with(fleet, settings)).map(word).join(" ")
+}
+
+test "a copy replaces own values, and leaves what the source only follows" {
+  fleet = fleet_with([flag("a", false), flag("b", false), flag("c", false)], "")
+  var machine = machine_with(fleet, "+a +b")
+  expect machine.copy_of(fleet, "-a") == ""
+  expect machine.menu(fleet) == "-a* +b* -c"
+}
+
+test "a copy may set options that it reveals, in whatever order they were written" {
+  fleet = fleet_with(chain, "+a +b")
+  var machine = machine_with(fleet, "-a")
+  expect machine.copy_of(fleet, "+c +b +a") == ""
+  expect machine.menu(fleet) == "+a* +b* +c*"
+}
+
+test "a copy resets what it hides, and names those whose values changed" {
+  fleet = fleet_with(chain, "+a +b +c")
+  var machine = machine_with(fleet, "-c")
+  expect machine.copy_of(fleet, "-a") == "+b"
+  expect machine.own.keys() == ["a"]
+}
+
+test "an own value that would only be hidden partway through a copy is kept" {
+  are_same = Condition.any_of([:all_of([on("a"), on("b")]), :all_of([off("a"), off("b")])])
+  fleet = fleet_with([flag("a", false), flag("b", false), flag("c", false, are_same)], "")
+  var machine = machine_with(fleet, "+c")
+  expect machine.copy_of(fleet, "+a +b") == ""
+  expect machine.menu(fleet) == "+a* +b* +c*"
+}
+
+test "a copy is refused whole if the target would hide any of it, even a default" {
+  fleet = fleet_with(chain + [flag("d", false)], "+a +b")
+  var machine = machine_with(fleet, "-a")
+  expect machine.copy_of(fleet, "+d +c +b") fails :hidden_after_copy("b", ["a"])
+  expect machine.copy_of(fleet, "+d -c") fails :hidden_after_copy("c", ["b"])
+  expect machine.menu(fleet) == "-a* -d"
+}
+
+test "a copy is refused if it would hide one of its own options, which both machines show" {
+  options = [flag("a", false), flag("b", false), flag("c", false, :any_of([off("a"), off("b")]))]
+  fleet = fleet_with(options, "")
+  var machine = machine_with(fleet, "+a")
+  expect machine.copy_of(fleet, "+b +c") fails :hidden_after_copy("c", ["a", "b"])
+  expect machine.menu(fleet) == "+a* -b -c"
+}
+
+test "an own value doesn't stand in the way of a copy that hides it" {
+  fleet = fleet_with(chain[..2] + [flag("c", false, off("b"))], "+a")
+  var machine = machine_with(fleet, "+b")
+  expect machine.copy_of(fleet, "-a +c") == "+b"
+  expect machine.menu(fleet) == "-a* +c*"
+}
+
 // ## When the fleet is written
 
 // Writes one of the fleet's settings, and returns the own values that the machine lost.

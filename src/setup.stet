@@ -66,7 +66,8 @@ pub type Refusal =
   | unknown_option
   | hidden(depends_on: List<Text>)
   | invalid_value
-  | too_many_machines  // This is only for a write on a machine.
+  | too_many_machines  // This is only for a write on a machine, or a copy.
+  | hidden_after_copy(option: Text, depends_on: List<Text>)
 
 // Gives each option its wanted value if the rules allow that, and otherwise its default.
 pub fn Setup.new(take rule_set: RuleSet, wanted: [Setting] = []) -> Setup {
@@ -371,7 +372,7 @@ pub spec fn is_reason(refusal: Refusal, setup: Setup, setting: Setting) -> Bool 
         and is_visible(option, setup.values)
         and not is_allowed(option.kind, setting.value)
     }
-    :too_many_machines => false
+    :too_many_machines | :hidden_after_copy(_, _) => false
   }
 }
 

@@ -167,7 +167,7 @@ spec fn is_acceptance(reply: Reply, lost: Lost) -> Bool {
 spec fn is_reply_to(reply: Reply, refusal: Refusal) -> Bool {
   match refusal {
     :unknown_option => reply is :unknown_option
-    :hidden(_) => reply is :hidden
+    :hidden(_) | :hidden_after_copy(_, _) => reply is :hidden
     :invalid_value => reply is :invalid_value
     :too_many_machines => reply is :too_many_machines
   }
@@ -195,7 +195,7 @@ fn refuse(machine: Str?, change: Change, refusal: Refusal) -> Reply {
       fields.push(("reason", "unknown_option"))
       :unknown_option
     }
-    :hidden(depends_on) => {
+    :hidden(depends_on) | :hidden_after_copy(_, depends_on) => {
       fields.append([("reason", "hidden"), ("depends_on", "{depends_on.join(",")}")])
       :hidden
     }
