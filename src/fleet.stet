@@ -110,6 +110,30 @@ fn Fleet.has_room_for(self, name: Name, change: Change) -> Bool {
 
 fn Fleet.machine(self, name: Name) -> Machine { @machines.get(name) else Machine() }
 
+// ## Copying
+
+// Returns why this copy would be refused, or none if it would be accepted.
+pub fn Fleet.copy_refusal(self, source: Name, target: Name) -> Refusal? {
+  if @machine(target).copy_refusal(@setup, @machine(source)) is some(refusal) { return refusal }
+  if @has_room_for_copy(source, target) { none } else { :too_many_machines }
+}
+
+// Gives the target each of the source's own values as its own.
+pub fn Fleet.copy_machine(edit self, source: Name, target: Name) -> Lost {
+  if source == target or not @machines.has(source) { return Lost { settings: [] } }
+
+  var machine = @machine(target)
+  lost = machine.copy_from(@setup, @machine(source))
+  if not @has_room_for_copy(source, target) { fail Refusal.too_many_machines }
+
+  @machines[target] = machine
+  Lost { settings: lost }
+}
+
+fn Fleet.has_room_for_copy(self, source: Name, target: Name) -> Bool {
+  @machines.size < max_machines or @machines.has(target) or not @machines.has(source)
+}
+
 // ## The whole fleet
 
 pub fn Fleet.write(edit self, setting: Setting) -> Lost {

@@ -61,6 +61,41 @@ test "only a write that would make machine 1,001, and is otherwise acceptable, i
   expect fleet.change_machine("new", :write(b_on)).is_empty()
 }
 
+// ## Copying
+
+test "a copy lists its target, unless the source has no own values" {
+  var fleet = fleet_of(["source"])
+  expect fleet.copy_machine("source", "source").is_empty()
+  expect fleet.copy_machine("follower", "source").is_empty()
+  expect fleet.copy_machine("follower", "target").is_empty()
+  expect fleet.machine_names() == ["source"]
+
+  expect fleet.copy_machine("source", "target").is_empty()
+  expect fleet.machine_names() == ["source", "target"]
+  expect fleet.machine_settings("target") == fleet.machine_settings("source")
+}
+
+test "a copy may be refused one way, and reset a value the other way" {
+  var fleet = fleet_of(["shows"])
+  _ = fleet.change_machine("hides", :write(a_off))
+  expect fleet.copy_refusal("shows", "hides") == :hidden_after_copy("b", ["a"])
+  expect fleet.copy_machine("shows", "hides") fails :hidden_after_copy("b", ["a"])
+
+  expect fleet.copy_refusal("hides", "shows") is none
+  expect fleet.copy_machine("hides", "shows") == Lost { settings: [b_on] }
+}
+
+test "only a copy that would make machine 1,001 is refused for that" {
+  var fleet = fleet_of(List.filled_by(1000, i => Name("m{i}")))
+  expect fleet.copy_refusal("m0", "new") == :too_many_machines
+  expect fleet.copy_machine("m0", "new") fails :too_many_machines
+
+  (source, target) = each<(Name, Name)>(("m0", "m1"), ("m0", "m0"), ("other", "new"))
+  expect fleet.copy_refusal(source, target) is none
+  expect fleet.copy_machine(source, target).is_empty()
+  expect fleet.machine_names().size == 1000
+}
+
 // ## Snapshots
 
 fn read_back(fleet: Fleet) -> Fleet {

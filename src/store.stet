@@ -10,7 +10,11 @@ import ./setup { Refusal, Setup }
 import ./values { Change, MachineSetting, Name, Setting }
 
 // A change of rules is logged too, so a restart replays each write under the rules of its time.
-pub type Command = write(Setting) | change_machine(Name, Change) | change_rules(RuleSet)
+pub type Command =
+  | write(Setting)
+  | change_machine(Name, Change)
+  | change_rules(RuleSet)
+  | copy_machine(source: Name, target: Name)
 
 pub Command is Bytes
 
@@ -55,6 +59,10 @@ pub fn visible_settings() -> List<Setting> {
 
 pub fn change_machine(machine: Name, change: Change) -> Lost {
   state_machine.execute(Store, :change_machine(machine, change))
+}
+
+pub fn copy_machine(source: Name, target: Name) -> Lost {
+  state_machine.execute(Store, :copy_machine(source, target))
 }
 
 pub fn machine_settings(machine: Name) -> List<MachineSetting> {
@@ -112,6 +120,7 @@ fn execute(edit fleet: Fleet, command: Command) -> Lost {
     :write(setting) => fleet.write(setting)
     :change_machine(machine, change) => fleet.change_machine(machine, change)
     :change_rules(rule_set) => fleet.change_rules(rule_set)
+    :copy_machine(source, target) => fleet.copy_machine(source, target)
   }
 }
 
@@ -124,6 +133,7 @@ fn precheck(fleet: Fleet, command: Command) {
     :write(setting) => fleet.setup.refusal(setting)
     :change_machine(machine, change) => fleet.machine_refusal(machine, change)
     :change_rules(_) => none
+    :copy_machine(source, target) => fleet.copy_refusal(source, target)
   }
 
   if refusal is some(reason) { fail reason }
