@@ -54,6 +54,10 @@ pub fn release(machine: Str, name: Str) -> Reply? {
   ask("machines", :change_machine(machine, :release(name)))
 }
 
+pub fn copy_machine(source: Str, target: Str) -> Reply? {
+  ask("machines", :copy_machine(source, target))
+}
+
 // Returns what a machine shows, as `menu` does, with a star after each own value.
 pub fn menu_of(machine: Str) -> Text {
   reply = ask("machines", :fetch_machine(machine)) else panic("no reply")

@@ -31,6 +31,10 @@ pub fn Model.answer_and_log(edit self, request: Request) -> (Reply, Lost) {
       if @machine_refusal(machine, change) is some(reply) { return (reply, nothing) }
       accepted(Lost { settings: @change_machine(machine, change) })
     }
+    :copy_machine(source, target) => {
+      if @copy_refusal(source, target) is some(reply) { return (reply, nothing) }
+      accepted(Lost { settings: @copy_machine(source, target) })
+    }
   }
 }
 
@@ -140,6 +144,31 @@ fn Model.change_machine(edit self, machine: Str, change: Change) -> List<Setting
     :release(name) => @own.swap_remove((machine, name))
   }
 
+  @forget_hidden_on(machine, before)
+}
+
+// A copy is tried out. It's refused unless the target then shows each of the source's own values.
+fn Model.copy_refusal(self, source: Str, target: Str) -> Reply? {
+  if Name.of(source) is none or Name.of(target) is none { return :invalid_machine }
+
+  var trial = copy self
+  _ = trial.copy_machine(source, target)
+  shown = trial.shown_on(target)
+  if @shown_on(source).any(each => each.is_own and not shown.has(each)) { return :hidden }
+  if trial.machines().size > 1000 { :too_many_machines } else { none }
+}
+
+fn Model.copy_machine(edit self, source: Str, target: Str) -> List<Setting> {
+  before = @shown(target)
+  for each in @shown_on(source) {
+    if each.is_own { @own[(target, each.setting.name)] = each.setting.value }
+  }
+
+  @forget_hidden_on(target, before)
+}
+
+// Resets what a machine showed before and doesn't now, and returns the values that this changed.
+fn Model.forget_hidden_on(edit self, machine: Str, before: [Setting]) -> List<Setting> {
   after = @shown(machine)
   hidden = before.filter(setting => not after.any(each => each.name == setting.name))
   for setting in hidden { @own.swap_remove((machine, setting.name)) }

@@ -15,6 +15,7 @@ pub type Request =
   | fetch_machine(machine: Text)
   | change_machine(machine: Text, change: Change)
   | list_machines
+  | copy_machine(source: Text, target: Text)
 
 pub type Reply =
   | settings(List<Setting>)
@@ -83,6 +84,12 @@ pub fn encode_request(request: Request) -> List<u8> {
       out
     }
     :list_machines => [0x06]
+    :copy_machine(source, target) => {
+      var out: List<u8> = [0x07]
+      put_text(edit out, source)
+      put_text(edit out, target)
+      out
+    }
   }
 }
 
@@ -95,6 +102,7 @@ pub fn decode_request(message: [u8]) -> Request fails cursor.Error | Malformed {
     0x04 => :change_machine(read_text(edit input), :write(read_setting(edit input)))
     0x05 => :change_machine(read_text(edit input), :release(read_text(edit input)))
     0x06 => :list_machines
+    0x07 => :copy_machine(read_text(edit input), read_text(edit input))
     else => fail Malformed {}
   }
 

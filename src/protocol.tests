@@ -34,6 +34,7 @@ test "each request for a machine, worked by hand" {
     (:change_machine("pc", write), [0x04, 2, 'p', 'c', 2, 'o', 'n', 2, 16]),
     (:change_machine("pc", :release("on")), [0x05, 2, 'p', 'c', 2, 'o', 'n']),
     (:list_machines, [0x06]),
+    (:copy_machine("pc", "m"), [0x07, 2, 'p', 'c', 1, 'm']),
   )
   expect encode_request(request) == message
 }

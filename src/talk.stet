@@ -76,6 +76,11 @@ fn answer(request: Request) -> Reply {
       answer_machine_change(name, change)
     }
     :list_machines => answer_list()
+    :copy_machine(source, target) => {
+      from = Name.of(source) else return refuse_copy_names(source, target)
+      to = Name.of(target) else return refuse_copy_names(source, target)
+      answer_copy(from, to)
+    }
   }
 }
 
@@ -136,7 +141,7 @@ fn answer_write(setting: Setting) -> Reply {
     }
   }
 
-  accept(none, setting.name, lost)
+  accept(none, ("after_write_of", "{setting.name}"), lost)
 }
 
 fn answer_machine_change(machine: Name, change: Change) -> Reply {
@@ -157,7 +162,7 @@ fn answer_machine_change(machine: Name, change: Change) -> Reply {
     }
   }
 
-  accept(machine, change.option(), lost)
+  accept(machine, ("after_write_of", "{change.option()}"), lost)
 }
 
 spec fn is_acceptance(reply: Reply, lost: Lost) -> Bool {
@@ -175,10 +180,10 @@ spec fn is_reply_to(reply: Reply, refusal: Refusal) -> Bool {
 
 // These log what became of a change, and return its reply. `machine` is none for the fleet.
 
-fn accept(machine: Str?, option: Str, lost: Lost) -> Reply {
-  log_resets(machine, option, lost.settings)
+fn accept(machine: Str?, cause: (LogLine, LogLine), lost: Lost) -> Reply {
+  log_resets(machine, cause, lost.settings)
   for loss in lost.on_machines {
-    log_resets(loss.machine, option, loss.settings)
+    log_resets(loss.machine, cause, loss.settings)
 
     // All of these at once could take longer than a console may hold the core. The write is saved,
     // so the logging goes on during a shutdown.
@@ -190,7 +195,18 @@ fn accept(machine: Str?, option: Str, lost: Lost) -> Reply {
 
 fn refuse(machine: Str?, change: Change, refusal: Refusal) -> Reply {
   var fields: List<(LogLine, LogLine)> = [("option", "{change.option()}")]
-  reply: Reply = match refusal {
+  reply = explain(refusal, edit fields)
+  if refusal is :invalid_value and change is :write(setting) {
+    fields.push(("value", "{setting.value}"))
+  }
+
+  logging.warn("write refused", store.log_fields(machine, fields))
+  reply
+}
+
+// Adds a refusal's reason to a log line's fields, and returns its reply.
+fn explain(refusal: Refusal, edit fields: List<(LogLine, LogLine)>) -> Reply {
+  match refusal {
     :unknown_option => {
       fields.push(("reason", "unknown_option"))
       :unknown_option
@@ -201,7 +217,6 @@ fn refuse(machine: Str?, change: Change, refusal: Refusal) -> Reply {
     }
     :invalid_value => {
       fields.push(("reason", "invalid_value"))
-      if change is :write(setting) { fields.push(("value", "{setting.value}")) }
       :invalid_value
     }
     :too_many_machines => {
@@ -209,9 +224,6 @@ fn refuse(machine: Str?, change: Change, refusal: Refusal) -> Reply {
       :too_many_machines
     }
   }
-
-  logging.warn("write refused", store.log_fields(machine, fields))
-  reply
 }
 
 fn refuse_name(message: LogLine, machine: Str, option: Str? = none) -> Reply {
@@ -230,14 +242,63 @@ fn report_failure(machine: Str?, option: Str, cause: error.Error) -> Reply {
   if cause.had_no_effect() { :try_later } else { :unconfirmed }
 }
 
-fn log_resets(machine: Str?, option: Str, resets: [Setting]) {
+fn log_resets(machine: Str?, cause: (LogLine, LogLine), resets: [Setting]) {
   for reset in resets {
     logging.info("option reset", store.log_fields(machine, [
       ("option", "{reset.name}"),
       ("was", "{reset.value}"),
-      ("after_write_of", "{option}"),
+      cause,
     ]))
   }
+}
+
+// ## Copies
+
+fn answer_copy(source: Name, target: Name) -> Reply {
+  claim store.copy_machine.calls.size == 1
+  claim before store.copy_machine(from, to) { from == source and to == target }
+  claim every store.copy_machine(_, _) returned lost { is_acceptance(result, lost) }
+  claim every store.copy_machine(_, _) failed failure {
+    match failure {
+      Refusal(refusal) => is_reply_to(result, refusal)
+      error.Error(cause) => result == if cause.had_no_effect() { :try_later } else { :unconfirmed }
+    }
+  }
+
+  lost = store.copy_machine(source, target) catch failure {
+    match failure {
+      Refusal(refusal) => return refuse_copy(source, target, refusal)
+      error.Error(cause) => return report_copy_failure(source, target, cause)
+    }
+  }
+
+  accept(target, ("after_copy_from", "{source}"), lost)
+}
+
+fn refuse_copy(source: Str, target: Str, refusal: Refusal) -> Reply {
+  var fields: List<(LogLine, LogLine)> = []
+  if refusal is :hidden_after_copy(option, _) { fields.push(("option", "{option}")) }
+  reply = explain(refusal, edit fields)
+  logging.warn("copy refused", copy_fields(source, target, fields))
+  reply
+}
+
+fn refuse_copy_names(source: Str, target: Str) -> Reply {
+  logging.warn("copy refused", copy_fields(source, target, [("reason", "invalid_machine")]))
+  :invalid_machine
+}
+
+fn report_copy_failure(source: Str, target: Str, cause: error.Error) -> Reply {
+  logging.error("copy failed", copy_fields(source, target, [("error", "{cause}")]))
+  if cause.had_no_effect() { :try_later } else { :unconfirmed }
+}
+
+fn copy_fields(
+  source: Str,
+  target: Str,
+  take fields: List<(LogLine, LogLine)>,
+) -> List<(LogLine, LogLine)> {
+  store.log_fields(target, fields + [("source", "{source}")])
 }
 
 // The listener calls this whenever a connection ends, unless handle_connection returned normally.
