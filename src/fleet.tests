@@ -1,7 +1,7 @@
 import random
 import ./model { Model }
 import ./protocol { Request }
-import ./random_rules { machine_names, random_change, random_rules }
+import ./random_rules { machine_names, random_change, random_rules, random_setting }
 import ./rules { Option }
 
 // b is visible when a is on.
@@ -130,30 +130,40 @@ fn Fleet.apply(edit self, request: Request) -> Lost {
   match request {
     :write(setting) => @write(setting)
     :change_machine(name, change) => @change_machine(Name(name), change)
+    :copy_machine(source, target) => @copy_machine(Name(source), Name(target))
     else => panic("not a change")
   }
+}
+
+fn expect_change(edit fleet: Fleet, edit plain: Model, request: Request) {
+  (reply, lost) = plain.answer_and_log(request)
+  if request is :change_machine(name, change) {
+    expect (fleet.machine_refusal(Name(name), change) is none) == (reply is :accepted(_))
+  }
+
+  if request is :copy_machine(source, target) {
+    expect (fleet.copy_refusal(Name(source), Name(target)) is none) == (reply is :accepted(_))
+  }
+
+  match reply {
+    :accepted(_) => expect fleet.apply(request) == lost
+    :hidden if request is :copy_machine(_, _) =>
+      expect fleet.apply(request) fails :hidden_after_copy(_, _)
+    :hidden => expect fleet.apply(request) fails :hidden(_)
+    :unknown_option => expect fleet.apply(request) fails :unknown_option
+    :invalid_value => expect fleet.apply(request) fails :invalid_value
+    else => panic("not a reply to a change")
+  }
+
+  expect_same(fleet, plain)
 }
 
 test "random changes, new rules and snapshots agree with the model on every machine" (seed: u64) {
   var rng = random.new(seed), plain = Model { options: random_rules(edit rng) }
   var fleet = Fleet(Setup(RuleSet(plain.options)))
   for _ in 0..4 {
-    for _ in 0..60 {
-      request = random_change(edit rng, plain.options)
-      (reply, lost) = plain.answer_and_log(request)
-      if request is :change_machine(name, change) {
-        expect (fleet.machine_refusal(Name(name), change) is none) == (reply is :accepted(_))
-      }
-
-      match reply {
-        :accepted(_) => expect fleet.apply(request) == lost
-        :hidden => expect fleet.apply(request) fails :hidden(_)
-        :unknown_option => expect fleet.apply(request) fails :unknown_option
-        :invalid_value => expect fleet.apply(request) fails :invalid_value
-        else => panic("not a reply to a change")
-      }
-
-      expect_same(fleet, plain)
+    for _ in 0..70 {
+      expect_change(edit fleet, edit plain, random_change(edit rng, plain.options))
     }
 
     fleet = read_back(fleet)
@@ -164,5 +174,24 @@ test "random changes, new rules and snapshots agree with the model on every mach
     expect fleet.dropped_by(RuleSet(new_options)) == dropped
     expect fleet.change_rules(RuleSet(new_options)) == dropped
     expect_same(fleet, plain)
+  }
+}
+
+// In the test above, the machines seldom differ enough for a copy to be refused.
+test "copies between machines that were set up apart agree with the model" (seed: u64) {
+  var rng = random.new(seed), plain = Model { options: random_rules(edit rng) }
+  var fleet = Fleet(Setup(RuleSet(plain.options)))
+  for name in machine_names {
+    for _ in 0..6 {
+      setting = random_setting(edit rng, plain.options)
+      expect_change(edit fleet, edit plain, :change_machine(name, :write(setting)))
+    }
+  }
+
+  for source in machine_names {
+    for target in machine_names {
+      var tried = copy fleet, plain_tried = copy plain
+      expect_change(edit tried, edit plain_tried, :copy_machine(source, target))
+    }
   }
 }

@@ -416,17 +416,19 @@ fn expect_dropped(since: scenarios.Checkpoint, lost: [Setting], on_machines: [Ma
     == log_texts(lost, "was", "") + loss_texts(on_machines, "was")
 }
 
-// Makes a write or a release, and expects the model's reply and log.
+// Makes a write, a release or a copy, and expects the model's reply and log.
 fn expect_change(console: Str, edit plain: Model, request: Request) {
   since = checkpoint()
   (reply, lost) = plain.answer_and_log(request)
   expect ask(console, request) == reply
-  expect since.was_logged("write refused") == (reply is not :accepted(_))
+  refused = if request is :copy_machine(_, _) { "copy refused" } else { "write refused" }
+  expect since.was_logged(refused) == (reply is not :accepted(_))
 
   cause = match request {
     :write(setting) => " after_write_of=\"{setting.name}\""
     :change_machine(machine, change) =>
       " after_write_of=\"{change.option()}\" machine=\"{machine}\""
+    :copy_machine(source, target) => " after_copy_from=\"{source}\" machine=\"{target}\""
     else => panic("not a change")
   }
 
@@ -460,7 +462,7 @@ test "the server's replies and log agree with the model across restarts and new 
   first_rules = rules_file(plain.options)
   scenarios.run(main, settings: flags, files: [("rules.json", first_rules)], () => {
     for round in 0..4 {
-      for _ in 0..24 {
+      for _ in 0..27 {
         expect_change("console-{round}", edit plain, random_change(edit rng, plain.options))
       }
 
@@ -1284,6 +1286,52 @@ test "whatever fails, no machine loses a write, or is left out of a write to the
     var plain = prepare_race()
     for request in machine_requests[2..5] { expect_change("first", edit plain, request) }
     history = simulate(() => race(2, machine_requests))
+
+    power_loss()
+    start([])
+    last = every_fetch.map(request => record("last", request))
+    expect last.all(call => call.result is some(reply) and reply is not :try_later)
+    expect concurrency_check.find_violation(plain, history + last, fits) is none
+  })
+}
+
+// Gives m2 two own values, so that a part of a copy would show, and m10 one that a copy resets.
+fn prepare_copies() -> Model {
+  var plain = prepare_race()
+  expect_change("first", edit plain, write_on("m2", "boot_delay", :number(8)))
+  expect_change("first", edit plain, write_on("m2", "encryption", :choice("aes128")))
+  expect_change("first", edit plain, write_on("m10", "boot_countdown", :flag(true)))
+  plain
+}
+
+// The writes here change what a copy takes, or have it refused, depending on the order.
+const copy_requests: List<Request> = [
+  :copy_machine("m2", "m10"),
+  :copy_machine("m2", "M"),
+  :copy_machine("m10", "m2"),
+  write_on("m2", "boot_delay", :number(15)),
+  write_on("m10", "secure_chip", :flag(false)),
+  write_of("network_boot", :flag(false)),
+  :fetch_machine("m10"),
+  :fetch_machine("M"),
+]
+
+test "consoles that copy and edit machines at once get the replies of some order" {
+  with_server(() => {
+    plain = prepare_copies()
+    calls = simulate(only: [], () => race(5, copy_requests))
+    expect calls.all(call => call.result is some(reply) and reply is not :try_later)
+
+    history = calls + every_fetch.map(request => record("last", request))
+    expect concurrency_check.find_violation(plain, history, fits) is none
+  })
+}
+
+test "whatever fails, a copy happens whole or not at all, and one that was accepted is kept" {
+  set_time_limit(120s)
+  with_server(() => {
+    plain = prepare_copies()
+    history = simulate(() => race(2, copy_requests))
 
     power_loss()
     start([])

@@ -53,12 +53,13 @@ pub fn random_setting(edit rng: Rng, options: [Option]) -> Setting {
   Setting { name: option.name, value: value_of(edit rng, option.kind) }
 }
 
-// Half of these write the fleet, and the rest write or release an option on one of the machines.
+// These write the fleet, write or release an option on one of the machines, or copy a machine.
 pub fn random_change(edit rng: Rng, options: [Option]) -> Request {
   setting = random_setting(edit rng, options)
-  match rng.below(8) {
+  match rng.below(9) {
     0..=3 => :write(setting)
     4 => :change_machine(pick(edit rng, machine_names), :release(setting.name))
+    5 => :copy_machine(pick(edit rng, machine_names), pick(edit rng, machine_names))
     else => :change_machine(pick(edit rng, machine_names), :write(setting))
   }
 }
