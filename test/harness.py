@@ -38,6 +38,10 @@ def release(machine, name):
     return b"\x05" + text(machine) + text(name)
 
 
+def copy(source, target):
+    return b"\x07" + text(source) + text(target)
+
+
 def accepted(reset):
     return b"\x82" + varint(len(reset)) + b"".join(map(text, reset))
 

@@ -6,8 +6,8 @@ import time
 from concurrent.futures import ThreadPoolExecutor
 from unittest import mock
 
-from harness import (LIST, accepted, ask, connect, exit_code, fetch_on, machine_settings, machines,
-                     release, running, write, write_on)
+from harness import (LIST, accepted, ask, connect, copy, exit_code, fetch_on, machine_settings,
+                     machines, release, running, write, write_on)
 
 MACHINES = [f"m{i:099}" for i in range(1000)]
 CONSOLES = 100
@@ -91,7 +91,50 @@ def release_when_memory_is_short():
         assert ask(LIST, console) == machines(MACHINES[1:])
 
 
-for check in [gain_and_lose_many_own_values, use_the_most_options, release_when_memory_is_short]:
+def own_every_option(machine, names):
+    """Has a machine keep defaults that new rules change, and returns those rules."""
+    hidden = [{**option(FIRST), "default": USUAL}] + [option(name, [FIRST]) for name in names]
+    with running(hidden) as server, connect() as console:
+        assert ask(write_on(machine, FIRST, OTHER), console) == accepted([])
+        server.terminate()
+        assert server.wait(60) == 0
+    return [{**each, "default": USUAL} for each in hidden]
+
+
+def copy_the_most_own_values():
+    """Copies 10,000 own values to 20 machines at once, and then resets all but one by a copy."""
+    names = [f"{i:0100}" for i in range(9999)]
+    source, hider, *bench = MACHINES[:22]
+    rules = own_every_option(source, names)
+    with running(rules), connect() as console:
+        at_once(bench, lambda machine: copy(source, machine), accepted([]))
+        assert ask(write_on(hider, FIRST, USUAL), console) == accepted([])
+        assert ask(copy(hider, source), console) == accepted(names)
+
+    with running(rules), connect() as console:
+        at_once(bench, fetch_on, machine_settings([FIRST] + names, OTHER, {FIRST, *names}))
+        assert ask(fetch_on(source), console) == machine_settings([FIRST], USUAL, {FIRST})
+
+
+def copy_until_memory_is_short():
+    """The copy that doesn't fit is put off whole, and the store still starts with that memory."""
+    names = [f"{i:0100}" for i in range(9999)]
+    source = MACHINES[0]
+    rules = own_every_option(source, names)
+    with mock.patch.dict(os.environ, STET_MEMORY="200M"):
+        with running(rules), connect() as console:
+            count = 1
+            while (reply := ask(copy(source, MACHINES[count]), console)) == accepted([]):
+                count += 1
+            assert reply == b"\xf0" and count > 10
+
+        with running(rules), connect() as console:
+            assert ask(LIST, console) == machines(MACHINES[:count])
+            assert ask(release(source, FIRST), console) == accepted(names)
+
+
+for check in [gain_and_lose_many_own_values, use_the_most_options, release_when_memory_is_short,
+              copy_the_most_own_values, copy_until_memory_is_short]:
     began = time.monotonic()
     check()
     shutil.rmtree("data")
