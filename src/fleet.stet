@@ -4,8 +4,8 @@ must only panic explicitly
 import bytes { Bytes }
 import server/state_machine
 import ./machine as one_machine {
-  Machine, are_lost, dropped_settings, follows_rules, follows_write, is_changed, is_sound,
-  is_verdict, keeps_other_values, resets, shown_on,
+  Machine, are_lost, dropped_settings, follows_rules, follows_write, is_changed, is_copied,
+  is_copy_reason, is_sound, is_verdict, keeps_other_values, resets, shown_on,
 }
 import ./rules { RuleSet }
 import ./setup { Refusal, Setup, has_changed, is_shown, on_machine, setting_of, shown }
@@ -114,12 +114,41 @@ fn Fleet.machine(self, name: Name) -> Machine { @machines.get(name) else Machine
 
 // Returns why this copy would be refused, or none if it would be accepted.
 pub fn Fleet.copy_refusal(self, source: Name, target: Name) -> Refusal? {
+  claim if result is some(refusal) { is_right_copy_refusal(refusal, self, source, target) }
+
   if @machine(target).copy_refusal(@setup, @machine(source)) is some(refusal) { return refusal }
   if @has_room_for_copy(source, target) { none } else { :too_many_machines }
 }
 
 // Gives the target each of the source's own values as its own.
 pub fn Fleet.copy_machine(edit self, source: Name, target: Name) -> Lost {
+  // **Refusals.** A copy is only refused if it can't be done, and then it changes nothing.
+  claim if fails Refusal(refusal) { is_right_copy_refusal(refusal, old self, source, target) }
+  claim if fails { identical(self, old self) }
+
+  // **Nothing to copy.** One from a machine with no own values, or to itself, changes nothing.
+  claim if source == target or own_values(old self, source).is_empty() {
+    succeeds and identical(self, old self)
+  }
+
+  // **Resets.** One that's accepted takes effect whole, and returns just the values that it hid.
+  claim if succeeds {
+    is_copied(
+      @setup,
+      own_values(old self, target),
+      own_values(old self, source),
+      own_values(self, target),
+    )
+      and result.settings == resets(setup_on(old self, target), setup_on(self, target))
+      and result.on_machines.is_empty()
+  }
+
+  // **No harm.** It changes nothing for the fleet or for any machine but the target.
+  claim identical(@setup, old @setup)
+  claim every other: Name {
+    other == target or identical(own_values(self, other), own_values(old self, other))
+  }
+
   if source == target or not @machines.has(source) { return Lost { settings: [] } }
 
   var machine = @machine(target)
@@ -333,6 +362,38 @@ pub fn write_harms_no_machine(before: Fleet, setting: Setting, name: Name) -> Pr
   )
 }
 
+// **A copy** that's accepted has a fetch of the target show each of the source's own values, as its
+// own. It changes no other value that stays visible there, and only takes an own value by hiding
+// it.
+pub fn copy_harms_no_value(before: Fleet, source: Name, target: Name) -> ProofOnly<Bool> {
+  claim result
+
+  var after = copy before
+  _ = after.copy_machine(source, target) catch _ { return proof_only(identical(after, before)) }
+  fetched = after.machine_settings(target)
+  spec was = setup_on(before, target)
+  spec now = setup_on(after, target)
+  spec copied = own_values(before, source)
+  proof one_machine.shows_copy(
+    before.setup,
+    own_values(before, target),
+    copied,
+    own_values(after, target),
+  )
+  spec shows_copied = every name, value in copied {
+    fetched.has(MachineSetting { setting: Setting { name, value }, is_own: true })
+  }
+
+  spec keeps_the_rest = every name: Text {
+    if not copied.has(name) and is_shown(was, name) and is_shown(now, name) {
+      now.values.get(name) == was.values.get(name)
+        and own_values(after, target).has(name) == own_values(before, target).has(name)
+    }
+  }
+
+  proof_only(shows_copied and keeps_the_rest)
+}
+
 // **Asking first.** The list that's given beforehand is the one that the change returns. Any other
 // setting that a fetch showed, for the fleet or a machine, is still shown with the same value, and
 // is still own if it was.
@@ -433,5 +494,15 @@ spec fn is_right_verdict(refusal: Refusal?, fleet: Fleet, name: Name, change: Ch
     makes_too_many and is_verdict(none, fleet.setup, own, change)
   } else {
     is_verdict(refusal, fleet.setup, own, change) and (refusal is not none or not makes_too_many)
+  }
+}
+
+spec fn is_right_copy_refusal(refusal: Refusal, fleet: Fleet, source: Name, target: Name) -> Bool {
+  own = own_values(fleet, target)
+  copied = own_values(fleet, source)
+  if refusal is :too_many_machines {
+    own.is_empty() and not copied.is_empty() and fleet.machines.size == 1000
+  } else {
+    is_copy_reason(refusal, fleet.setup, own, copied)
   }
 }

@@ -81,8 +81,16 @@ pub fn Machine.change(edit self, fleet: Setup, change: Change) -> List<Setting> 
 // Returns why a copy from `source` would be refused, or none if it would be accepted. It's judged
 // with all of its values in place, since one of them may reveal another.
 pub fn Machine.copy_refusal(self, fleet: Setup, source: Machine) -> Refusal? {
-  here = fleet.with_own_values(merged(@own, source.own))
-  option = try fleet.rule_set.options.first_where(
+  claim if result is some(refusal) { is_copy_reason(refusal, fleet, @own, source.own) }
+
+  both = merged(@own, source.own)
+  proof has_one_copy(fleet, @own, source.own, both)
+  refusal_of_copy(source, fleet.with_own_values(both))
+}
+
+// `here` is the setup that the copy would give its target.
+fn refusal_of_copy(source: Machine, here: Setup) -> Refusal? {
+  option = try here.rule_set.options.first_where(
     each => source.own.has(each.name) and not each.visible_when.is_met(here.values)
   )
   :hidden_after_copy(option.name, option.visible_when.names())
@@ -91,15 +99,29 @@ pub fn Machine.copy_refusal(self, fleet: Setup, source: Machine) -> Refusal? {
 // Gives this machine all of the source's own values in one step. Returns the options that were
 // reset here, with the values that they lost.
 pub fn Machine.copy_from(edit self, fleet: Setup, source: Machine) -> List<Setting> {
-  if @copy_refusal(fleet, source) is some(refusal) { fail refusal }
+  proved require is_sound(fleet, @own), is_sound(fleet, source.own)
+  claim is_sound(fleet, @own)
+  claim if succeeds { is_copied(fleet, old @own, source.own, @own) }
+  claim if succeeds {
+    result == resets(on_machine(fleet, old @own), on_machine(fleet, @own))
+  }
+
+  claim if fails { identical(self, old self) }
+  claim if fails Refusal(refusal) { is_copy_reason(refusal, fleet, old @own, source.own) }
+
+  var copied = Machine { own: merged(@own, source.own) }
+  proof has_one_copy(fleet, @own, source.own, copied.own)
+  after = copied.forget_hidden(fleet)
+  if refusal_of_copy(source, after) is some(refusal) { fail refusal }
 
   before = fleet.with_own_values(@own)
-  @own = merged(@own, source.own)
-  after = @forget_hidden(fleet)
+  self = copied
   resets_between(before, after)
 }
 
 fn merged(own: Map<Text, Value>, copied: Map<Text, Value>) -> Map<Text, Value> {
+  claim is_merged(result, own, copied)
+
   var both = copy own
   for name, value in copied { both[name] = value }
   both
@@ -107,6 +129,27 @@ fn merged(own: Map<Text, Value>, copied: Map<Text, Value>) -> Map<Text, Value> {
 
 // Returns the options that are hidden in `after` and lost a value, with the values that they had.
 fn resets_between(before: Setup, after: Setup) -> List<Setting> {
+  proved require identical(before.rule_set, after.rule_set)
+  claim every was: Setup, now: Setup {
+    if is_alike(before, was) and is_alike(after, now) { result == resets(was, now) }
+  }
+
+  prove every was: Setup, now: Setup {
+    if is_alike(before, was) and is_alike(after, now) {
+      before.rule_set.options.filter(
+        option => before.values[option.name] != option.default
+          and not option.visible_when.is_met(after.values)
+      ) == before.rule_set.options.filter(option => is_reset(option, was, now))
+    }
+  } by {
+    filter_same(
+      before.rule_set.options,
+      option => before.values[option.name] != option.default
+        and not option.visible_when.is_met(after.values),
+      option => is_reset(option, was, now),
+    )
+  }
+
   before.rule_set.options
     .filter(
       option => before.values[option.name] != option.default
@@ -320,6 +363,45 @@ pub spec fn is_changed(
       own.get(option.name)
         == if is_visible(option, now.values) { old_own.get(option.name) } else { none }
     }
+  }
+}
+
+// The target shows each of the source's own values as its own, and every other own value stays
+// unless its option is now hidden.
+pub spec fn is_copied(
+  fleet: Setup,
+  old_own: Map<Text, Value>,
+  copied: Map<Text, Value>,
+  own: Map<Text, Value>,
+) -> Bool {
+  now = on_machine(fleet, own)
+  every option in fleet.rule_set.options {
+    if copied.get(option.name) is some(value) {
+      is_visible(option, now.values)
+        and now.values.get(option.name) == value
+        and own.get(option.name) == value
+    } else {
+      own.get(option.name)
+        == if is_visible(option, now.values) { old_own.get(option.name) } else { none }
+    }
+  }
+}
+
+// A copy is only refused as hidden if no own values at all would be a right outcome of it.
+pub spec fn is_copy_reason(
+  refusal: Refusal,
+  fleet: Setup,
+  own: Map<Text, Value>,
+  copied: Map<Text, Value>,
+) -> Bool {
+  refusal is :hidden_after_copy(option, _)
+    and copied.has(option)
+    and every outcome: Map<Text, Value> { not is_copied(fleet, own, copied, outcome) }
+}
+
+spec fn is_merged(both: Map<Text, Value>, own: Map<Text, Value>, copied: Map<Text, Value>) -> Bool {
+  every name: Text {
+    both.get(name) == if copied.has(name) { copied.get(name) } else { own.get(name) }
   }
 }
 

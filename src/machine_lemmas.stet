@@ -27,6 +27,53 @@ proof fn changes(
   )
 }
 
+// Any right outcome of a copy shows what both machines' own values would show together.
+proof fn has_one_copy(
+  fleet: Setup,
+  own: Map<Text, Value>,
+  copied: Map<Text, Value>,
+  both: Map<Text, Value>,
+) {
+  require is_merged(both, own, copied)
+  claim every outcome: Map<Text, Value> {
+    if is_copied(fleet, own, copied, outcome) {
+      is_alike(on_machine(fleet, outcome), on_machine(fleet, both))
+    }
+  } by {
+    setup.has_one_outcome(fleet, both, on_machine(fleet, outcome))
+  }
+}
+
+pub proof fn shows_copy(
+  fleet: Setup,
+  old_own: Map<Text, Value>,
+  copied: Map<Text, Value>,
+  own: Map<Text, Value>,
+) {
+  require is_sound(fleet, old_own), is_sound(fleet, copied), is_copied(fleet, old_own, copied, own)
+  claim every name, value in copied {
+    shown_on(fleet, own).has(MachineSetting { setting: Setting { name, value }, is_own: true })
+  }
+
+  claim every name: Text {
+    if not copied.has(name)
+        and is_shown(on_machine(fleet, old_own), name)
+        and is_shown(on_machine(fleet, own), name) {
+      on_machine(fleet, own).values.get(name) == on_machine(fleet, old_own).values.get(name)
+        and own.has(name) == old_own.has(name)
+    }
+  }
+
+  now = on_machine(fleet, own)
+  prove every option in fleet.rule_set.options {
+    if copied.get(option.name) is some(value) {
+      shown(now).has(Setting { name: option.name, value }) and own.has(option.name)
+    }
+  }
+
+  prove every name, value in copied { shown(now).has(Setting { name, value }) and own.has(name) }
+}
+
 // ## Following a write on only some options
 
 // Whether `part` has some of the options of `whole`, with the same values.
