@@ -100,6 +100,11 @@ pub fn Fleet.change_machine(edit self, name: Name, change: Change) -> Lost {
   lost = machine.change(@setup, change)
   if not @has_room_for(name, change) { fail Refusal.too_many_machines }
 
+  // Without this, the search is slow: a release gives no machine its first own value.
+  prove if change is :release(_) and not @machines.has(name) {
+    every option: Text { not machine.own.has(option) }
+  }
+
   if machine.own.is_empty() { @machines.swap_remove(name) } else { @machines[name] = machine }
   Lost { settings: lost }
 }

@@ -132,15 +132,6 @@ fn resets_between(before: Setup, after: Setup) -> List<Setting> {
   proved require identical(before.rule_set, after.rule_set)
   claim every was: Setup, now: Setup {
     if is_alike(before, was) and is_alike(after, now) { result == resets(was, now) }
-  }
-
-  prove every was: Setup, now: Setup {
-    if is_alike(before, was) and is_alike(after, now) {
-      before.rule_set.options.filter(
-        option => before.values[option.name] != option.default
-          and not option.visible_when.is_met(after.values)
-      ) == before.rule_set.options.filter(option => is_reset(option, was, now))
-    }
   } by {
     filter_same(
       before.rule_set.options,
