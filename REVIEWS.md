@@ -60,3 +60,54 @@ Each of these was tried. README.md or NOTES.md names most of them, and they may 
 - Bad and oversized frames, names with line breaks, a bad request among 5,000 good ones, and consoles that hang up straight after a write.
 - 16 consoles copying to one machine and fetching it, through kills and stops. None of 107,000 fetches showed a part of a copy. Also SIGTERM during a slow fleet write, which still logged every reset.
 - Data files that were removed, emptied, cut or damaged, a folder reached through a link, two stores on one folder, and a file that couldn't grow.
+
+## 2027-01-07, of 6d5812b
+
+The code is the same as in the review above, and this one looked where that didn't. It found two bugs, both in stores that are given little memory but hold few settings. Neither was seen to lose a value or to show a wrong one.
+
+### Bugs
+
+**1. A new store, with no machines, can say that it's listening and then crash, at every start.** This may be bug 1 above. If so, the store doesn't have to be full, so a fix should be tried on this input too.
+
+Input: give it 10,000 options, `option_0` to `option_9999`. Each is always visible, and is a choice of `choice_0` to `choice_39` with the default `choice_0`. That's a file of 6 MB. Start it with `STET_MEMORY=96M` and no data, and send nothing.
+
+Right answer: it serves, or else refuses to start and exits with 1, as it does with 64M. README.md allows 10,000 options, says that a write which doesn't fit gets `f0`, and has no exit code 101.
+
+What it did: it printed `listening on`, and 0.1 seconds later it logged `task stopped: Memory` and exited with 101. It did that on three starts out of three. These were new stores too, and none ever answered `f0`:
+
+| `STET_MEMORY` | Choices | Five fleet writes a second, for 90 seconds | SIGTERM |
+|-|-|-|-|
+| 128M | 40 | exited with 101 at the third write | |
+| 64M | 16 | ran | exited with 101 |
+| 32M | 4 | ran | exited with 101 |
+| 160M | 40 | ran | exited with 0 |
+
+**2. Own values that a fleet write has hidden still take up memory, until a nearly empty store refuses writes.**
+
+Input: the flags `course` and `advanced` are true by default. The flags `option_0` to `option_999` are false by default, and visible when `advanced` is true. Start it with `STET_MEMORY=64M`, and repeat this round:
+1. Write the fleet's `advanced` true.
+2. On `m0`, write `course` false, and each of the 1,000 options true.
+3. Copy `m0` to 20 machines that haven't been used yet.
+4. Write the fleet's `advanced` false. That leaves each machine one own value, `course`.
+
+Right answer: all 49 rounds are accepted. README.md says that only own values are kept, and that each takes up to about 500 bytes. There are never more than 22,000, which would be 11 MB.
+
+What it did: the first `f0` came in round 30 or 31, after about 35 seconds, with `memory is full` in the log. After 30 rounds it held 601 own values and took 53 MB. Some requests were accepted after that, but round 31 was tried twice more, 70 seconds apart, and got `f0` each time. After a restart with the same memory, it took 6 MB and the other 19 rounds were accepted. With 256M, 5,000 options and 100 machines in a round, it got `f0` in the third.
+
+### For the owner to decide
+
+Each of these was tried, and may be what you want.
+
+- **A backup that's copied from a running store can be stale or unusable.** Of 2,858 copies made during heavy writing, four exited with 4. Two started without the last 200 or so writes that had been accepted before the copy began, and logged only that some bytes were set aside. README.md doesn't say to stop the store first.
+- **Stopping a start that has `--drop-values` can drop the values and leave most of them out of the log.** SIGTERM came before it had said that it was listening. A million own values were gone, the log named under 2,000, and the next start named none. A start that failed under `ulimit -n 8` dropped its values too, and exited with 102.
+- **A console that sends a very large batch before it reads any reply stalls, and is cut off a minute later.** 100,000 fetches were all answered, but of 300,000 about 4,000 were. README.md lets a console send several without waiting, and neither it nor NOTES.md gives this limit.
+- **A store whose standard output is closed or full serves as usual, but SIGTERM ends it with 101.**
+
+### What else was tried, with no bug found
+
+- Upgrades from real builds of the versions without machines (2495125) and without copies (8a255b4), after a stop and after a kill. Going back, after a start that was refused, couldn't listen or served, did what README.md says.
+- Stores at eight levels of fill, each given a fleet write that hides nearly every own value, and a start with new rules. Also 12 consoles at work while a write was undone for lack of memory, and then a kill or a stop. Every accepted change was kept, no `f0` left a trace, and no release was put off.
+- Fleet writes that cost up to 10 million own values, with SIGTERM during the write or during its logging. Up to 3 million, also a console that resets its connection, and a log that goes to a pipe. Every reset was logged.
+- Padded and overflowing varints, control characters in logged names, consoles that close only their sending side, a flood of refusals beside a working console, and the 30 minutes of idleness on a real clock.
+- Rules files that are doubled, nested, empty, cut short or UTF-16, that have a byte order mark or CRLF, or that come through a link or a named pipe. Also 1,000 options that each name 100 of 500 hardware models, on 1,000 machines.
+- Misspellings of `--drop-values`, bad environment variables, closed standard streams, SIGINT and SIGHUP, and a data folder that holds other files with similar names.
