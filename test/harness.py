@@ -2,8 +2,10 @@
 import contextlib
 import json
 import os
+import shutil
 import socket
 import subprocess
+import time
 
 PORT = int(os.environ["PORT"])
 FETCH = b"\x01"
@@ -18,20 +20,26 @@ def text(s):
     return varint(len(s)) + s.encode()
 
 
-def setting(name, choice):
-    return text(name) + b"\x03" + text(choice)
+def flag(name, default, gate=None):
+    rule = {"visible_when": {"equals": [gate, True]}} if gate else {}
+    return {"name": name, "kind": "flag", "default": default, **rule}
 
 
-def write(name, choice):
-    return b"\x02" + setting(name, choice)
+def setting(name, value):
+    """The value is a flag's or a choice."""
+    return text(name) + (bytes([value]) if isinstance(value, bool) else b"\x03" + text(value))
+
+
+def write(name, value):
+    return b"\x02" + setting(name, value)
 
 
 def fetch_on(machine):
     return b"\x03" + text(machine)
 
 
-def write_on(machine, name, choice):
-    return b"\x04" + text(machine) + setting(name, choice)
+def write_on(machine, name, value):
+    return b"\x04" + text(machine) + setting(name, value)
 
 
 def release(machine, name):
@@ -69,13 +77,15 @@ def connect():
     return socket.create_connection(("127.0.0.1", PORT), timeout=120).makefile("rwb")
 
 
-def start(rules, listen=f"127.0.0.1:{PORT}", flags=(), stderr=None):
-    """Its log goes to server.log, unless `stderr` says otherwise."""
+def start(rules, listen=f"127.0.0.1:{PORT}", flags=(), stderr=None, memory=None):
+    """Its log goes to server.log, unless `stderr` says otherwise. `memory` is in MB."""
     with open("rules.json", "w") as file:
         json.dump(rules, file)
     command = [os.environ["PROGRAM"], "--listen", listen, "--rules", "rules.json"]
+    env = {**os.environ, "STET_MEMORY": f"{memory}M"} if memory else None
     with open("server.log", "w") as log:
-        return subprocess.Popen([*command, *flags], stdout=subprocess.PIPE, stderr=stderr or log)
+        return subprocess.Popen(
+            [*command, *flags], stdout=subprocess.PIPE, stderr=stderr or log, env=env)
 
 
 def exit_code(rules, **arguments):
@@ -88,11 +98,25 @@ def exit_code(rules, **arguments):
 
 
 @contextlib.contextmanager
-def running(rules):
+def running(rules, memory=None):
     """Gives a server that's listening, and kills it afterward if it's still running."""
-    with start(rules) as server:
+    with start(rules, memory=memory) as server:
         try:
             assert server.stdout.readline().startswith(b"listening"), open("server.log").read()
             yield server
         finally:
             server.kill()
+
+
+def stop(server):
+    server.terminate()
+    assert server.wait(60) == 0, open("server.log").read()[-3000:]
+
+
+def run_each(*checks):
+    """Each check begins with no data."""
+    for check in checks:
+        began = time.monotonic()
+        check()
+        shutil.rmtree("data", ignore_errors=True)
+        print(f"{check.__name__}: {time.monotonic() - began:.1f} s", flush=True)

@@ -1,13 +1,9 @@
 #!/usr/bin/env python3
 """Runs the built server with 1,000 machines, whose names and values are the longest."""
-import os
-import shutil
-import time
 from concurrent.futures import ThreadPoolExecutor
-from unittest import mock
 
 from harness import (LIST, accepted, ask, connect, copy, exit_code, fetch_on, machine_settings,
-                     machines, release, running, write, write_on)
+                     machines, release, run_each, running, stop, write, write_on)
 
 MACHINES = [f"m{i:099}" for i in range(1000)]
 CONSOLES = 100
@@ -46,8 +42,7 @@ def gain_and_lose_many_own_values():
         assert ask(write_on("another", FIRST, OTHER), console) == b"\xe4"
         at_once(MACHINES, lambda _: LIST, machines(MACHINES))
         assert ask(write(FIRST, USUAL), console) == accepted(names)
-        server.terminate()
-        assert server.wait(60) == 0
+        stop(server)
 
     assert exit_code(rules[:2]) == 2
     assert log_lines("would drop") == [
@@ -57,8 +52,7 @@ def gain_and_lose_many_own_values():
 
     with running(rules) as server, connect() as console:
         assert ask(write(SECOND, USUAL), console) == accepted([])
-        server.terminate()
-        assert server.wait(60) == 0
+        stop(server)
     assert log_lines("option reset") == [
         f'option="{name}" was="{USUAL}" after_write_of="{SECOND}" machine="{machine}"'
         for machine in MACHINES for name in names
@@ -81,7 +75,7 @@ def release_when_memory_is_short():
     """One fleet write would give the machines a million own values, which don't fit."""
     names = [f"{i:0100}" for i in range(1000)]
     rules = [option(FIRST)] + [option(name, [FIRST]) for name in names]
-    with mock.patch.dict(os.environ, STET_MEMORY="200M"), running(rules), connect() as console:
+    with running(rules, memory=200), connect() as console:
         for name in names:
             assert ask(write(name, USUAL), console) == accepted([])
         for machine in MACHINES:
@@ -96,8 +90,7 @@ def own_every_option(machine, names):
     hidden = [{**option(FIRST), "default": USUAL}] + [option(name, [FIRST]) for name in names]
     with running(hidden) as server, connect() as console:
         assert ask(write_on(machine, FIRST, OTHER), console) == accepted([])
-        server.terminate()
-        assert server.wait(60) == 0
+        stop(server)
     return [{**each, "default": USUAL} for each in hidden]
 
 
@@ -121,21 +114,16 @@ def copy_until_memory_is_short():
     names = [f"{i:0100}" for i in range(9999)]
     source = MACHINES[0]
     rules = own_every_option(source, names)
-    with mock.patch.dict(os.environ, STET_MEMORY="200M"):
-        with running(rules), connect() as console:
-            count = 1
-            while (reply := ask(copy(source, MACHINES[count]), console)) == accepted([]):
-                count += 1
-            assert reply == b"\xf0" and count > 10
+    with running(rules, memory=200), connect() as console:
+        count = 1
+        while (reply := ask(copy(source, MACHINES[count]), console)) == accepted([]):
+            count += 1
+        assert reply == b"\xf0" and count > 10
 
-        with running(rules), connect() as console:
-            assert ask(LIST, console) == machines(MACHINES[:count])
-            assert ask(release(source, FIRST), console) == accepted(names)
+    with running(rules, memory=200), connect() as console:
+        assert ask(LIST, console) == machines(MACHINES[:count])
+        assert ask(release(source, FIRST), console) == accepted(names)
 
 
-for check in [gain_and_lose_many_own_values, use_the_most_options, release_when_memory_is_short,
-              copy_the_most_own_values, copy_until_memory_is_short]:
-    began = time.monotonic()
-    check()
-    shutil.rmtree("data")
-    print(f"{check.__name__}: {time.monotonic() - began:.1f} s")
+run_each(gain_and_lose_many_own_values, use_the_most_options, release_when_memory_is_short,
+         copy_the_most_own_values, copy_until_memory_is_short)
