@@ -1,4 +1,5 @@
 import random
+import sim
 import ./model { Model }
 import ./protocol { Request }
 import ./random_rules { machine_names, random_change, random_rules, random_setting }
@@ -194,4 +195,50 @@ test "copies between machines that were set up apart agree with the model" (seed
       expect_change(edit tried, edit plain_tried, :copy_machine(source, target))
     }
   }
+}
+
+// ## Memory
+
+// A copy of a map gets a table as large as the original's, so this shows the room that it keeps.
+fn room_of(own: Map<Text, Value>) -> Int {
+  var copies = List<Map<Text, Value>>()
+  sim.bytes_allocated(() => copies.push(own))
+}
+
+// Each machine takes no more room than one that has only ever had the own values that it has now.
+fn expect_no_room_kept(fleet: Fleet) {
+  for _, machine in fleet.machines {
+    var fresh = Map<Text, Value>()
+    for name, value in machine.own { fresh[name] = value }
+    expect room_of(machine.own) <= room_of(fresh)
+  }
+}
+
+fn flag_of(name: Str, is_on: Bool) -> Setting { Setting { name, value: :flag(is_on) } }
+
+// Returns a and b, and this many more flags like b.
+fn gated_options(count: Size) -> List<Option> {
+  options + List.filled_by(count, i => Option { ..options[1], name: Name("b{i}") })
+}
+
+test "however own values go, their machine keeps no room for them" (seed: u64) {
+  var rng = random.new(seed)
+  count = 1 + rng.below(100)
+  extra = Option { name: "kept", kind: :flag, default: :flag(false) }
+  var fleet = Fleet(Setup(RuleSet([extra] + gated_options(count))))
+  _ = fleet.change_machine("m", :write(flag_of("kept", true)))
+  _ = fleet.change_machine("hides", :write(a_off))
+  for i in 0..count { _ = fleet.change_machine("m", :write(flag_of("b{i}", true))) }
+
+  left = rng.below(count)
+  match each(0..5) {
+    0 => _ = fleet.write(a_off)
+    1 => _ = fleet.change_machine("m", :write(a_off))
+    2 => _ = fleet.copy_machine("hides", "m")
+    3 => _ = fleet.change_rules(RuleSet([extra] + gated_options(left)))
+    else => for i in left..count { _ = fleet.change_machine("m", :release("b{i}")) }
+  }
+
+  expect fleet.machines["m"].own.size <= left + 2
+  expect_no_room_kept(fleet)
 }
