@@ -12,6 +12,7 @@ import ./setup {
 }
 import ./values { Change, MachineSetting, Setting, Value, is_allowed }
 
+// A Map keeps its room as it empties, so whatever removes own values shrinks it.
 pub type Machine { pub readonly own: Map<Text, Value> = Map() }
 
 pub Machine is Bytes
@@ -69,7 +70,10 @@ pub fn Machine.change(edit self, fleet: Setup, change: Change) -> List<Setting> 
 
   match change {
     :write(setting) => @own[setting.name] = setting.value
-    :release(option) => @own.swap_remove(option)
+    :release(option) => {
+      @own.swap_remove(option)
+      @own.shrink_to_fit()
+    }
   }
 
   spec edited = @own
@@ -248,6 +252,7 @@ fn Machine.forget_hidden(edit self, fleet: Setup) -> Setup {
   }
 
   here = fleet.with_own_values(@own)
+  count = @own.size
   for at, option in fleet.rule_set.options {
     invariant has_same_others(fleet, old @own, @own)
     invariant every i, each in fleet.rule_set.options {
@@ -260,6 +265,7 @@ fn Machine.forget_hidden(edit self, fleet: Setup) -> Setup {
     }
   }
 
+  if @own.size < count { @own.shrink_to_fit() }
   proof setup.has_one_outcome(fleet, @own, here)
   here
 }
