@@ -3,6 +3,10 @@
 import bytes { Bytes }
 import error
 import logging
+import net { Signal }
+import system
+import tasks
+import unix { Stderr }
 import server/state_machine
 import ./fleet { Fleet, Lost }
 import ./rules { RuleSet }
@@ -90,17 +94,35 @@ pub fn dropped_by(rule_set: RuleSet) -> Lost {
 pub fn use_rules(rule_set: RuleSet) {
   if has_rules(rule_set) { return }
 
+  // SIGTERM mustn't end the process between saving the rules and logging what they drop. Once it
+  // has been waited for, it's caught, and the listener acts on it later.
+  _ = tasks.limit_waits(0s, () => Signal.wait_for_term())
+
   lost = state_machine.execute(Store, :change_rules(rule_set)) catch Refusal(_) {
     panic("only a write can be refused")
   }
 
-  logging.info("rules changed")
-  lost.each((machine, setting) => {
-    logging.warn("value dropped by new rules", log_fields(machine, [
-      ("option", "{setting.name}"),
-      ("was", "{setting.value}"),
-    ]))
-  })
+  with Log = PatientLog {} {
+    logging.info("rules changed")
+    lost.each((machine, setting) => {
+      logging.warn("value dropped by new rules", log_fields(machine, [
+        ("option", "{setting.name}"),
+        ("was", "{setting.value}"),
+      ]))
+    })
+  }
+}
+
+// Waits for as long as standard error's reader takes. After SIGTERM, the usual log would drop its
+// lines once it had waited for five seconds.
+data PatientLog {}
+
+PatientLog is Log {
+  forward is_enabled
+
+  fn line(self, line: LogLine) { _ = Stderr.write(line.unquoted() + "\n") }
+
+  fn record(self, record: system.LogRecord) { @line(record.text()) }
 }
 
 // Adds a machine's name to a log line's fields, unless the line is about the fleet.
