@@ -220,7 +220,7 @@ pub fn Fleet.write(edit self, setting: Setting) -> Lost {
   }
 
   // Each machine's values have to be worked out, which for every option could take seconds.
-  related = @setup.rule_set.around(setting.name)
+  related = Frozen.of(@setup.rule_set.around(setting.name))
   before = @setup.limited_to(related)
   fleet_resets = @setup.write(setting)
   after = @setup.limited_to(related)

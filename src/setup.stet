@@ -122,7 +122,7 @@ pub fn Setup.with_own_values(self, own: Map<Text, Value>) -> Setup {
 }
 
 // Returns this setup with only some of its options.
-pub fn Setup.limited_to(self, rule_set: RuleSet) -> Setup {
+pub fn Setup.limited_to(self, rule_set: Frozen<RuleSet>) -> Setup {
   proved require every option in rule_set.options { @rule_set.options.has(option) }
   claim identical(result.rule_set, rule_set) and has_values_of(self, result)
 
@@ -141,7 +141,7 @@ pub fn Setup.limited_to(self, rule_set: RuleSet) -> Setup {
     conditions.ignores_the_rest(option.visible_when, values, @values)
   }
 
-  Setup { rule_set: Frozen.of(rule_set), values }
+  Setup { rule_set, values }
 }
 
 pub fn Setup.visible_settings(self) -> List<Setting> {
