@@ -14,7 +14,7 @@ import ./values { Change, MachineSetting, Name, Setting, Value }
 pub const max_machines = 1000
 
 // `machines` has just those that have own values.
-pub type Fleet { pub readonly setup: Setup, machines: Map<Name, Machine> }
+pub type Fleet { pub readonly setup: Setup, pub readonly machines: Map<Name, Machine> }
   claim @machines.size <= max_machines
   claim every _, machine in @machines {
     not machine.own.is_empty() and is_sound(@setup, machine.own)

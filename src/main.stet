@@ -6,12 +6,14 @@
 import cli
 import logging
 import net { LocalPort, Net }
+import runtime
 import serving
 import settings
 import system
 import server/config
 import server/listener
 import server/state_machine
+import ./budget { Costs }
 import ./rules { Option, RuleSet }
 import ./store { Store }
 import ./talk
@@ -78,8 +80,10 @@ fn main() {
   flags = cli.read<Flags>("setup-store")
   rule_set = load_rules(flags.rules.path())
   folder: Path = flags.data?.path() else "data"
+  memory_limit = runtime.read(:memory_limit) else Size.max_items()
+  costs = Costs(rule_set)
   with Store = state_machine.new() {
-    store.run(folder, () => {
+    store.run(folder, costs.max_own_values(memory_limit), () => {
       if not flags.drop_values { check_nothing_is_dropped(rule_set) }
       serve(flags.listen, rule_set)
     })

@@ -8,6 +8,7 @@ import system
 import tasks
 import unix { Stderr }
 import server/state_machine
+import ./budget
 import ./fleet { Fleet, Lost }
 import ./rules { RuleSet }
 import ./setup { Refusal, Setup }
@@ -36,24 +37,27 @@ pub type Found =
   | rule_set(RuleSet)
   | dropped(Lost)
 
-pub shared port Store = state_machine.Machine<Fleet, Command, Query, Lost, Refusal, Found>
+// Why a command isn't run.
+pub type Objection = refused(Refusal) | no_room
+
+pub shared port Store = state_machine.Machine<Fleet, Command, Query, Lost, Objection, Found>
 
 // Loads what was saved in `folder`, and keeps the store open while `serve` runs. Until `use_rules`
 // is called, it has the rules that were saved, and a new store has no options.
-pub fn run(folder: Path, serve: concurrent fn() fails error.Error) {
+pub fn run(folder: Path, max_own_values: Int, serve: concurrent fn() fails error.Error) {
   state_machine.run(
     Store,
     folder,
     () => Fleet(Setup(RuleSet.empty())),
     config: state_machine.Config<Command> { may_grow: may_grow(_) },
-    execute: (fleet, command) => execute(edit fleet, command),
+    execute: (fleet, command) => execute(edit fleet, command) catch e { fail Objection.refused(e) },
     look_up: look_up,
     serve: serve,
-    precheck: precheck,
+    precheck: (fleet, command) => precheck(fleet, command, max_own_values),
   )
 }
 
-pub fn write(setting: Setting) -> Lost { state_machine.execute(Store, :write(setting)) }
+pub fn write(setting: Setting) -> Lost { submit(:write(setting)) }
 
 pub fn visible_settings() -> List<Setting> {
   :visible_settings(settings) = state_machine.look_up(Store, :visible_settings)
@@ -62,12 +66,10 @@ pub fn visible_settings() -> List<Setting> {
 }
 
 pub fn change_machine(machine: Name, change: Change) -> Lost {
-  state_machine.execute(Store, :change_machine(machine, change))
+  submit(:change_machine(machine, change))
 }
 
-pub fn copy_machine(source: Name, target: Name) -> Lost {
-  state_machine.execute(Store, :copy_machine(source, target))
-}
+pub fn copy_machine(source: Name, target: Name) -> Lost { submit(:copy_machine(source, target)) }
 
 pub fn machine_settings(machine: Name) -> List<MachineSetting> {
   :machine_settings(settings) = state_machine.look_up(Store, :machine_settings(machine))
@@ -98,9 +100,7 @@ pub fn use_rules(rule_set: RuleSet) {
   // has been waited for, it's caught, and the listener acts on it later.
   _ = tasks.limit_waits(0s, () => Signal.wait_for_term())
 
-  lost = state_machine.execute(Store, :change_rules(rule_set)) catch Refusal(_) {
-    panic("only a write can be refused")
-  }
+  lost = submit(:change_rules(rule_set)) catch Refusal(_) { panic("only a write can be refused") }
 
   with Log = PatientLog {} {
     logging.info("rules changed")
@@ -133,6 +133,16 @@ pub fn log_fields(
   if machine is some(name) { fields + [("machine", "{name}")] } else { fields }
 }
 
+// Fails with a Refusal, or with an error if the command has no room or can't be saved.
+fn submit(take command: Command) -> Lost {
+  state_machine.execute(Store, command) catch Objection(objection) {
+    match objection {
+      :refused(refusal) => fail refusal
+      :no_room => fail error.new(507, "memory is full, so nothing was saved")
+    }
+  }
+}
+
 fn has_rules(rule_set: RuleSet) -> Bool {
   state_machine.look_up(Store, :rule_set) == :rule_set(rule_set)
 }
@@ -149,8 +159,9 @@ fn execute(edit fleet: Fleet, command: Command) -> Lost {
 // When memory is short, a release is still accepted, so that a console can make room.
 fn may_grow(command: Command) -> Bool { command is not :change_machine(_, :release(_)) }
 
-// Keeps refused writes out of the log on disk.
-fn precheck(fleet: Fleet, command: Command) {
+// Keeps writes that are refused, or don't fit, out of the log on disk. So a restart replays the
+// rest whatever memory it has.
+fn precheck(fleet: Fleet, command: Command, max_own_values: Int) {
   refusal = match command {
     :write(setting) => fleet.setup.refusal(setting)
     :change_machine(machine, change) => fleet.machine_refusal(machine, change)
@@ -158,7 +169,15 @@ fn precheck(fleet: Fleet, command: Command) {
     :copy_machine(source, target) => fleet.copy_refusal(source, target)
   }
 
-  if refusal is some(reason) { fail reason }
+  if refusal is some(reason) { fail Objection.refused(reason) }
+
+  has_room = match command {
+    :write(setting) => budget.has_room_for_write(fleet, setting, max_own_values)
+    :change_machine(_, :write(_)) | :copy_machine(_, _) => budget.has_room(fleet, max_own_values)
+    :change_machine(_, :release(_)) | :change_rules(_) => true
+  }
+
+  if not has_room { fail Objection.no_room }
 }
 
 fn look_up(fleet: Fleet, query: Query) -> Found {

@@ -114,13 +114,13 @@ def copy_until_memory_is_short():
     names = [f"{i:0100}" for i in range(9999)]
     source = MACHINES[0]
     rules = own_every_option(source, names)
-    with running(rules, memory=200), connect() as console:
+    with running(rules, memory=400), connect() as console:
         count = 1
         while (reply := ask(copy(source, MACHINES[count]), console)) == accepted([]):
             count += 1
         assert reply == b"\xf0" and count > 10
 
-    with running(rules, memory=200), connect() as console:
+    with running(rules, memory=400), connect() as console:
         assert ask(LIST, console) == machines(MACHINES[:count])
         assert ask(release(source, FIRST), console) == accepted(names)
 

@@ -1,0 +1,102 @@
+// How the memory limit is shared out. README.md gives the rule.
+//
+// Once three quarters of the limit is in use, the runtime stops whatever asks for much more. That
+// cuts a console off, or ends the store if it's a snapshot. So each part is counted at the most
+// that it can take, and together they stay under that. The counts only depend on the rules and on
+// what the store holds, so a restart comes to the same answers.
+import ./conditions { Condition }
+import ./fleet { Fleet }
+import ./machine as one_machine
+import ./rules { RuleSet }
+import ./values { Setting, Value }
+
+// ## What the rules allow
+//
+// These sizes are in bytes. They were measured, and test/any_memory.py tries them.
+
+// This is for the runtime, its buffers, and what 1,000 machines take apart from their own values.
+const fixed_cost = 4 << 20
+
+pub data Costs {
+  option_count: Size,
+  // All that's needed with no own values. It's several copies of the rules, since a snapshot is
+  // read back while the store goes on working.
+  base: Size,
+  // One copy of the largest setting.
+  setting: Int where it > 0,
+}
+
+pub fn Costs.new(rule_set: RuleSet) -> Costs {
+  var base = fixed_cost, longest_name = 0, longest_choice = 0
+  for option in rule_set.options {
+    base += 1024 + word_cost(option.name) + value_cost(option.default)
+    base += condition_cost(option.visible_when)
+    longest_name = max(longest_name, option.name.size)
+    if option.kind is :choice(choices) {
+      for choice in choices {
+        base += word_cost(choice)
+        longest_choice = max(longest_choice, choice.size)
+      }
+    }
+  }
+
+  Costs { option_count: rule_set.options.size, base, setting: 128 + longest_name + longest_choice }
+}
+
+fn word_cost(word: Str) -> Int { 220 + 10 * word.size }
+
+fn value_cost(value: Value) -> Int {
+  if value is :choice(choice) { word_cost(choice) } else { 0 }
+}
+
+fn condition_cost(condition: Condition) -> Int {
+  512 + match condition {
+    :equals(option, value) => word_cost(option) + value_cost(value)
+    :at_least(option, _) | :at_most(option, _) => word_cost(option)
+    :all_of(parts) | :any_of(parts) | :none_of(parts) => parts.sum(condition_cost)
+  }
+}
+
+// An own value may also be in a snapshot that's being written, and among a fleet write's losses.
+fn Costs.own_value(self) -> Int { 3 * @setting }
+
+pub fn Costs.max_own_values(self, limit: Size) -> Int { (limit / 5 * 3 - @base) / @own_value() }
+
+// ## Whether a change fits
+
+// Whether there's room for any write on a machine, and for any copy.
+pub fn has_room(fleet: Fleet, max_own_values: Int) -> Bool {
+  own_value_count(fleet) + fleet.setup.rule_set.options.size <= max_own_values
+}
+
+// A fleet write may need more than that, since each machine may keep the values that it resets.
+pub fn has_room_for_write(fleet: Fleet, setting: Setting, max_own_values: Int) -> Bool {
+  if not has_room(fleet, max_own_values) { return false }
+  if fleet.machines.size * fleet.setup.rule_set.options.size <= max_own_values { return true }
+
+  var written = copy fleet.setup
+  resets = written.write(setting) catch _ { return true }  // One that's refused adds nothing.
+  var spare = max_own_values - own_value_count(fleet)
+  if fleet.machines.size * resets.size <= spare { return true }
+
+  // It's tried on one machine at a time. Those that it would leave with fewer may come last, so
+  // they make no room.
+  related = Frozen.of(fleet.setup.rule_set.around(setting.name))
+  before = fleet.setup.limited_to(related)
+  after = written.limited_to(related)
+  for _, machine in fleet.machines {
+    var trial = copy machine
+    proof one_machine.part_agrees(before, fleet.setup, trial.own)
+    _ = trial.follow_write(before, after, setting.name)
+    spare -= max(trial.own.size - machine.own.size, 0)
+    if spare < 0 { return false }
+  }
+
+  true
+}
+
+fn own_value_count(fleet: Fleet) -> Int {
+  var count = 0
+  for _, machine in fleet.machines { count += machine.own.size }
+  count
+}

@@ -1,0 +1,96 @@
+import json
+import random
+import ./consoles { lab_rules }
+import ./random_rules { machine_names, random_rules, random_setting }
+import ./rules { Option }
+import ./setup { Setup }
+import ./values { Name }
+
+fn flag_of(name: Str, is_on: Bool) -> Setting { Setting { name, value: :flag(is_on) } }
+
+// Counts what fetches show as own, on each machine.
+fn own_counts(fleet: Fleet, names: [Name]) -> List<Int> {
+  names.map(name => fleet.machine_settings(name).count(each => each.is_own))
+}
+
+test "lab.json is counted as README.md says" {
+  // It has 6 options, 9 parts of rules, and 16 names and choices of 147 bytes in all.
+  costs = Costs(RuleSet(json.decode<List<Option>>(lab_rules)))
+  expect costs.base == (4 << 20) + 6 * 1024 + 9 * 512 + 16 * 220 + 147 * 10
+  expect costs.setting == 128 + "boot_countdown".size + "aes128".size
+  expect costs.max_own_values(16 << 20) == 13_189
+}
+
+// ## Whether a change fits
+
+// The fleet has a, b and c on, and b and c are visible when a is. Five machines have a as their
+// own.
+fn fleet_of_five(is_on: Bool) -> Fleet {
+  shown_by_a = Condition.equals("a", :flag(true))
+  rule_set = RuleSet([
+    Option { name: "a", kind: :flag, default: :flag(true) },
+    Option { name: "b", kind: :flag, default: :flag(false), visible_when: shown_by_a },
+    Option { name: "c", kind: :flag, default: :flag(false), visible_when: shown_by_a },
+  ])
+  var fleet = Fleet(Setup(rule_set, [flag_of("b", true), flag_of("c", true)]))
+  for i in 0..5 {
+    _ = fleet.change_machine(Name("m{i}"), :write(flag_of("a", is_on)))
+  }
+
+  fleet
+}
+
+test "a store is full once it has no room for one more machine with every option as its own" {
+  var fleet = fleet_of_five(true)
+  expect has_room(fleet, 8) and not has_room(fleet, 7)
+  expect not has_room_for_write(fleet, flag_of("b", false), 7)
+
+  _ = fleet.change_machine("m0", :release("a"))
+  expect has_room(fleet, 7) and has_room_for_write(fleet, flag_of("b", false), 7)
+}
+
+test "a fleet write needs room for the values that machines would keep, and for no others" {
+  expect has_room_for_write(fleet_of_five(true), flag_of("a", false), 15)
+  expect not has_room_for_write(fleet_of_five(true), flag_of("a", false), 14)
+  expect has_room_for_write(fleet_of_five(false), flag_of("a", false), 8)
+}
+
+// Returns a fleet under random rules, in which many machines are alike.
+fn random_fleet(edit rng: random.Rng) -> Fleet {
+  options = random_rules(edit rng)
+  var fleet = Fleet(Setup(RuleSet(options)))
+  for _ in 0..10 {
+    _ = fleet.write(random_setting(edit rng, options)) catch _ { continue }
+  }
+
+  for name in machine_names {
+    for _ in 0..3 {
+      _ = fleet.change_machine(name, :write(random_setting(edit rng, options))) catch _ { continue }
+    }
+
+    for i in 0..rng.below(12) { _ = fleet.copy_machine(name, Name("{name}-{i}")) }
+  }
+
+  fleet
+}
+
+test "a fleet write has room exactly when the values that it really adds would fit" (seed: u64) {
+  var rng = random.new(seed)
+  for _ in 0..10 {
+    var fleet = random_fleet(edit rng)
+    options = copy fleet.setup.rule_set.options
+    for _ in 0..10 {
+      setting = random_setting(edit rng, options)
+      before = copy fleet
+      _ = fleet.write(setting) catch _ { continue }
+
+      names = before.machine_names()
+      was = own_counts(before, names)
+      now = own_counts(fleet, names)
+      added = List.filled_by(names.size, i => max(now[i] - was[i], 0)).sum()
+      needed = was.sum() + max(added, options.size)
+      expect has_room_for_write(before, setting, needed)
+      expect not has_room_for_write(before, setting, needed - 1)
+    }
+  }
+}
