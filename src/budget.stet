@@ -62,6 +62,12 @@ fn Costs.own_value(self) -> Int { 3 * @setting }
 
 pub fn Costs.max_own_values(self, limit: Size) -> Int { (limit / 5 * 3 - @base) / @own_value() }
 
+// A console that doesn't read its reply keeps it in memory. That may be a fetch, or the list of
+// 1,000 machines.
+fn Costs.console(self) -> Int { (512 << 10) + 2 * @setting * @option_count }
+
+pub fn Costs.max_consoles(self, limit: Size) -> Int { limit / 8 / @console() }
+
 // ## Whether a change fits
 
 // Whether there's room for any write on a machine, and for any copy.

@@ -19,6 +19,7 @@ test "lab.json is counted as README.md says" {
   expect costs.base == (4 << 20) + 6 * 1024 + 9 * 512 + 16 * 220 + 147 * 10
   expect costs.setting == 128 + "boot_countdown".size + "aes128".size
   expect costs.max_own_values(16 << 20) == 13_189
+  expect costs.max_consoles(1 << 30) == 255
 }
 
 // ## Whether a change fits

@@ -56,7 +56,7 @@ fn check_nothing_is_dropped(rule_set: RuleSet) {
   fail config.exit_error(2, "nothing was changed. --drop-values would allow this start")
 }
 
-fn serve(address: net.Address, rule_set: RuleSet) {
+fn serve(address: net.Address, rule_set: RuleSet, max_consoles: Int) {
   // New rules may drop values for good, so they wait until the store has its address.
   socket = net.listen(address.host, address.port)
   port = LocalPort.of_conn(socket) else panic("a TCP listener has a port")
@@ -67,7 +67,7 @@ fn serve(address: net.Address, rule_set: RuleSet) {
   Console.line("listening on {address.line_with_port(port)}")
   listener.serve_on(
     socket,
-    talk.listener_options(rule_set.options.size),
+    talk.listener_options(max_consoles),
     () => Net.accept(socket),
     connection => talk.handle_connection(edit connection),
     talk.send_goodbye,
@@ -85,7 +85,7 @@ fn main() {
   with Store = state_machine.new() {
     store.run(folder, costs.max_own_values(memory_limit), () => {
       if not flags.drop_values { check_nothing_is_dropped(rule_set) }
-      serve(flags.listen, rule_set)
+      serve(flags.listen, rule_set, costs.max_consoles(memory_limit))
     })
   }
 }

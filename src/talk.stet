@@ -12,26 +12,15 @@ import ./values { Change, Name, Setting }
 
 const max_request_size = 1024
 
-// What building and sending a reply takes for each option in it, at most.
-const reply_memory_per_option = 1024
-
-// The same for each name in the list of machines, or each own value that a fleet write costs.
-const memory_per_entry = 512
-
-// A console that doesn't read its reply keeps it in memory, so with more options fewer are let in.
-pub fn listener_options(option_count: Size) -> listener.Options {
-  memory = (20 << 10) + option_count * reply_memory_per_option
-
-  // A fleet write may cost every machine all of its own values. Those are only held until they're
-  // logged, so they don't count against the number of consoles.
-  loss_memory = fleet.max_machines * (option_count + 1) * memory_per_entry
+pub fn listener_options(max_consoles: Int) -> listener.Options {
   listener.Options {
     idle_timeout: 30m,  // A technician may leave a console open between changes.
     read_timeout: 10s,
     request_read_timeout: 30s,
     shutdown_timeout: 4s,
-    memory_per_connection: memory,
-    limits: tasks.Limits { cpu: :per_slice(10s), memory: (1 << 20) + memory + loss_memory },
+    max_connections: max_consoles,
+    evict_when_full: :never,  // A console that was let in keeps its place, even if it's silent.
+    limits: tasks.Limits { cpu: :per_slice(10s) },
   }
 }
 
@@ -41,11 +30,6 @@ pub fn handle_connection(edit connection: listener.Connection) {
 
     // A bad request closes the connection, since the client may be speaking some other protocol.
     request = read_request(edit connection) else return send(edit connection, :malformed)
-
-    // With few options, the list is larger than what a console is counted as holding.
-    if request is :list_machines {
-      connection.reserve_memory(fleet.max_machines * memory_per_entry)
-    }
 
     send(edit connection, answer(request))
   }

@@ -91,5 +91,15 @@ def fetch_at_once_from_a_full_store():
         stop(server)
 
 
+def keep_silent_consoles():
+    """Newcomers to a full store are turned away, and take nobody's place."""
+    with running(GATED, memory=64) as server, contextlib.ExitStack() as stack:
+        consoles = [stack.enter_context(connect()) for _ in range(10)]
+        time.sleep(6)
+        assert let_in(stack, 3) == []
+        assert all(ask(LIST, console) == machines([]) for console in consoles)
+        stop(server)
+
+
 run_each(start_large_rules, release_on_a_full_store, start_with_less_memory,
-         fetch_at_once_from_a_full_store)
+         fetch_at_once_from_a_full_store, keep_silent_consoles)
