@@ -5,9 +5,10 @@
 // that it can take, and together they stay under that. The counts only depend on the rules and on
 // what the store holds, so a restart comes to the same answers.
 import ./conditions { Condition }
-import ./fleet { Fleet }
+import ./fleet { Fleet, max_machines }
 import ./machine as one_machine
 import ./rules { RuleSet }
+import ./setup { Setup }
 import ./values { Setting, Value }
 
 // ## What the rules allow
@@ -67,6 +68,56 @@ pub fn Costs.max_own_values(self, limit: Size) -> Int { (limit / 5 * 3 - @base) 
 fn Costs.console(self) -> Int { (512 << 10) + 2 * @setting * @option_count }
 
 pub fn Costs.max_consoles(self, limit: Size) -> Int { limit / 8 / @console() }
+
+// Returns the least memory in which a store with this many own values may start.
+fn Costs.least_limit(self, own_values: Size) -> Int {
+  // **Starting again.** A store may start exactly when it has room for a console, for a first
+  // write, and for its own values by the count that writes are held to.
+  claim every limit: Size {
+    (result <= limit)
+      == (@max_consoles(limit) >= 1
+        and @max_own_values(limit) >= max(own_values, max(@option_count, 1)))
+  }
+
+  data = @base + max(own_values, max(@option_count, 1)) * @own_value()
+  max(data.ceil_div(3) * 5, @console() * 8)
+}
+
+// ## Whether a start fits
+
+// Returns the memory that it takes to serve this fleet under these rules, if that's over the limit.
+pub fn memory_wanted(fleet: Fleet, rule_set: RuleSet, limit: Size) -> Int? {
+  // The saved rules and their values are still there while new ones are put to use.
+  saved = Costs(fleet.setup.rule_set)
+  given = Costs(rule_set)
+  costs = Costs {
+    option_count: max(saved.option_count, given.option_count),
+    base: max(saved.base, given.base),
+    setting: max(saved.setting, given.setting),
+  }
+
+  // Trying new rules on every machine can take many seconds.
+  if costs.least_limit(max_machines * saved.option_count) <= limit { return none }
+
+  is_unchanged = rule_set == fleet.setup.rule_set.value
+  count = if is_unchanged { own_value_count(fleet) } else { kept_or_dropped(fleet, rule_set) }
+  wanted = costs.least_limit(count)
+  if wanted > limit { wanted } else { none }
+}
+
+// Counts the own values that new rules would leave the machines, and the settings that they'd drop
+// there. It only copies one machine at a time.
+fn kept_or_dropped(fleet: Fleet, rule_set: RuleSet) -> Int {
+  after = Setup(rule_set, fleet.setup.visible_settings())
+  var count = 0
+  for _, machine in fleet.machines {
+    var trial = copy machine
+    dropped = trial.follow_rules(fleet.setup, after)
+    count += trial.own.size + dropped.size
+  }
+
+  count
+}
 
 // ## Whether a change fits
 

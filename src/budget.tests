@@ -95,3 +95,45 @@ test "a fleet write has room exactly when the values that it really adds would f
     }
   }
 }
+
+// ## Whether a start fits
+
+fn least_memory(fleet: Fleet, rule_set: RuleSet) -> Int {
+  wanted = memory_wanted(fleet, rule_set, 0) else panic("no store fits in nothing")
+  expect memory_wanted(fleet, rule_set, wanted) is none
+  expect memory_wanted(fleet, rule_set, wanted - 1) == wanted
+  wanted
+}
+
+test "a store that has taken all the changes that fit starts again with the same memory" (
+  seed: u64,
+) {
+  var rng = random.new(seed), fleet = random_fleet(edit rng)
+  rule_set = copy fleet.setup.rule_set.value
+  limit = least_memory(fleet, rule_set) + rng.below(100_000)
+  max_own_values = Costs(rule_set).max_own_values(limit)
+  for i in 0..300 {
+    setting = random_setting(edit rng, rule_set.options)
+    if i % 4 == 0 {
+      if has_room_for_write(fleet, setting, max_own_values) {
+        _ = fleet.write(setting) catch _ { continue }
+      }
+    } else if has_room(fleet, max_own_values) {
+      _ = fleet.change_machine(Name("new-{i}"), :write(setting)) catch _ { continue }
+    }
+
+    expect memory_wanted(fleet, rule_set, limit) is none
+  }
+}
+
+test "new rules need room for the own values that they leave, and for what they drop" (seed: u64) {
+  var rng = random.new(seed), fleet = random_fleet(edit rng)
+  rule_set = RuleSet(random_rules(edit rng, fleet.setup.rule_set.options))
+  limit = least_memory(fleet, rule_set)
+  expect least_memory(fleet, fleet.setup.rule_set) <= limit
+
+  dropped = fleet.change_rules(rule_set).on_machines.sum(loss => loss.settings.size)
+  kept = own_counts(fleet, fleet.machine_names()).sum()
+  expect kept + dropped <= Costs(rule_set).max_own_values(limit)
+  expect memory_wanted(fleet, rule_set, limit) is none
+}

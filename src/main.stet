@@ -29,6 +29,9 @@ claim before store.use_rules(rule_set) {
     }
 }
 
+// **A start that's short of memory** neither listens nor changes the rules.
+claim before net.listen { store.memory_wanted returned none }
+
 data Flags is cli.Cli {
   listen: net.Address,  // where consoles connect
   rules: cli.File,      // the JSON file that defines the options
@@ -39,6 +42,14 @@ data Flags is cli.Cli {
 fn load_rules(file: Path) -> RuleSet {
   options = settings.json_file<List<Option>>(file)
   RuleSet.new(options) catch problem { fail config.exit_error(2, "{file}: {problem}") }
+}
+
+fn check_memory(rule_set: RuleSet, limit: Size) {
+  wanted = store.memory_wanted(rule_set, limit) else return
+  fail config.exit_error(
+    1,
+    "memory is short: these rules and the saved data need STET_MEMORY={wanted.ceil_div(1 << 20)}M",
+  )
 }
 
 // Fails if these rules would drop any setting, once it has listed them all.
@@ -84,6 +95,7 @@ fn main() {
   costs = Costs(rule_set)
   with Store = state_machine.new() {
     store.run(folder, costs.max_own_values(memory_limit), () => {
+      check_memory(rule_set, memory_limit)
       if not flags.drop_values { check_nothing_is_dropped(rule_set) }
       serve(flags.listen, rule_set, costs.max_consoles(memory_limit))
     })

@@ -29,6 +29,7 @@ pub type Query =
   | machine_names
   | rule_set
   | dropped_by(RuleSet)
+  | memory_wanted(RuleSet, limit: Size)
 
 pub type Found =
   | visible_settings(List<Setting>)
@@ -36,6 +37,7 @@ pub type Found =
   | machine_names(List<Name>)
   | rule_set(RuleSet)
   | dropped(Lost)
+  | memory_wanted(Int?)
 
 // Why a command isn't run.
 pub type Objection = refused(Refusal) | no_room
@@ -81,6 +83,14 @@ pub fn machine_names() -> List<Name> {
   :machine_names(names) =
     state_machine.look_up(Store, :machine_names) else panic("a query gets its own kind of result")
   names
+}
+
+// Returns the memory that it takes to serve the saved data under these rules, if that's over the
+// limit.
+pub fn memory_wanted(rule_set: RuleSet, limit: Size) -> Int? {
+  :memory_wanted(wanted) = state_machine.look_up(Store, :memory_wanted(rule_set, limit))
+    else panic("a query gets its own kind of result")
+  wanted
 }
 
 // Returns the settings that `use_rules` would drop, and changes nothing.
@@ -187,5 +197,6 @@ fn look_up(fleet: Fleet, query: Query) -> Found {
     :machine_names => :machine_names(fleet.machine_names())
     :rule_set => :rule_set(fleet.setup.rule_set)
     :dropped_by(rule_set) => :dropped(fleet.dropped_by(rule_set))
+    :memory_wanted(rule_set, limit) => :memory_wanted(budget.memory_wanted(fleet, rule_set, limit))
   }
 }

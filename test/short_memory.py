@@ -1,13 +1,14 @@
 #!/usr/bin/env python3
 """Runs the built server with too little memory for its rules, its data or its consoles."""
 import contextlib
+import re
 import time
 from concurrent.futures import ThreadPoolExecutor
 
 from filling import (GATED, TRY_LATER, choices, copy_until_full, let_in, own_each_choice,
                      running_or_refused, second_value, write_each_option)
-from harness import (FETCH, LIST, accepted, ask, connect, fetch_on, machine_settings, machines,
-                     release, run_each, running, setting, stop, write)
+from harness import (FETCH, LIST, accepted, ask, connect, exit_code, fetch_on, machine_settings,
+                     machines, release, run_each, running, setting, stop, write, write_on)
 
 
 def write_for_ten_seconds():
@@ -68,6 +69,26 @@ def start_with_less_memory():
         assert all(ask(fetch_on(name), console).endswith(own) for name in names)
 
 
+def start_with_rules_that_add_own_values():
+    """Each machine would keep 1,000 old defaults. The start that the refusal suggests has room."""
+    hidden = [{**GATED[0], "default": False}] + GATED[1:]
+    changed = hidden[:2] + [{**option, "default": True} for option in GATED[2:]]
+    with running(hidden, memory=64) as server, connect() as console:
+        for i in range(500):
+            assert ask(write_on(f"m{i}", "gate", True), console) == accepted([])
+        before = ask(fetch_on("m0"), console)
+        stop(server)
+
+    assert exit_code(changed, flags=["--drop-values"], memory=64) == 1
+    wanted = re.search(r"memory is short: .* STET_MEMORY=(\d+)M", open("server.log").read())[1]
+    with running(hidden, memory=64), connect() as console:
+        assert ask(fetch_on("m0"), console) == before
+
+    with running(changed, memory=wanted) as server, connect() as console:
+        assert ask(fetch_on("m499"), console).endswith(setting("option_999", False) + b"\1")
+        stop(server)
+
+
 def fetch_at_once_from_a_full_store():
     rules = choices(2, width=100)
     options = [option["name"] for option in rules]
@@ -102,4 +123,5 @@ def keep_silent_consoles():
 
 
 run_each(start_large_rules, release_on_a_full_store, start_with_less_memory,
-         fetch_at_once_from_a_full_store, keep_silent_consoles)
+         start_with_rules_that_add_own_values, fetch_at_once_from_a_full_store,
+         keep_silent_consoles)
