@@ -63,6 +63,11 @@ fn Costs.own_value(self) -> Int { 3 * @setting }
 
 pub fn Costs.max_own_values(self, limit: Size) -> Int { (limit / 5 * 3 - @base) / @own_value() }
 
+// There's room for as many losses as own values. So this many fleet writes may be holding theirs.
+pub fn Costs.max_hiding_writes(self, limit: Size) -> Int {
+  max(@max_own_values(limit) / max(max_machines * @option_count, 1), 1)
+}
+
 // A console that doesn't read its reply keeps it in memory. That may be a fetch, or the list of
 // 1,000 machines.
 fn Costs.console(self) -> Int { (512 << 10) + 2 * @setting * @option_count }

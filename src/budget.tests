@@ -20,6 +20,7 @@ test "lab.json is counted as README.md says" {
   expect costs.setting == 128 + "boot_countdown".size + "aes128".size
   expect costs.max_own_values(16 << 20) == 13_189
   expect costs.max_consoles(1 << 30) == 255
+  expect costs.max_hiding_writes(16 << 20) == 2 and costs.max_hiding_writes(0) == 1
 }
 
 // ## Whether a change fits

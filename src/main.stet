@@ -7,6 +7,7 @@ import cli
 import logging
 import net { LocalPort, Net }
 import runtime
+import semaphore
 import serving
 import settings
 import system
@@ -16,7 +17,7 @@ import server/state_machine
 import ./budget { Costs }
 import ./rules { Option, RuleSet }
 import ./store { Store }
-import ./talk
+import ./talk { Turns }
 
 // **A start that can't listen** changes neither the rules nor a value.
 claim before state_machine.execute(_, _) { net.listen returned _ }
@@ -73,6 +74,8 @@ fn serve(address: net.Address, rule_set: RuleSet, max_consoles: Int) {
   port = LocalPort.of_conn(socket) else panic("a TCP listener has a port")
   store.use_rules(rule_set)
 
+  gates = rule_set.gates()
+
   // From here on, log lines are dropped if they aren't read in time.
   _serving = serving.begin()
   Console.line("listening on {address.line_with_port(port)}")
@@ -80,7 +83,7 @@ fn serve(address: net.Address, rule_set: RuleSet, max_consoles: Int) {
     socket,
     talk.listener_options(max_consoles),
     () => Net.accept(socket),
-    connection => talk.handle_connection(edit connection),
+    connection => talk.handle_connection(edit connection, gates),
     talk.send_goodbye,
   )
 }
@@ -93,7 +96,8 @@ fn main() {
   folder: Path = flags.data?.path() else "data"
   memory_limit = runtime.read(:memory_limit) else Size.max_items()
   costs = Costs(rule_set)
-  with Store = state_machine.new() {
+  turns = semaphore.Semaphore.new(costs.max_hiding_writes(memory_limit))
+  with Store = state_machine.new(), Turns = turns {
     store.run(folder, costs.max_own_values(memory_limit), () => {
       check_memory(rule_set, memory_limit)
       if not flags.drop_values { check_nothing_is_dropped(rule_set) }

@@ -114,6 +114,13 @@ pub fn RuleSet.empty() -> RuleSet { RuleSet {} }
 
 pub fn RuleSet.find(self, name: Str) -> read Option? { @options[try @positions.get(name)] }
 
+// Returns the options that some rule reads. A write of any other hides nothing.
+pub fn RuleSet.gates(self) -> Set<Text> {
+  var gates = Set<Text>()
+  for option in @options { gates.extend(option.visible_when.names()) }
+  gates
+}
+
 // Returns just the options that a write of `name` can hide or reveal, and all that they depend on.
 pub fn RuleSet.around(self, name: Str) -> RuleSet {
   claim is_around(result, self, name)

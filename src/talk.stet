@@ -2,6 +2,7 @@
 import error
 import logging
 import net
+import semaphore
 import tasks
 import server/listener
 import ./fleet { Lost }
@@ -11,6 +12,10 @@ import ./store
 import ./values { Change, Name, Setting }
 
 const max_request_size = 1024
+
+// A fleet write that may hide options waits for one of these, and keeps it until its losses have
+// been logged. Otherwise those of many writes could pile up in memory.
+pub shared port Turns = semaphore.Semaphore
 
 pub fn listener_options(max_consoles: Int) -> listener.Options {
   listener.Options {
@@ -24,14 +29,15 @@ pub fn listener_options(max_consoles: Int) -> listener.Options {
   }
 }
 
-pub fn handle_connection(edit connection: listener.Connection) {
+// `gates` are the options whose writes may hide others.
+pub fn handle_connection(edit connection: listener.Connection, gates: Set<Text>) {
   loop {
     connection.mark_idle()  // A shutdown doesn't wait for a connection that is between requests.
 
     // A bad request closes the connection, since the client may be speaking some other protocol.
     request = read_request(edit connection) else return send(edit connection, :malformed)
 
-    send(edit connection, answer(request))
+    send(edit connection, answer(request, gates))
   }
 }
 
@@ -47,9 +53,15 @@ fn send(edit connection: listener.Connection, reply: Reply) {
   connection.send(protocol.frame(protocol.encode_reply(reply)))
 }
 
-fn answer(request: Request) -> Reply {
+fn answer(request: Request, gates: Set<Text>) -> Reply {
   match request {
     :fetch => answer_fetch()
+    :write(setting) if gates.has(setting.name) => semaphore.with_permit(
+      Turns,
+      () => answer_write(setting),
+    ) catch _ {
+      :try_later
+    }
     :write(setting) => answer_write(setting)
     :fetch_machine(machine) => {
       name = Name.of(machine) else return refuse_name("fetch refused", machine)
