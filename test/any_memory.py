@@ -10,7 +10,9 @@ from concurrent.futures import ThreadPoolExecutor
 
 from filling import (TRY_LATER, choices, copy_until_full, let_in, own_each_choice,
                      running_or_refused, second_value)
-from harness import (FETCH, LIST, ask, copy, fetch_on, release, running, stop, write, write_on)
+from harness import FETCH, LIST, ask, copy, fetch_on, release, running, stop, write, write_on
+
+MOST_MACHINES = 999  # Small rules don't fill the memory. This leaves a place for "extra".
 
 
 def draw_rules(rng):
@@ -57,7 +59,7 @@ def work(rules, names, console, rng, until):
 def fill_and_work(rules, memory, rng):
     with running(rules, memory) as server, contextlib.ExitStack() as stack:
         consoles = let_in(stack, 100)
-        names = copy_until_full(consoles[0])
+        names = copy_until_full(consoles[0], MOST_MACHINES)
 
         # These leave their replies unread for a while, so the store has to hold them.
         late, busy = consoles[1::2], consoles[::2]
@@ -76,7 +78,7 @@ def fill_and_work(rules, memory, rng):
 
         for console in late * 30:
             assert console.read(int.from_bytes(console.read(4), "big"))[:1] == b"\x83"
-        copy_until_full(busy[0])
+        copy_until_full(busy[0], MOST_MACHINES)
         listed = ask(LIST, busy[0])
         stop(server)
 

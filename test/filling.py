@@ -38,11 +38,13 @@ def own_each_choice(rules):
         stop(server)
 
 
-def copy_until_full(console):
+def copy_until_full(console, most=None):
     """Returns the machines that have own values."""
     names = ["m0"]
     while (reply := ask(copy("m0", f"m{len(names)}"), console)) == accepted([]):
         names.append(f"m{len(names)}")
+        if len(names) == most:
+            return names
     assert reply == TRY_LATER, reply
     return names
 
