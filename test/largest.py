@@ -16,7 +16,7 @@ USUAL, OTHER = "u" * 100, "o" * 100
 def serving(rules, check):
     """Runs `check` against a server, which is then killed."""
     began = time.monotonic()
-    with running(rules) as server:
+    with running(rules, memory=12_000) as server:  # That many consoles need it.
         check(server)
     print(f"{check.__name__}: {time.monotonic() - began:.1f} s")
 
