@@ -47,9 +47,10 @@ fn load_rules(file: Path) -> RuleSet {
 
 fn check_memory(rule_set: RuleSet, limit: Size) {
   wanted = store.memory_wanted(rule_set, limit) else return
+  size = wanted.ceil_div(1 << 20)
   fail config.exit_error(
     1,
-    "memory is short: these rules and the saved data need STET_MEMORY={wanted.ceil_div(1 << 20)}M",
+    "memory is short: these rules and data need STET_MEMORY={size}M or more",
   )
 }
 
@@ -73,7 +74,6 @@ fn serve(address: net.Address, rule_set: RuleSet, max_consoles: Int) {
   socket = net.listen(address.host, address.port)
   port = LocalPort.of_conn(socket) else panic("a TCP listener has a port")
   store.use_rules(rule_set)
-
   gates = rule_set.gates()
 
   // From here on, log lines are dropped if they aren't read in time.

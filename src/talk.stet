@@ -18,7 +18,7 @@ const max_request_size = 1024
 pub shared port Turns = semaphore.Semaphore
 
 pub fn listener_options(max_consoles: Int) -> listener.Options {
-  listener.Options {
+  options = listener.Options {
     idle_timeout: 30m,  // A technician may leave a console open between changes.
     read_timeout: 10s,
     request_read_timeout: 30s,
@@ -27,6 +27,9 @@ pub fn listener_options(max_consoles: Int) -> listener.Options {
     evict_when_full: :never,  // A console that was let in keeps its place, even if it's silent.
     limits: tasks.Limits { cpu: :per_slice(10s) },
   }
+
+  // The limit on open files may allow fewer, which needs no warning.
+  listener.Options { ..options, max_connections: options.effective_max_connections() }
 }
 
 // `gates` are the options whose writes may hide others.
