@@ -1,7 +1,7 @@
 # Notes
 
 ## Open questions
-- What should a copy do if an own value that the target keeps would hide one of the source's? Say that `pc1` has its own `boot_delay`, and `pc2` has `network_boot` false as its own. The ticket doesn't say. For now the whole copy is refused with `e0`, since skipping `boot_delay` would break rule 13, and taking `network_boot` from `pc2` would break rule 11.
+- What should a start with `--drop-values` do if standard error can't be written at all, as when its reader has exited? Rule 17 makes no exception for that, but the store can't know until it logs, which is after the change is saved. For now those lines are lost.
 
 ## Rules that must always hold
 1. A write to an option that's hidden at that moment is refused, and a refused write changes nothing.
@@ -18,6 +18,9 @@
 12. Rules 1 to 9 hold on each machine too, and a release counts as a write. A copy counts as one write of all the source's own values, whose options have to be visible once it's done.
 13. After an accepted copy, the target shows each of the source's own values, as its own.
 14. A copy happens whole or not at all. No fetch shows a part of one, even after a crash.
+15. A store that has said that it's listening never exits, or cuts off a console that it has let in, for lack of memory. After a stop, it starts again with the same rules and memory.
+16. Whether a write fits in memory depends on what the store holds now, and not on own values that are gone.
+17. Unless the store is killed or crashes, or the disk fails, a start logs every setting that it drops.
 
 ## Other rules that a user would notice
 - There's no sign-in. Anyone who can reach the address can change any visible option, for the fleet or for any machine.
@@ -45,5 +48,8 @@
 - A start that fails drops no value, unless it has `--drop-values` and it crashes or the disk fails while it's saving the new rules. A data folder is new until a start has listened with it.
 - A misspelled key in the rules file is rejected. With `STET_UNKNOWN_KEYS=warn` it's only logged, so a misspelled `visible_when` leaves its option always visible.
 - After a kill or a crash, a data file that was cut short can't be told from an unfinished write. The store starts with what's left, and logs any bytes that it sets aside. After a clean stop, it exits with 4.
-- Each console is counted as if it held the largest fetch, even while it's idle. One that doesn't fit in memory is disconnected with no reply. A list of machines waits for memory if that's short, and its console is disconnected if it waits too long.
+- A start checks its memory before what it would drop, so one that has both faults exits with 1.
+- A full store puts off every write and copy that it doesn't refuse for another reason, even one that would leave fewer own values. Releases make room.
+- A start that gets SIGTERM once it has begun to save new rules finishes, says that it's listening, and then exits with 0. Before that, the signal ends it at once.
+- A console that has connected keeps its place even if it has sent nothing yet.
 - A console is disconnected after 30 minutes without a request, after 10 seconds of silence within one, or if one takes over 30 seconds to arrive.
