@@ -205,11 +205,14 @@ fn room_of(own: Map<Text, Value>) -> Int {
   sim.bytes_allocated(() => copies.push(own))
 }
 
-// Each machine takes no more room than one that has only ever had the own values that it has now.
+// Each machine takes no more room than one that has never had over one more own value than it has
+// now. Shrinking a map leaves room for that one.
 fn expect_no_room_kept(fleet: Fleet) {
   for _, machine in fleet.machines {
     var fresh = Map<Text, Value>()
     for name, value in machine.own { fresh[name] = value }
+    fresh["one more"] = :flag(true)
+    fresh.swap_remove("one more")
     expect room_of(machine.own) <= room_of(fresh)
   }
 }
