@@ -5,8 +5,9 @@ import sys
 import time
 
 sys.path.append(os.path.join(os.path.dirname(os.path.abspath(__file__)), "../test"))
-from filling import choices, copy_until_full, write_each_option
+from filling import copy_until_full, write_each_option
 from harness import LIST, accepted, ask, connect, machines, release, running, stop
+from samples import choices
 
 
 def release_slowly(numbers, console):

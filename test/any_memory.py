@@ -8,9 +8,9 @@ import sys
 import time
 from concurrent.futures import ThreadPoolExecutor
 
-from filling import (TRY_LATER, choices, copy_until_full, let_in, own_each_choice,
-                     running_or_refused, second_value)
+from filling import TRY_LATER, copy_until_full, let_in, own_each_choice, running_or_refused
 from harness import FETCH, LIST, ask, copy, fetch_on, release, running, stop, write, write_on
+from samples import choices, second_value
 
 MOST_MACHINES = 999  # Small rules don't fill the memory. This leaves a place for "extra".
 

@@ -1,21 +1,10 @@
-"""Rules and steps for the scripts that fill a store's memory."""
+"""Steps for the scripts that fill a store's memory."""
 import contextlib
 
-from harness import accepted, ask, connect, copy, flag, running, start, stop, write_on
+from harness import accepted, ask, connect, copy, running, start, stop, write_on
+from samples import second_value
 
 TRY_LATER = b"\xf0"
-GATED = [flag("gate", True), flag("other", False)]
-GATED += [flag(f"option_{i}", False, "gate") for i in range(1000)]
-
-
-def choices(count, width=0, options=10_000):
-    names = [f"choice_{i}".ljust(width, "x") for i in range(count)]
-    return [{"name": f"option_{i}".ljust(width, "x"), "kind": {"choice": names}, "default": names[0]}
-            for i in range(options)]
-
-
-def second_value(option):
-    return True if option["kind"] == "flag" else option["kind"]["choice"][1]
 
 
 def write_each_option(rules, console):
@@ -24,16 +13,22 @@ def write_each_option(rules, console):
             assert ask(write_on("m0", option["name"], second_value(option)), console) == accepted([])
 
 
-def own_each_choice(rules):
-    """Saves every second choice as m0's own, much sooner than by writing each. It sees them as
-    defaults under other rules, and keeps them when the rules change."""
+def show_each_choice(rules, machine):
+    """Has a machine show every second choice, as the default of other rules. The next start with
+    these rules makes them all its own, much sooner than writing each would."""
     first = rules[0]
     shown = {"equals": [first["name"], second_value(first)]}
     others = [{**each, "default": second_value(each), "visible_when": shown} for each in rules[1:]]
     with running([{**first, "default": first["kind"]["choice"][0]}] + others) as server:
         with connect() as console:
-            assert ask(write_on("m0", first["name"], second_value(first)), console) == accepted([])
+            request = write_on(machine, first["name"], second_value(first))
+            assert ask(request, console) == accepted([])
         stop(server)
+
+
+def own_each_choice(rules):
+    """Saves every second choice as m0's own."""
+    show_each_choice(rules, "m0")
     with running(rules) as server:
         stop(server)
 

@@ -4,8 +4,7 @@ from concurrent.futures import ThreadPoolExecutor
 
 from harness import (LIST, accepted, ask, connect, copy, fetch_on, flag, machines, run_each,
                      running, setting, stop, write, write_on)
-
-OPTIONS = [f"option_{i}" for i in range(1000)]
+from samples import GATED_NAMES
 
 
 def ask_each(requests, console):
@@ -15,12 +14,12 @@ def ask_each(requests, console):
 
 def hide_a_million_own_values():
     rules = [flag("course", True), flag("advanced", True)]
-    rules += [flag(name, False, "advanced") for name in OPTIONS]
+    rules += [flag(name, False, "advanced") for name in GATED_NAMES]
     names = [f"m{i}" for i in range(981)]
     with running(rules, memory=64) as server, connect() as console:
         # Several consoles share the writes, so that one sync of the disk serves for several.
         helpers = [connect() for _ in range(8)]
-        shares = [[write_on("m0", name, True) for name in OPTIONS[i::8]] for i in range(8)]
+        shares = [[write_on("m0", name, True) for name in GATED_NAMES[i::8]] for i in range(8)]
         for round in range(49):
             ask_each([write("advanced", True), write_on("m0", "course", False)], console)
             with ThreadPoolExecutor(8) as pool:

@@ -6,11 +6,11 @@ import time
 from concurrent.futures import ThreadPoolExecutor
 
 from harness import FETCH, accepted, ask, connect, exit_code, running, settings, start, write
+from samples import OTHER, USUAL, long_names
 
 OPTIONS = 10_000
 CONSOLES = 200
-NAMES = [f"{i:0100}" for i in range(OPTIONS)]
-USUAL, OTHER = "u" * 100, "o" * 100
+NAMES = long_names(OPTIONS)
 
 
 def serving(rules, check):

@@ -5,10 +5,13 @@ import re
 import time
 from concurrent.futures import ThreadPoolExecutor
 
-from filling import (GATED, TRY_LATER, choices, copy_until_full, let_in, own_each_choice,
-                     running_or_refused, second_value, write_each_option)
-from harness import (FETCH, LIST, accepted, ask, connect, exit_code, fetch_on, machine_settings,
-                     machines, release, run_each, running, setting, stop, write, write_on)
+from filling import (TRY_LATER, copy_until_full, let_in, own_each_choice, running_or_refused,
+                     show_each_choice, write_each_option)
+from harness import (FETCH, LIST, accepted, ask, connect, copy, exit_code, fetch_on,
+                     machine_settings, machines, release, run_each, running, setting, stop, write,
+                     write_on)
+from samples import (FIRST, GATED, MACHINES, OTHER, USUAL, choices, long_names, second_value,
+                     under_first)
 
 
 def write_for_ten_seconds():
@@ -47,6 +50,36 @@ def release_on_a_full_store():
         for i in range(500, 1000):
             assert ask(release("m1", f"option_{i}"), console) == accepted([])
         stop(server)
+
+
+def release_when_memory_is_short():
+    """One fleet write would give the machines a million own values, which don't fit."""
+    names = long_names(1000)
+    with running(under_first(names), memory=200), connect() as console:
+        for name in names:
+            assert ask(write(name, USUAL), console) == accepted([])
+        for machine in MACHINES:
+            assert ask(write_on(machine, FIRST, OTHER), console) == accepted([])
+        assert ask(write(FIRST, USUAL), console) == TRY_LATER
+        assert ask(release(MACHINES[0], FIRST), console) == accepted([])
+        assert ask(LIST, console) == machines(MACHINES[1:])
+
+
+def copy_until_memory_is_short():
+    """The copy that doesn't fit is put off whole, and the store still starts with that memory."""
+    names = long_names(9999)
+    source = MACHINES[0]
+    rules = under_first(names, default=USUAL)
+    show_each_choice(rules, source)
+    with running(rules, memory=400), connect() as console:
+        count = 1
+        while (reply := ask(copy(source, MACHINES[count]), console)) == accepted([]):
+            count += 1
+        assert reply == TRY_LATER and count > 10
+
+    with running(rules, memory=400), connect() as console:
+        assert ask(LIST, console) == machines(MACHINES[:count])
+        assert ask(release(source, FIRST), console) == accepted(names)
 
 
 def start_with_less_memory():
@@ -122,6 +155,6 @@ def keep_silent_consoles():
         stop(server)
 
 
-run_each(start_large_rules, release_on_a_full_store, start_with_less_memory,
-         start_with_rules_that_add_own_values, fetch_at_once_from_a_full_store,
-         keep_silent_consoles)
+run_each(start_large_rules, release_on_a_full_store, release_when_memory_is_short,
+         copy_until_memory_is_short, start_with_less_memory, start_with_rules_that_add_own_values,
+         fetch_at_once_from_a_full_store, keep_silent_consoles)

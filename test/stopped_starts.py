@@ -4,25 +4,20 @@ import shutil
 import subprocess
 import time
 
-from harness import (accepted, ask, connect, copy, fetch_on, flag, run_each, running, setting, start,
-                     stop, write_on)
+from filling import copy_until_full, write_each_option
+from harness import ask, connect, fetch_on, run_each, running, setting, start, stop
+from samples import BARE, GATED, GATED_NAMES
 
-OPTIONS = [f"option_{i}" for i in range(1000)]
 MACHINES = sorted(f"m{i}" for i in range(100))
-BARE = [flag("gate", True), flag("other", False)]
-GATED = BARE + [flag(name, False, "gate") for name in OPTIONS]
-DROPPED = [f'warn: value dropped by new rules option="{name}" was="false"' for name in OPTIONS] + [
-    f'warn: value dropped by new rules option="{name}" was="true" machine="{machine}"'
-    for machine in MACHINES for name in OPTIONS
-]
+DROPPED = [f'warn: value dropped by new rules option="{name}" was="false"' for name in GATED_NAMES]
+DROPPED += [f'warn: value dropped by new rules option="{name}" was="true" machine="{machine}"'
+            for machine in MACHINES for name in GATED_NAMES]
 
 
 def save_own_values():
     with running(GATED) as server, connect() as console:
-        for name in OPTIONS:
-            assert ask(write_on("m0", name, True), console) == accepted([])
-        for machine in MACHINES[1:]:
-            assert ask(copy("m0", machine), console) == accepted([])
+        write_each_option(GATED, console)
+        assert sorted(copy_until_full(console, most=100)) == MACHINES
         stop(server)
 
 
@@ -61,7 +56,7 @@ def stop_after(seconds, unread_for=0):
         assert dropped == DROPPED, f"after {seconds} s, the log named {len(dropped)}"
         return True
 
-    own = b"".join(setting(name, True) + b"\1" for name in OPTIONS)
+    own = b"".join(setting(name, True) + b"\1" for name in GATED_NAMES)
     with running(GATED), connect() as console:
         for machine in MACHINES:
             assert ask(fetch_on(machine), console).endswith(own), f"after {seconds} s, none"
