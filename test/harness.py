@@ -6,6 +6,7 @@ import shutil
 import socket
 import subprocess
 import time
+from concurrent.futures import ThreadPoolExecutor
 
 PORT = int(os.environ["PORT"])
 FETCH = b"\x01"
@@ -77,6 +78,24 @@ def connect():
     return socket.create_connection(("127.0.0.1", PORT), timeout=120).makefile("rwb")
 
 
+@contextlib.contextmanager
+def connect_many(count):
+    with contextlib.ExitStack() as stack:
+        yield [stack.enter_context(connect()) for _ in range(count)]
+
+
+def ask_each(requests, reply, console):
+    for request in requests:
+        assert ask(request, console) == reply, request
+
+
+def spread(requests, reply, consoles):
+    """The consoles each make a share of the requests, all at once, and each gets this reply."""
+    shares = [requests[i::len(consoles)] for i in range(len(consoles))]
+    with ThreadPoolExecutor(len(consoles)) as pool:
+        list(pool.map(lambda share, console: ask_each(share, reply, console), shares, consoles))
+
+
 def start(rules, listen=f"127.0.0.1:{PORT}", flags=(), stderr=None, memory=None):
     """Its log goes to server.log, unless `stderr` says otherwise. `memory` is in MB."""
     with open("rules.json", "w") as file:
@@ -108,9 +127,9 @@ def running(rules, memory=None):
             server.kill()
 
 
-def stop(server):
+def stop(server, timeout=60):
     server.terminate()
-    assert server.wait(60) == 0, open("server.log").read()[-3000:]
+    assert server.wait(timeout) == 0, open("server.log").read()[-3000:]
 
 
 def run_each(*checks):

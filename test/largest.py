@@ -5,20 +5,14 @@ import subprocess
 import time
 from concurrent.futures import ThreadPoolExecutor
 
-from harness import FETCH, accepted, ask, connect, exit_code, running, settings, start, write
+from harness import (FETCH, accepted, ask, connect, connect_many, exit_code, run_each, running,
+                     settings, spread, start, stop, write)
 from samples import OTHER, USUAL, long_names
 
 OPTIONS = 10_000
 CONSOLES = 200
+MEMORY = 12_000  # That many consoles need it.
 NAMES = long_names(OPTIONS)
-
-
-def serving(rules, check):
-    """Runs `check` against a server, which is then killed."""
-    began = time.monotonic()
-    with running(rules, memory=12_000) as server:  # That many consoles need it.
-        check(server)
-    print(f"{check.__name__}: {time.monotonic() - began:.1f} s")
 
 
 def chain(is_chained):
@@ -29,25 +23,14 @@ def chain(is_chained):
     return rules[::-1]
 
 
-def write_every_option(_server):
-    def write_all(names):
-        with connect() as console:
-            for name in names:
-                assert ask(write(name, OTHER), console) == accepted([])
-
-    with ThreadPoolExecutor(CONSOLES) as pool:
-        list(pool.map(write_all, [NAMES[i::CONSOLES] for i in range(CONSOLES)]))
+def write_every_option():
+    with running(chain(False), MEMORY), connect_many(CONSOLES) as consoles:
+        spread([write(name, OTHER) for name in NAMES], accepted([]), consoles)
 
 
-def fetch_everything_at_once(_server):
-    expected = settings(NAMES, OTHER)
-
-    def fetch(_):
-        with connect() as console:
-            assert ask(FETCH, console) == expected
-
-    with ThreadPoolExecutor(CONSOLES) as pool:
-        list(pool.map(fetch, range(CONSOLES)))
+def fetch_everything_at_once():
+    with running(chain(True), MEMORY), connect_many(CONSOLES) as consoles:
+        spread([FETCH] * CONSOLES, settings(NAMES, OTHER), consoles)
 
 
 def read_log_late(rules, flags):
@@ -80,16 +63,24 @@ def drop_everything_from_a_copy():
     ]
 
 
-def reset_the_whole_chain(server):
-    with connect() as console:
+def reset_the_whole_chain():
+    with running(chain(True), MEMORY) as server, connect() as console:
         assert ask(write(NAMES[0], USUAL), console) == accepted(NAMES[1:])
         assert ask(write(NAMES[-1], OTHER), console) == b"\xe0"
         assert ask(FETCH, console) == settings(NAMES[:1], USUAL)
         assert ask(write("n" * 1018, "c"), console) == b"\xe1"  # This is 1,024 bytes.
         assert ask(write("n" * 1019, "c"), console) == b"\xff"
-    server.terminate()
-    assert server.wait(30) == 0
+        stop(server, timeout=30)
     assert open("server.log").read().count("option reset") == OPTIONS - 1
+
+
+def write_drop_and_reset_the_most_options():
+    """Each step goes on from the data that the one before it left."""
+    write_every_option()
+    fetch_everything_at_once()
+    refuse_to_drop_everything()
+    drop_everything_from_a_copy()
+    reset_the_whole_chain()
 
 
 def reject_the_longest_cycle():
@@ -99,9 +90,4 @@ def reject_the_longest_cycle():
     assert "in a cycle" in open("server.log").read()
 
 
-serving(chain(False), write_every_option)
-serving(chain(True), fetch_everything_at_once)
-refuse_to_drop_everything()
-drop_everything_from_a_copy()
-serving(chain(True), reset_the_whole_chain)
-reject_the_longest_cycle()
+run_each(write_drop_and_reset_the_most_options, reject_the_longest_cycle)

@@ -1,23 +1,12 @@
 #!/usr/bin/env python3
 """Runs the built server with 1,000 machines, whose names and values are the longest."""
-from concurrent.futures import ThreadPoolExecutor
-
 from filling import show_each_choice
-from harness import (LIST, accepted, ask, connect, copy, exit_code, fetch_on, machine_settings,
-                     machines, release, run_each, running, stop, write, write_on)
+from harness import (LIST, accepted, ask, connect, connect_many, copy, exit_code, fetch_on,
+                     machine_settings, machines, release, run_each, running, spread, stop, write,
+                     write_on)
 from samples import FIRST, MACHINES, OTHER, SECOND, USUAL, long_names, long_option, under_first
 
 CONSOLES = 100
-
-
-def at_once(machine_names, request, reply):
-    def ask_all(names):
-        with connect() as console:
-            for name in names:
-                assert ask(request(name), console) == reply
-
-    with ThreadPoolExecutor(CONSOLES) as pool:
-        list(pool.map(ask_all, [machine_names[i::CONSOLES] for i in range(CONSOLES)]))
 
 
 def log_lines(event):
@@ -29,12 +18,12 @@ def gain_and_lose_many_own_values():
     names = long_names(100)
     rules = [long_option(FIRST), long_option(SECOND)]
     rules += [long_option(name, [FIRST, SECOND]) for name in names]
-    with running(rules) as server, connect() as console:
+    with running(rules) as server, connect() as console, connect_many(CONSOLES) as consoles:
         for name in names:
             assert ask(write(name, USUAL), console) == accepted([])
-        at_once(MACHINES, lambda machine: write_on(machine, FIRST, OTHER), accepted([]))
+        spread([write_on(machine, FIRST, OTHER) for machine in MACHINES], accepted([]), consoles)
         assert ask(write_on("another", FIRST, OTHER), console) == b"\xe4"
-        at_once(MACHINES, lambda _: LIST, machines(MACHINES))
+        spread([LIST] * 1000, machines(MACHINES), consoles)
         assert ask(write(FIRST, USUAL), console) == accepted(names)
         stop(server)
 
@@ -56,9 +45,10 @@ def gain_and_lose_many_own_values():
 def use_the_most_options():
     names = [FIRST, SECOND] + long_names(9998)
     rules = under_first([SECOND]) + [long_option(name) for name in names[2:]]
-    with running(rules), connect() as console:
-        at_once(MACHINES, lambda machine: write_on(machine, SECOND, OTHER), accepted([]))
-        at_once(MACHINES[:CONSOLES], fetch_on, machine_settings(names, OTHER, {SECOND}))
+    with running(rules), connect() as console, connect_many(CONSOLES) as consoles:
+        spread([write_on(machine, SECOND, OTHER) for machine in MACHINES], accepted([]), consoles)
+        shown = machine_settings(names, OTHER, {SECOND})
+        spread([fetch_on(machine) for machine in MACHINES[:CONSOLES]], shown, consoles)
         assert ask(release(MACHINES[0], SECOND), console) == accepted([])
         assert ask(LIST, console) == machines(MACHINES[1:])
         assert ask(write(FIRST, USUAL), console) == accepted([])
@@ -71,13 +61,14 @@ def copy_the_most_own_values():
     source, hider, *bench = MACHINES[:22]
     rules = under_first(names, default=USUAL)
     show_each_choice(rules, source)
-    with running(rules), connect() as console:
-        at_once(bench, lambda machine: copy(source, machine), accepted([]))
+    with running(rules), connect() as console, connect_many(CONSOLES) as consoles:
+        spread([copy(source, machine) for machine in bench], accepted([]), consoles)
         assert ask(write_on(hider, FIRST, USUAL), console) == accepted([])
         assert ask(copy(hider, source), console) == accepted(names)
 
-    with running(rules), connect() as console:
-        at_once(bench, fetch_on, machine_settings([FIRST] + names, OTHER, {FIRST, *names}))
+    with running(rules), connect() as console, connect_many(CONSOLES) as consoles:
+        shown = machine_settings([FIRST] + names, OTHER, {FIRST, *names})
+        spread([fetch_on(machine) for machine in bench], shown, consoles)
         assert ask(fetch_on(source), console) == machine_settings([FIRST], USUAL, {FIRST})
 
 

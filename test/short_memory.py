@@ -7,7 +7,7 @@ from concurrent.futures import ThreadPoolExecutor
 
 from filling import (TRY_LATER, copy_until_full, let_in, own_each_choice, running_or_refused,
                      show_each_choice, write_each_option)
-from harness import (FETCH, LIST, accepted, ask, connect, copy, exit_code, fetch_on,
+from harness import (FETCH, LIST, accepted, ask, connect, connect_many, copy, exit_code, fetch_on,
                      machine_settings, machines, release, run_each, running, setting, stop, write,
                      write_on)
 from samples import (FIRST, GATED, MACHINES, OTHER, USUAL, choices, long_names, second_value,
@@ -147,10 +147,10 @@ def fetch_at_once_from_a_full_store():
 
 def keep_silent_consoles():
     """Newcomers to a full store are turned away, and take nobody's place."""
-    with running(GATED, memory=64) as server, contextlib.ExitStack() as stack:
-        consoles = [stack.enter_context(connect()) for _ in range(10)]
+    with running(GATED, memory=64) as server, connect_many(10) as consoles:
         time.sleep(6)
-        assert let_in(stack, 3) == []
+        with contextlib.ExitStack() as stack:
+            assert let_in(stack, 3) == []
         assert all(ask(LIST, console) == machines([]) for console in consoles)
         stop(server)
 
