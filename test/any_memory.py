@@ -33,7 +33,7 @@ def least_memory(rules):
         shutil.rmtree("data")
         shutil.copytree("killed", "data")
         middle = (low + high) // 2
-        with running_or_refused(rules, middle, reason="memory") as server:
+        with running_or_refused(rules, middle) as server:
             if server:
                 stop(server)
         low, high = (low, middle) if server else (middle, high)

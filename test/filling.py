@@ -45,7 +45,7 @@ def copy_until_full(console, most=None):
 
 
 @contextlib.contextmanager
-def running_or_refused(rules, memory, reason="memory is short"):
+def running_or_refused(rules, memory):
     """Gives a server that's listening, or None if its start was refused for lack of memory."""
     with start(rules, memory=memory) as server:
         try:
@@ -53,7 +53,8 @@ def running_or_refused(rules, memory, reason="memory is short"):
                 yield server
             else:
                 code, log = server.wait(60), open("server.log").read()
-                assert code == 1 and reason in log, f"{memory}M: exit code {code}\n{log[-3000:]}"
+                is_refused = code == 1 and "memory is short" in log
+                assert is_refused, f"{memory}M: exit code {code}\n{log[-3000:]}"
                 yield None
         finally:
             server.kill()
