@@ -1,12 +1,11 @@
 import json
 import random
 import ./consoles { lab_rules }
+import ./flag_options { flag, flag_of, on }
 import ./random_rules { machine_names, random_rules, random_setting }
 import ./rules { Option }
 import ./setup { Setup }
 import ./values { Name }
-
-fn flag_of(name: Str, is_on: Bool) -> Setting { Setting { name, value: :flag(is_on) } }
 
 // Counts what fetches show as own, on each machine.
 fn own_counts(fleet: Fleet, names: [Name]) -> List<Int> {
@@ -28,12 +27,7 @@ test "lab.json is counted as README.md says" {
 // The fleet has a, b and c on, and b and c are visible when a is. Five machines have a as their
 // own.
 fn fleet_of_five(is_on: Bool) -> Fleet {
-  shown_by_a = Condition.equals("a", :flag(true))
-  rule_set = RuleSet([
-    Option { name: "a", kind: :flag, default: :flag(true) },
-    Option { name: "b", kind: :flag, default: :flag(false), visible_when: shown_by_a },
-    Option { name: "c", kind: :flag, default: :flag(false), visible_when: shown_by_a },
-  ])
+  rule_set = RuleSet([flag("a", true), flag("b", false, on("a")), flag("c", false, on("a"))])
   var fleet = Fleet(Setup(rule_set, [flag_of("b", true), flag_of("c", true)]))
   for i in 0..5 {
     _ = fleet.change_machine(Name("m{i}"), :write(flag_of("a", is_on)))

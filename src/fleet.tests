@@ -1,19 +1,17 @@
 import random
 import sim
+import ./flag_options { flag, flag_of, on }
 import ./model { Model }
 import ./protocol { Request }
 import ./random_rules { machine_names, random_change, random_rules, random_setting }
 import ./rules { Option }
 
 // b is visible when a is on.
-const options: List<Option> = [
-  Option { name: "a", kind: :flag, default: :flag(true) },
-  Option { name: "b", kind: :flag, default: :flag(false), visible_when: :equals("a", :flag(true)) },
-]
+const options: List<Option> = [flag("a", true), flag("b", false, on("a"))]
 
-const a_on = Setting { name: "a", value: :flag(true) }
-const a_off = Setting { name: "a", value: :flag(false) }
-const b_on = Setting { name: "b", value: :flag(true) }
+const a_on = flag_of("a", true)
+const a_off = flag_of("a", false)
+const b_on = flag_of("b", true)
 
 // Each of these machines has b on as its own value.
 fn fleet_of(names: [Name]) -> Fleet {
@@ -217,8 +215,6 @@ fn expect_no_room_kept(fleet: Fleet) {
   }
 }
 
-fn flag_of(name: Str, is_on: Bool) -> Setting { Setting { name, value: :flag(is_on) } }
-
 // Returns a and b, and this many more flags like b.
 fn gated_options(count: Size) -> List<Option> {
   options + List.filled_by(count, i => Option { ..options[1], name: Name("b{i}") })
@@ -227,7 +223,7 @@ fn gated_options(count: Size) -> List<Option> {
 test "however own values go, their machine keeps no room for them" (seed: u64) {
   var rng = random.new(seed)
   count = 1 + rng.below(100)
-  extra = Option { name: "kept", kind: :flag, default: :flag(false) }
+  extra = flag("kept", false)
   var fleet = Fleet(Setup(RuleSet([extra] + gated_options(count))))
   _ = fleet.change_machine("m", :write(flag_of("kept", true)))
   _ = fleet.change_machine("hides", :write(a_off))

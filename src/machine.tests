@@ -1,14 +1,6 @@
 import ./conditions { Condition }
+import ./flag_options { flag, off, on }
 import ./rules { Option, RuleSet }
-import ./values { Name }
-
-fn flag(name: Name, default: Bool, visible_when: Condition = :all_of([])) -> Option {
-  Option { name, kind: :flag, default: :flag(default), visible_when }
-}
-
-fn on(name: Str) -> Condition { :equals(name, :flag(true)) }
-
-fn off(name: Str) -> Condition { :equals(name, :flag(false)) }
 
 // Each is visible when the one before it is on.
 const chain: List<Option> = [flag("a", false), flag("b", false, on("a")), flag("c", false, on("b"))]

@@ -1,17 +1,8 @@
 import random
-import ./conditions { Condition }
+import ./flag_options { flag, off, on }
 import ./model { Model }
 import ./random_rules { random_rules, random_setting }
 import ./rules { Option }
-import ./values { Name }
-
-fn flag(name: Name, default: Bool, visible_when: Condition = :all_of([])) -> Option {
-  Option { name, kind: :flag, default: :flag(default), visible_when }
-}
-
-fn on(name: Str) -> Condition { :equals(name, :flag(true)) }
-
-fn off(name: Str) -> Condition { :equals(name, :flag(false)) }
 
 // Writes a flag, and returns the names of the options that were reset.
 fn Setup.turn(edit self, name: Str, is_on: Bool) -> Text {
