@@ -1,9 +1,7 @@
-import json
 import random
-import ./consoles { lab_rules }
 import ./flag_options { flag, flag_of, on }
+import ./lab { lab_options }
 import ./random_rules { machine_names, random_rules, random_setting }
-import ./rules { Option }
 import ./setup { Setup }
 import ./values { Name }
 
@@ -14,7 +12,7 @@ fn own_counts(fleet: Fleet, names: [Name]) -> List<Int> {
 
 test "lab.json is counted as README.md says" {
   // It has 6 options, 9 parts of rules, and 16 names and choices of 147 bytes in all.
-  costs = Costs(RuleSet(json.decode<List<Option>>(lab_rules)))
+  costs = Costs(RuleSet(lab_options()))
   expect costs.base == (4 << 20) + 6 * 1024 + 9 * 512 + 16 * 220 + 147 * 10
   expect costs.setting == 128 + "boot_countdown".size + "aes128".size
   expect costs.max_own_values(16 << 20) == 13_189

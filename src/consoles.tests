@@ -1,15 +1,13 @@
-// Helpers for the scenes, which run the real main on a simulated network, disk and clock.
+// How the consoles in a scene talk to the store.
 import server/scenarios { close, write_bytes }
 import ./protocol { Reply, Request }
 import ./values { Setting, Value }
 
-pub const lab_rules: [u8] = embed "../lab.json"
+pub fn write_of(name: Str, value: Value) -> Request { :write(Setting { name, value }) }
 
-pub const flags: [Str] = ["--listen", "127.0.0.1:8090", "--rules", "rules.json"]
-
-// A start's arguments also apply to later starts, until one is given others.
-pub const plain_start: List<Text> = flags.map(flag => Text(flag))
-pub const dropping_start: List<Text> = plain_start + ["--drop-values"]
+pub fn write_on(machine: Str, name: Str, value: Value) -> Request {
+  :change_machine(machine, :write(Setting { name, value }))
+}
 
 pub fn request_frame(request: Request) -> List<u8> {
   protocol.frame(protocol.encode_request(request))
@@ -34,20 +32,23 @@ pub fn ask_bytes(console: Str, message: [u8]) -> List<u8>? {
   copy frame[protocol.header_size..]
 }
 
-pub fn set(console: Str, name: Str, value: Value) -> Reply? {
-  ask(console, :write(Setting { name, value }))
+pub fn set(console: Str, name: Str, value: Value) -> Reply? { ask(console, write_of(name, value)) }
+
+// Gives settings as in "network_boot=true boot_delay=5".
+pub fn menu_text(settings: [Setting]) -> Text {
+  settings.map(setting => "{setting.name}={setting.value}").join(" ")
 }
 
-// Returns what a console is shown, as in "network_boot=true boot_delay=5".
+// Returns what a console is shown.
 pub fn menu(console: Str) -> Text {
   :settings(settings) = (ask(console, :fetch) else panic("no reply")) else panic("not settings")
-  settings.map(setting => "{setting.name}={setting.value}").join(" ")
+  menu_text(settings)
 }
 
 // ## Machines
 
 pub fn set_on(machine: Str, name: Str, value: Value) -> Reply? {
-  ask("machines", :change_machine(machine, :write(Setting { name, value })))
+  ask("machines", write_on(machine, name, value))
 }
 
 pub fn release(machine: Str, name: Str) -> Reply? {

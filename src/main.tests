@@ -8,36 +8,66 @@ import server/scenarios {
   run_command, send_sigterm, set_disk_fault, start, start_build, wait, write_bytes, write_file,
 }
 import ./consoles {
-  ask, ask_bytes, copy_machine, dropping_start, flags, lab_rules, listed_machines, menu, menu_of,
-  plain_start, release, reply_frame, request_frame, set, set_on,
+  ask, ask_bytes, copy_machine, listed_machines, menu, menu_of, release, reply_frame, request_frame,
+  set, set_on, write_of, write_on,
 }
-import ./fleet { MachineLoss }
+import ./expectations {
+  every_fetch, expect_change, expect_dropped, expect_refused, expect_shown, logged,
+}
+import ./lab {
+  edited_rules, lab_options, lab_rules, menu_of_six, narrowed_rules, rules_file, the_six,
+  writes_of_six,
+}
 import ./model { Model }
 import ./protocol { Reply, Request }
-import ./random_rules { machine_names, random_change, random_rules, random_setting }
+import ./random_rules { random_change, random_rules, random_setting }
 import ./rules { Option }
-import ./values { Setting, Value }
+import ./values { Setting }
 
 with scenarios
 
-fn with_server(scene: fn()) {
-  scenarios.run(main, settings: flags, files: [("rules.json", lab_rules)], scene)
+const flags: [Str] = ["--listen", "127.0.0.1:8090", "--rules", "rules.json"]
+
+// A start's arguments also apply to later starts, until one is given others.
+pub const plain_start: List<Text> = flags.map(flag => Text(flag))
+pub const dropping_start: List<Text> = plain_start + ["--drop-values"]
+
+// Runs a scene whose disk has these files, one of which is rules.json.
+pub fn with_files(files: [(Str, [u8])], autostart: Bool = true, scene: fn()) {
+  scenarios.run(main, autostart: autostart, settings: flags, files: files, scene)
+}
+
+pub fn with_rules(rules_json: [u8], autostart: Bool = true, scene: fn()) {
+  with_files([("rules.json", rules_json)], autostart, scene)
+}
+
+// Runs a scene with a new store under lab.json.
+pub fn with_server(scene: fn()) { with_rules(lab_rules, scene) }
+
+// Runs a scene whose store is running, and shows the six for the fleet.
+pub fn with_the_six(scene: fn()) {
+  with_server(() => {
+    for request in writes_of_six { expect ask("ann", request) == :accepted([]) }
+    scene()
+  })
+}
+
+// Runs a scene whose store showed the six, and was then stopped or killed.
+pub fn with_the_six_saved(scene: fn()) {
+  with_the_six(() => {
+    if each(true, false) { kill() } else { send_sigterm() }
+    scene()
+  })
 }
 
 // Expects that the server won't start with these rules, and that it gives this reason.
 fn expect_rejected(rules_json: Str, reason: Str) {
-  scenarios.run(
-    main,
-    autostart: false,
-    settings: flags,
-    files: [("rules.json", rules_json)],
-    () => {
-      since = checkpoint()
-      start([])
-      expect since.exit_codes() == [2]
-      expect since.was_logged(reason)
-    },
-  )
+  with_rules(rules_json, autostart: false, () => {
+    since = checkpoint()
+    start([])
+    expect since.exit_codes() == [2]
+    expect since.was_logged(reason)
+  })
 }
 
 // ## Fetching
@@ -127,7 +157,7 @@ test "settings that the first version saved are still read" {
     ("data/state_machine.0", first_log_0),
     ("data/state_machine.1", first_log_1),
   ]
-  scenarios.run(main, settings: flags, files: files, () => {
+  with_files(files, () => {
     expect menu("ann")
       == "network_boot=true boot_delay=45 boot_countdown=false secure_chip=true encryption=aes256"
         + " network_unlock=true"
@@ -179,7 +209,7 @@ test "a store whose data is damaged exits with 4, and leaves it as it is" {
     ("data/state_machine.0", first_log_0),
     ("data/state_machine.1", damaged),
   ]
-  scenarios.run(main, autostart: false, files: files, () => {
+  with_files(files, autostart: false, () => {
     result = run_command("--listen 127.0.0.1:8090 --rules rules.json")
     expect result.exit_code == 4 and result.stderr.contains("damaged") and result.stdout.is_empty()
     expect read_file_bytes("data/state_machine.1") == damaged
@@ -250,7 +280,7 @@ test "each form of rule in README.md means what it says" {
     (`{"none_of":[{"equals":["n",4]},{"equals":["n",5]}]}`, "6"),
   )
   rules_json = file_with_rule(rule)
-  scenarios.run(main, settings: flags, files: [("rules.json", rules_json)], () => {
+  with_rules(rules_json, () => {
     for n in 4..=6 {
       expect set("ann", "n", :number(n)) == :accepted([])
       expect menu("ann") == if shown_at.contains("{n}") { "n={n} a=true" } else { "n={n}" }
@@ -268,7 +298,7 @@ test "an option is hidden along with one that it reads, if it repeats that one's
     ),
   )
   rules_json = lab_rules.replace(`{ "at_least": ["boot_delay", 10] }`, rule)
-  scenarios.run(main, settings: flags, files: [("rules.json", rules_json)], () => {
+  with_rules(rules_json, () => {
     expect menu("ann") == shown
     expect set("ann", "network_boot", :flag(true)) == :accepted([])
     expect menu("ann") == "network_boot=true boot_delay=5 boot_countdown=false secure_chip=false"
@@ -316,7 +346,7 @@ test "a restart with edited rules keeps what it can, and logs the rest" {
     expect set("ann", "boot_countdown", :flag(true)) == :accepted([])
     kill()  // The writes are still in the log, and have to be replayed under the old rules.
 
-    write_file("rules.json", lab_rules.replace("[0, 60]", "[0, 30]"))
+    write_file("rules.json", narrowed_rules)
     since = checkpoint()
     start(dropping_start)
     expect menu("bo") == "network_boot=true boot_delay=5 secure_chip=false"
@@ -348,7 +378,7 @@ test "new rules drop no value if the store can't listen" {
     expect set("ann", "boot_delay", :number(45)) == :accepted([])
     start(["--listen", "127.0.0.1:8090", "--rules", "rules.json", "--data", "other"])
 
-    write_file("new.json", lab_rules.replace("[0, 60]", "[0, 30]"))
+    write_file("new.json", narrowed_rules)
     expect run_command("--listen 127.0.0.1:8090 --rules new.json --drop-values").exit_code == 1
 
     start(plain_start)
@@ -386,8 +416,6 @@ test "with unchanged rules, the store starts and serves fetches on a full disk" 
 
 // ## Against the model
 
-fn rules_file(options: List<Option>) -> Text { json.encode_deep(options) }
-
 fn stop_somehow(edit rng: random.Rng) {
   match rng.below(3) {
     0 => send_sigterm()
@@ -396,71 +424,10 @@ fn stop_somehow(edit rng: random.Rng) {
   }
 }
 
-// Returns the rest of each log line that has this event.
-fn logged(since: scenarios.Checkpoint, event: Str) -> List<Text> {
-  since.log_lines().filter_map(line => line.cut_text("{event} ").1.map(rest => Text(rest)))
-}
-
-// Returns how the log gives each of these settings, with its value under this label.
-fn log_texts(settings: [Setting], label: Str, rest: Str) -> List<Text> {
-  settings.map(setting => "option=\"{setting.name}\" {label}=\"{setting.value}\"{rest}")
-}
-
-fn loss_texts(losses: [MachineLoss], label: Str, rest: Str = "") -> List<Text> {
-  losses.flat_map(loss => log_texts(loss.settings, label, "{rest} machine=\"{loss.machine}\""))
-}
-
-// Expects that the log has one line for each of these dropped values, and no others.
-fn expect_dropped(since: scenarios.Checkpoint, lost: [Setting], on_machines: [MachineLoss] = []) {
-  expect logged(since, "value dropped by new rules")
-    == log_texts(lost, "was", "") + loss_texts(on_machines, "was")
-}
-
-// Makes a write, a release or a copy, and expects the model's reply and log.
-fn expect_change(console: Str, edit plain: Model, request: Request) {
-  since = checkpoint()
-  (reply, lost) = plain.answer_and_log(request)
-  expect ask(console, request) == reply
-  refused = if request is :copy_machine(_, _) { "copy refused" } else { "write refused" }
-  expect since.was_logged(refused) == (reply is not :accepted(_))
-
-  cause = match request {
-    :write(setting) => " after_write_of=\"{setting.name}\""
-    :change_machine(machine, change) =>
-      " after_write_of=\"{change.option()}\" machine=\"{machine}\""
-    :copy_machine(source, target) => " after_copy_from=\"{source}\" machine=\"{target}\""
-    else => panic("not a change")
-  }
-
-  expect logged(since, "option reset")
-    == log_texts(lost.settings, "was", cause) + loss_texts(lost.on_machines, "was", cause)
-}
-
-const every_fetch: List<Request> =
-  [Request.fetch, Request.list_machines] + machine_names.map(name => Request.fetch_machine(name))
-
-fn expect_shown(console: Str, edit plain: Model) {
-  for request in every_fetch { expect ask(console, request) == plain.answer(request) }
-}
-
-// Starts without --drop-values, and expects a refusal that lists just these settings.
-fn expect_refused(dropped: [Setting], on_machines: [MachineLoss] = []) {
-  since = checkpoint()
-  start(plain_start)
-  expect since.exit_codes() == [2] and since.output().is_empty()
-
-  listed = log_texts(dropped, "value", "") + loss_texts(on_machines, "value")
-  expect logged(since, "would drop") == listed
-
-  lines = since.log_lines().filter(line => line.contains("drop"))
-  expect lines.size == listed.size + 1
-  expect lines[listed.size].contains("--drop-values would allow this start")
-}
-
 test "the server's replies and log agree with the model across restarts and new rules" (seed: u64) {
   var rng = random.new(seed), plain = Model { options: random_rules(edit rng) }
   first_rules = rules_file(plain.options)
-  scenarios.run(main, settings: flags, files: [("rules.json", first_rules)], () => {
+  with_rules(first_rules, () => {
     for round in 0..4 {
       for _ in 0..27 {
         expect_change("console-{round}", edit plain, random_change(edit rng, plain.options))
@@ -520,11 +487,11 @@ fn fail_to_start(rules_json: Str, obstacle: Obstacle) {
 }
 
 test "after a failed start, the old build and rules have every value that they had" (seed: u64) {
-  var rng = random.new(seed), plain = Model { options: json.decode<List<Option>>(lab_rules) }
+  var rng = random.new(seed), plain = Model { options: lab_options() }
   with_server(() => {
     for obstacle in Obstacle.all {
       fleet_write = Request.write(random_setting(edit rng, plain.options))
-      for request in first_writes + [fleet_write, random_change(edit rng, plain.options)] {
+      for request in writes_of_six + [fleet_write, random_change(edit rng, plain.options)] {
         expect ask("before-{obstacle}", request) == plain.answer(request)
       }
 
@@ -541,7 +508,7 @@ test "a first start that can't listen has no say in the next one" (seed: u64) {
   var rng = random.new(seed), plain = Model { options: random_rules(edit rng) }
   first_rules = rules_file(random_rules(edit rng, plain.options))
   files: [(Str, [u8])] = [("first.json", first_rules), ("rules.json", rules_file(plain.options))]
-  scenarios.run(main, autostart: false, settings: flags, files: files, () => {
+  with_files(files, autostart: false, () => {
     listen_at("squatter", 9000)
     since = checkpoint()
     start(["--listen", "127.0.0.1:9000", "--rules", "first.json"])
@@ -555,32 +522,6 @@ test "a first start that can't listen has no say in the next one" (seed: u64) {
 
 // ## Dropping settings
 
-const the_six: List<Setting> = [
-  Setting { name: "network_boot", value: :flag(true) },
-  Setting { name: "boot_delay", value: :number(45) },
-  Setting { name: "boot_countdown", value: :flag(true) },
-  Setting { name: "secure_chip", value: :flag(true) },
-  Setting { name: "encryption", value: :choice("aes256") },
-  Setting { name: "network_unlock", value: :flag(false) },
-]
-
-const narrowed_rules = lab_rules.replace("[0, 60]", "[0, 30]")
-
-// Runs a scene whose store showed the six under lab.json, and was then stopped or killed.
-fn with_the_six(scene: fn()) {
-  with_fleet(() => {
-    if each(true, false) { kill() } else { send_sigterm() }
-    scene()
-  })
-}
-
-// Returns lab.json with some changes.
-fn edited_rules(change: fn(edit List<Option>)) -> Text {
-  var options = json.decode<List<Option>>(lab_rules)
-  change(edit options)
-  rules_file(options)
-}
-
 // Starts with these arguments, and expects it to log these as dropped and then show those.
 fn expect_started(arguments: [Text], dropped: [Setting], shown: [Setting]) {
   since = checkpoint()
@@ -591,7 +532,7 @@ fn expect_started(arguments: [Text], dropped: [Setting], shown: [Setting]) {
 }
 
 test "a start with no options is refused, and lists every setting" {
-  with_the_six(() => {
+  with_the_six_saved(() => {
     write_file("rules.json", "[]")
     expect_refused(the_six)
     write_file("rules.json", lab_rules)
@@ -600,14 +541,14 @@ test "a start with no options is refused, and lists every setting" {
 }
 
 test "a refusal lists a value that isn't allowed and what that hides, each time" {
-  with_the_six(() => {
+  with_the_six_saved(() => {
     write_file("rules.json", narrowed_rules)
     for _ in 0..2 { expect_refused(the_six[1..3]) }
   })
 }
 
 test "--drop-values drops what a refusal would list, and counts for one start" {
-  with_the_six(() => {
+  with_the_six_saved(() => {
     the_five = [the_six[0], Setting { name: "boot_delay", value: :number(5) }] + the_six[3..]
     write_file("rules.json", narrowed_rules)
     expect_started(dropping_start, the_six[1..3], the_five)
@@ -619,7 +560,7 @@ test "--drop-values drops what a refusal would list, and counts for one start" {
 }
 
 test "a wider range, a new default and a new option need no flag" {
-  with_the_six(() => {
+  with_the_six_saved(() => {
     write_file("rules.json", edited_rules(options => {
       options[1].kind = :number(0, 90)
       options[1].default = :number(7)
@@ -631,7 +572,7 @@ test "a wider range, a new default and a new option need no flag" {
 }
 
 test "an option that becomes hidden is dropped, even if its value is the new default" {
-  with_the_six(() => {
+  with_the_six_saved(() => {
     write_file("rules.json", edited_rules(options => {
       options[1].default = :number(45)
       options[1].visible_when = :equals("network_boot", :flag(false))
@@ -643,14 +584,14 @@ test "an option that becomes hidden is dropped, even if its value is the new def
 }
 
 test "an option that's removed is dropped, even if nobody wrote it" {
-  with_the_six(() => {
+  with_the_six_saved(() => {
     write_file("rules.json", edited_rules(options => options.truncate(5)))
     expect_refused(the_six[5..])
   })
 }
 
 test "--drop-values lets in no rules that are rejected, and does nothing if none would drop" {
-  with_the_six(() => {
+  with_the_six_saved(() => {
     write_file("rules.json", edited_rules(options => {
       options[0].visible_when = :equals("boot_countdown", :flag(true))
     }))
@@ -665,7 +606,7 @@ test "--drop-values lets in no rules that are rejected, and does nothing if none
 }
 
 test "a start is refused before its address is tried" {
-  with_the_six(() => {
+  with_the_six_saved(() => {
     listen_at("squatter", 9000)
     write_file("new.json", narrowed_rules)
     result = run_command("--listen 127.0.0.1:9000 --rules new.json")
@@ -674,7 +615,7 @@ test "a start is refused before its address is tried" {
 }
 
 test "the old build starts again after another that replayed its log was refused" {
-  with_the_six(() => {
+  with_the_six_saved(() => {
     write_file("rules.json", narrowed_rules)
     since = checkpoint()
     start_build(1, ["DATA_NEW_RULES=1"])
@@ -688,7 +629,7 @@ test "the old build starts again after another that replayed its log was refused
 
 test "whatever fails during a start without the flag, no setting is dropped" {
   set_time_limit(120s)
-  with_the_six(() => {
+  with_the_six_saved(() => {
     write_file("rules.json", narrowed_rules)
     since = checkpoint()
     simulate(() => start(plain_start))
@@ -702,19 +643,8 @@ test "whatever fails during a start without the flag, no setting is dropped" {
 
 // ## Machines
 
-const menu_of_six = "network_boot=true boot_delay=45 boot_countdown=true secure_chip=true"
-  + " encryption=aes256 network_unlock=false"
-
-// Runs a scene whose store is running, and shows the six for the fleet.
-fn with_fleet(scene: fn()) {
-  with_server(() => {
-    for setting in the_six[..5] { expect ask("ann", :write(setting)) == :accepted([]) }
-    scene()
-  })
-}
-
 test "a write and a release on one machine change no other, nor the fleet" {
-  with_fleet(() => {
+  with_the_six(() => {
     expect menu_of("pc1") == menu_of_six
     expect ask_bytes("ann", [0x06]) == [0x84, 0]
 
@@ -740,7 +670,7 @@ test "a write and a release on one machine change no other, nor the fleet" {
 }
 
 test "a bad machine name is refused before any other reason, and the connection stays open" {
-  with_fleet(() => {
+  with_the_six(() => {
     machine = each<Text>("", "pc 1", "m".repeat(101))
     since = checkpoint()
     expect ask("machines", :fetch_machine(machine)) == :invalid_machine
@@ -757,7 +687,7 @@ test "a bad machine name is refused before any other reason, and the connection 
 }
 
 test "a refused change, or a release of a followed option, doesn't list its machine" {
-  with_fleet(() => {
+  with_the_six(() => {
     since = checkpoint()
     expect set_on("pc1", "nope", :flag(true)) == :unknown_option
     expect release("pc1", "nope") == :unknown_option
@@ -772,7 +702,7 @@ test "a refused change, or a release of a followed option, doesn't list its mach
 }
 
 test "at most 1,000 machines have own values" {
-  with_fleet(() => {
+  with_the_six(() => {
     for i in 0..1000 {
       expect set_on("m{i}", "boot_delay", :number(20)) == :accepted([])
     }
@@ -795,7 +725,7 @@ test "at most 1,000 machines have own values" {
 }
 
 test "a machine's write is put off on a full disk, and is unconfirmed if its sync fails" {
-  with_fleet(() => {
+  with_the_six(() => {
     if each(true, false) {
       set_disk_fault(:full)
       expect set_on("pc1", "boot_delay", :number(8)) == :try_later
@@ -808,7 +738,7 @@ test "a machine's write is put off on a full disk, and is unconfirmed if its syn
 }
 
 test "a fleet write reaches the machines that follow it, and logs the own values that it costs" {
-  with_fleet(() => {
+  with_the_six(() => {
     expect set_on("pc2", "encryption", :choice("aes128")) == :accepted([])
     expect set_on("pc1", "boot_delay", :number(45)) == :accepted([])
     expect listed_machines() == ["pc1", "pc2"]
@@ -833,7 +763,7 @@ test "a fleet write reaches the machines that follow it, and logs the own values
 }
 
 test "a value that the fleet resets becomes the own value of a machine that still shows it" {
-  with_fleet(() => {
+  with_the_six(() => {
     expect set_on("pc1", "secure_chip", :flag(true)) == :accepted([])
     expect set("ann", "secure_chip", :flag(false)) == :accepted(["encryption"])
     expect menu_of("pc1")
@@ -846,7 +776,7 @@ test "a value that the fleet resets becomes the own value of a machine that stil
 }
 
 test "a machine's own values outlast a kill, a power failure and a shutdown" {
-  with_fleet(() => {
+  with_the_six(() => {
     expect set("ann", "network_boot", :flag(false)) == :accepted(["boot_delay", "boot_countdown"])
     expect set_on("pc1", "network_boot", :flag(true)) == :accepted([])
     expect menu_of("pc1").starts_with("network_boot=true* boot_delay=5 secure_chip")
@@ -875,7 +805,7 @@ fn refusal_under(rules_json: [u8]) -> List<Text> {
 }
 
 test "a start lists what it drops on each machine after the fleet's, and keeps the rest" {
-  with_fleet(() => {
+  with_the_six(() => {
     expect set_on("pc1", "boot_delay", :number(55)) == :accepted([])
     expect set_on("pc2", "boot_delay", :number(20)) == :accepted([])
     close("machines")
@@ -900,7 +830,7 @@ test "a start lists what it drops on each machine after the fleet's, and keeps t
 }
 
 test "a machine keeps the old default that it showed, and needs no flag for that" {
-  with_fleet(() => {
+  with_the_six(() => {
     expect set("ann", "secure_chip", :flag(false)) == :accepted(["encryption"])
     expect set_on("pc1", "secure_chip", :flag(true)) == :accepted([])
     booting = "network_boot=true boot_delay=45 boot_countdown=true"
@@ -919,7 +849,7 @@ test "a machine keeps the old default that it showed, and needs no flag for that
 // ## Copies
 
 test "a copy gives the target the source's own values, and doesn't link the two" {
-  with_fleet(() => {
+  with_the_six(() => {
     expect set_on("pc1", "boot_delay", :number(20)) == :accepted([])
     expect set_on("pc1", "encryption", :choice("aes128")) == :accepted([])
     expect ask_bytes("ann", concat([[0x07, 3], "pc1", [3], "pc2"])) == [0x82, 0]
@@ -936,7 +866,7 @@ test "a copy gives the target the source's own values, and doesn't link the two"
 }
 
 test "a copy takes an own value that equals the fleet's, and none that's only followed" {
-  with_fleet(() => {
+  with_the_six(() => {
     expect set_on("pc1", "boot_delay", :number(45)) == :accepted([])
     expect set_on("pc2", "boot_delay", :number(20)) == :accepted([])
     expect set_on("pc2", "encryption", :choice("aes128")) == :accepted([])
@@ -951,7 +881,7 @@ test "a copy takes an own value that equals the fleet's, and none that's only fo
 }
 
 test "a copy names what it hid on the target, and logs each reset with both machines" {
-  with_fleet(() => {
+  with_the_six(() => {
     expect set_on("pc1", "boot_delay", :number(8)) == :accepted(["boot_countdown"])
     expect set_on("pc1", "secure_chip", :flag(false)) == :accepted(["encryption"])
     expect set_on("pc2", "network_unlock", :flag(true)) == :accepted([])
@@ -973,7 +903,7 @@ test "a copy names what it hid on the target, and logs each reset with both mach
 }
 
 test "a copy may set options that it reveals, and outlasts a kill, a power failure and a shutdown" {
-  with_fleet(() => {
+  with_the_six(() => {
     expect set("ann", "network_boot", :flag(false)) == :accepted(["boot_delay", "boot_countdown"])
     expect set_on("pc1", "network_boot", :flag(true)) == :accepted([])
     expect set_on("pc1", "boot_delay", :number(30)) == :accepted([])
@@ -995,7 +925,7 @@ test "a copy may set options that it reveals, and outlasts a kill, a power failu
 }
 
 test "a copy with nothing to give, or with a bad name, changes nothing" {
-  with_fleet(() => {
+  with_the_six(() => {
     expect set_on("pc1", "boot_delay", :number(20)) == :accepted([])
     for (source, target) in [("pc9", "pc1"), ("pc9", "pc2"), ("pc1", "pc1")] {
       expect copy_machine(source, target) == :accepted([])
@@ -1014,7 +944,7 @@ test "a copy with nothing to give, or with a bad name, changes nothing" {
 }
 
 test "a copy can't make more than 1,000 machines have own values" {
-  with_fleet(() => {
+  with_the_six(() => {
     for i in 0..1000 {
       expect set_on("m{i}", "boot_delay", :number(20)) == :accepted([])
     }
@@ -1036,7 +966,7 @@ test "a copy can't make more than 1,000 machines have own values" {
 }
 
 test "a copy is refused and logged if the target's own values would hide a part of it" {
-  with_fleet(() => {
+  with_the_six(() => {
     expect set_on("pc1", "boot_delay", :number(20)) == :accepted([])
     expect set_on("pc1", "encryption", :choice("aes128")) == :accepted([])
     expect set_on("pc2", "network_boot", :flag(false)) is some(:accepted(_))
@@ -1056,7 +986,7 @@ test "a copy is refused and logged if the target's own values would hide a part 
 }
 
 test "a copy is put off on a full disk, and is unconfirmed if its sync fails" {
-  with_fleet(() => {
+  with_the_six(() => {
     expect set_on("pc1", "boot_delay", :number(20)) == :accepted([])
     since = checkpoint()
     if each(true, false) {
@@ -1152,7 +1082,7 @@ test "a write whose console leaves before its last byte changes nothing" {
 
 test "requests that are sent together are carried out and answered in order" {
   with_server(() => {
-    var plain = Model { options: json.decode<List<Option>>(lab_rules) }
+    var plain = Model { options: lab_options() }
     var sent = List<u8>(), expected = List<u8>()
     for request in racing_requests {
       sent.append(request_frame(request))
@@ -1176,18 +1106,7 @@ test "a shutdown doesn't wait for an idle console" {
 
 // ## Several consoles at once
 
-fn write_of(name: Str, value: Value) -> Request { :write(Setting { name, value }) }
-
-// With these in place, every option is visible and hiding one starts a chain of resets.
-const first_writes: List<Request> = [
-  write_of("network_boot", :flag(true)),
-  write_of("boot_delay", :number(30)),
-  write_of("boot_countdown", :flag(true)),
-  write_of("secure_chip", :flag(true)),
-  write_of("encryption", :choice("aes256")),
-]
-
-const racing_requests: List<Request> = first_writes + [
+const racing_requests: List<Request> = writes_of_six + [
   :fetch,
   :fetch,
   write_of("network_boot", :flag(false)),
@@ -1195,10 +1114,6 @@ const racing_requests: List<Request> = first_writes + [
   write_of("secure_chip", :flag(false)),
   write_of("network_unlock", :flag(true)),
 ]
-
-fn write_on(machine: Str, name: Str, value: Value) -> Request {
-  :change_machine(machine, :write(Setting { name, value }))
-}
 
 // The fleet's writes here give the machines own values, or cost them some, depending on the order.
 const machine_requests: List<Request> = [
@@ -1213,10 +1128,10 @@ const machine_requests: List<Request> = [
   :list_machines,
 ]
 
-// Makes the first writes, and returns a model that has made them too.
+// Writes the six, and returns a model that has them too.
 fn prepare_race() -> Model {
-  var plain = Model { options: json.decode<List<Option>>(lab_rules) }
-  for request in first_writes { expect ask("first", request) == plain.answer(request) }
+  var plain = Model { options: lab_options() }
+  for request in writes_of_six { expect ask("first", request) == plain.answer(request) }
   plain
 }
 
