@@ -1080,19 +1080,6 @@ test "a write whose console leaves before its last byte changes nothing" {
   })
 }
 
-test "requests that are sent together are carried out and answered in order" {
-  with_server(() => {
-    var plain = Model { options: lab_options() }
-    var sent = List<u8>(), expected = List<u8>()
-    for request in racing_requests {
-      sent.append(request_frame(request))
-      expected.append(reply_frame(plain.answer(request)))
-    }
-
-    expect write_bytes("ann", sent, 5s).bytes() == expected
-  })
-}
-
 test "a shutdown doesn't wait for an idle console" {
   with_server(() => {
     _ = menu("ann")
@@ -1106,32 +1093,10 @@ test "a shutdown doesn't wait for an idle console" {
 
 // ## Several consoles at once
 
-const racing_requests: List<Request> = writes_of_six + [
-  :fetch,
-  :fetch,
-  write_of("network_boot", :flag(false)),
-  write_of("boot_delay", :number(0)),
-  write_of("secure_chip", :flag(false)),
-  write_of("network_unlock", :flag(true)),
-]
-
-// The fleet's writes here give the machines own values, or cost them some, depending on the order.
-const machine_requests: List<Request> = [
-  write_of("network_boot", :flag(false)),
-  write_of("secure_chip", :flag(false)),
-  write_on("m2", "network_boot", :flag(true)),
-  write_on("m2", "encryption", :choice("aes128")),
-  write_on("m10", "boot_delay", :number(0)),
-  write_on("m10", "secure_chip", :flag(true)),
-  :change_machine("m2", :release("network_boot")),
-  :fetch_machine("m2"),
-  :list_machines,
-]
-
-// Writes the six, and returns a model that has them too.
-fn prepare_race() -> Model {
+// Writes the six and then makes these changes, and returns a model that has done so too.
+fn prepare_race(changes: [Request] = []) -> Model {
   var plain = Model { options: lab_options() }
-  for request in writes_of_six { expect ask("first", request) == plain.answer(request) }
+  for request in writes_of_six + changes { expect_change("first", edit plain, request) }
   plain
 }
 
@@ -1146,78 +1111,117 @@ fn record(console: Str, request: Request) -> Call<Request, Reply> {
   })
 }
 
-// Has three consoles each make some requests, all at the same time.
-fn race(requests_each: Size, requests: [Request] = racing_requests) -> List<Call<Request, Reply>> {
+// Has three consoles each make some of these requests, all at the same time.
+fn race(requests_each: Size, requests: [Request]) -> List<Call<Request, Reply>> {
   concurrency_check.merge(tasks.map_index(3, i => {
     List.filled_by(requests_each, _ => record("console-{i}", sim.one_of(requests)))
   }))
+}
+
+fn is_answered(call: Call<Request, Reply>) -> Bool {
+  call.result is some(reply) and reply is not :try_later
 }
 
 fn fits(edit plain: Model, call: Call<Request, Reply>) -> Bool {
   call.result == :try_later or call.result == plain.answer(call.request)
 }
 
-test "consoles that edit at once get the replies of some one-at-a-time order" {
-  with_server(() => {
-    plain = prepare_race()
-    calls = simulate(only: [], () => race(5))
-    expect calls.all(call => call.result is some(reply) and reply is not :try_later)
+// Fetches everything, and expects that some one-at-a-time order of the calls explains every reply.
+fn expect_some_order(plain: Model, calls: [Call<Request, Reply>]) {
+  last = every_fetch.map(request => record("last", request))
+  expect last.all(is_answered)
+  expect concurrency_check.find_violation(plain, calls + last, fits) is none
+}
 
-    history = calls + [record("last", :fetch)]
-    expect concurrency_check.find_violation(plain, history, fits) is none
+// Races these requests while nothing fails, so each has to be answered.
+fn race_without_faults(prepared: [Request], requests: [Request]) {
+  with_server(() => {
+    plain = prepare_race(prepared)
+    calls = simulate(only: [], () => race(5, requests))
+    expect calls.all(is_answered)
+    expect_some_order(plain, calls)
   })
+}
+
+// Races these requests while anything may fail, makes those in `afterward`, and cuts the power.
+fn race_with_faults(prepared: [Request], requests: [Request], afterward: [Request] = []) {
+  with_server(() => {
+    plain = prepare_race(prepared)
+    var calls = simulate(() => race(2, requests))
+    for request in afterward { calls.push(record("after", request)) }
+    power_loss()
+    start([])
+    expect_some_order(plain, calls)
+  })
+}
+
+// ## The fleet
+
+const fleet_requests: List<Request> = writes_of_six + [
+  :fetch,
+  :fetch,
+  write_of("network_boot", :flag(false)),
+  write_of("boot_delay", :number(0)),
+  write_of("secure_chip", :flag(false)),
+  write_of("network_unlock", :flag(true)),
+]
+
+test "requests that are sent together are carried out and answered in order" {
+  with_server(() => {
+    var plain = Model { options: lab_options() }
+    var sent = List<u8>(), expected = List<u8>()
+    for request in fleet_requests {
+      sent.append(request_frame(request))
+      expected.append(reply_frame(plain.answer(request)))
+    }
+
+    expect write_bytes("ann", sent, 5s).bytes() == expected
+  })
+}
+
+test "consoles that edit at once get the replies of some one-at-a-time order" {
+  race_without_faults([], fleet_requests)
 }
 
 test "whatever fails, no accepted write is lost, and no reset is left half done" {
   set_time_limit(120s)
-  with_server(() => {
-    plain = prepare_race()
-    var history = simulate(() => race(2))
 
-    // A write after a failed sync mustn't build on bytes that a power failure takes away.
-    history.push(record("after", write_of("secure_chip", :flag(true))))
-    power_loss()
-    start([])
-    last = record("last", :fetch)
-    expect last.result is some(:settings(_))
-    expect concurrency_check.find_violation(plain, history + [last], fits) is none
-  })
+  // A write after a failed sync mustn't build on bytes that a power failure takes away.
+  race_with_faults([], fleet_requests, afterward: [write_of("secure_chip", :flag(true))])
 }
 
-test "consoles that edit machines and the fleet at once get the replies of some order" {
-  with_server(() => {
-    plain = prepare_race()
-    calls = simulate(only: [], () => race(5, machine_requests))
-    expect calls.all(call => call.result is some(reply) and reply is not :try_later)
+// ## Machines
 
-    history = calls + every_fetch.map(request => record("last", request))
-    expect concurrency_check.find_violation(plain, history, fits) is none
-  })
+// The fleet's writes here give the machines own values, or cost them some, depending on the order.
+const machine_requests: List<Request> = [
+  write_of("network_boot", :flag(false)),
+  write_of("secure_chip", :flag(false)),
+  write_on("m2", "network_boot", :flag(true)),
+  write_on("m2", "encryption", :choice("aes128")),
+  write_on("m10", "boot_delay", :number(0)),
+  write_on("m10", "secure_chip", :flag(true)),
+  :change_machine("m2", :release("network_boot")),
+  :fetch_machine("m2"),
+  :list_machines,
+]
+
+test "consoles that edit machines and the fleet at once get the replies of some order" {
+  race_without_faults([], machine_requests)
 }
 
 test "whatever fails, no machine loses a write, or is left out of a write to the fleet" {
   set_time_limit(120s)
-  with_server(() => {
-    var plain = prepare_race()
-    for request in machine_requests[2..5] { expect_change("first", edit plain, request) }
-    history = simulate(() => race(2, machine_requests))
-
-    power_loss()
-    start([])
-    last = every_fetch.map(request => record("last", request))
-    expect last.all(call => call.result is some(reply) and reply is not :try_later)
-    expect concurrency_check.find_violation(plain, history + last, fits) is none
-  })
+  race_with_faults(machine_requests[2..5], machine_requests)
 }
 
-// Gives m2 two own values, so that a part of a copy would show, and m10 one that a copy resets.
-fn prepare_copies() -> Model {
-  var plain = prepare_race()
-  expect_change("first", edit plain, write_on("m2", "boot_delay", :number(8)))
-  expect_change("first", edit plain, write_on("m2", "encryption", :choice("aes128")))
-  expect_change("first", edit plain, write_on("m10", "boot_countdown", :flag(true)))
-  plain
-}
+// ## Copies
+
+// These give m2 two own values, so that a part of a copy would show, and m10 one that it resets.
+const before_copies: List<Request> = [
+  write_on("m2", "boot_delay", :number(8)),
+  write_on("m2", "encryption", :choice("aes128")),
+  write_on("m10", "boot_countdown", :flag(true)),
+]
 
 // The writes here change what a copy takes, or have it refused, depending on the order.
 const copy_requests: List<Request> = [
@@ -1232,36 +1236,23 @@ const copy_requests: List<Request> = [
 ]
 
 test "consoles that copy and edit machines at once get the replies of some order" {
-  with_server(() => {
-    plain = prepare_copies()
-    calls = simulate(only: [], () => race(5, copy_requests))
-    expect calls.all(call => call.result is some(reply) and reply is not :try_later)
-
-    history = calls + every_fetch.map(request => record("last", request))
-    expect concurrency_check.find_violation(plain, history, fits) is none
-  })
+  race_without_faults(before_copies, copy_requests)
 }
 
 test "whatever fails, a copy happens whole or not at all, and one that was accepted is kept" {
   set_time_limit(120s)
-  with_server(() => {
-    plain = prepare_copies()
-    history = simulate(() => race(2, copy_requests))
-
-    power_loss()
-    start([])
-    last = every_fetch.map(request => record("last", request))
-    expect last.all(call => call.result is some(reply) and reply is not :try_later)
-    expect concurrency_check.find_violation(plain, history + last, fits) is none
-  })
+  race_with_faults(before_copies, copy_requests)
 }
+
+// ## New rules
 
 test "whatever fails while the rules change, the values that they allow are kept" {
   set_time_limit(120s)
   with_server(() => {
-    var plain = prepare_race()
-    expect_change("first", edit plain, write_on("m2", "boot_delay", :number(15)))
-    expect_change("first", edit plain, write_on("m10", "boot_delay", :number(25)))
+    var plain = prepare_race([
+      write_on("m2", "boot_delay", :number(15)),
+      write_on("m10", "boot_delay", :number(25)),
+    ])
     new_rules = lab_rules.replace("[0, 60]", "[0, 20]")
     write_file("rules.json", new_rules)
     _ = plain.change_rules(json.decode<List<Option>>(new_rules))
