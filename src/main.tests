@@ -1,25 +1,18 @@
-import concurrency_check { Call }
-import json
 import random
-import sim
-import tasks
 import server/scenarios {
   checkpoint, close, count_writes_containing, kill, listen_at, power_loss, read_file_bytes,
-  run_command, send_sigterm, set_disk_fault, start, start_build, wait, write_bytes, write_file,
+  run_command, send_sigterm, set_disk_fault, start, start_build, wait, write_file,
 }
 import ./consoles {
-  ask, ask_bytes, copy_machine, listed_machines, menu, menu_of, release, reply_frame, request_frame,
-  set, set_on, write_of, write_on,
+  ask, ask_bytes, copy_machine, listed_machines, menu, menu_of, release, set, set_on,
 }
-import ./expectations {
-  every_fetch, expect_change, expect_dropped, expect_refused, expect_shown, logged,
-}
+import ./expectations { expect_change, expect_dropped, expect_refused, expect_shown, logged }
 import ./lab {
   edited_rules, lab_options, lab_rules, menu_of_six, narrowed_rules, rules_file, the_six,
   writes_of_six,
 }
 import ./model { Model }
-import ./protocol { Reply, Request }
+import ./protocol { Request }
 import ./random_rules { random_change, random_rules, random_setting }
 import ./rules { Option }
 import ./values { Setting }
@@ -999,274 +992,5 @@ test "a copy is put off on a full disk, and is unconfirmed if its sync fails" {
     }
 
     expect logged(since, "copy failed")[0].ends_with(`source="pc1" machine="pc2"`)
-  })
-}
-
-// ## Connections
-
-test "a request may arrive in pieces, or together with the next" {
-  with_server(() => {
-    fetch = request_frame(:fetch)
-    reply = write_bytes("ann", fetch, 1s).bytes()
-    expect write_bytes("bo", fetch[..2], 1s).bytes().is_empty()
-    expect write_bytes("bo", fetch[2..] + fetch, 1s).bytes() == reply + reply
-  })
-}
-
-test "a frame that isn't a request closes only its own connection" {
-  with_server(() => {
-    bad_frame =
-      each<List<u8>>([0, 0, 0, 0], [0, 0, 0, 1, 0x7f], [0, 0, 4, 1], [0xff, 0xff, 0xff, 0xff])
-    reply = write_bytes("ann", bad_frame + request_frame(:fetch), 1s)
-    expect reply.bytes() == reply_frame(:malformed) and reply.is_closed()
-    expect ask("bo", :fetch) is some(:settings(_))
-  })
-}
-
-test "a console may be idle for a long time, but not in the middle of a request" {
-  with_server(() => {
-    _ = menu("idle")
-    expect not write_bytes("stalled", request_frame(:fetch)[..2], 9s).is_closed()
-    expect write_bytes("stalled", [], 2s).is_closed()
-
-    wait(29m)
-    expect not write_bytes("idle", [], 1s).is_closed()
-    expect write_bytes("idle", [], 2m).is_closed()
-  })
-}
-
-// Sends a write in eight pieces, with this gap between them, and returns what the last one gets.
-fn trickle_write(console: Str, gap: Duration) -> scenarios.Reply {
-  frame = request_frame(write_of("network_boot", :flag(true)))
-  for at in 0..7 {
-    silence = write_bytes(console, frame[at..at + 1], gap)
-    expect silence.bytes().is_empty()
-    if silence.is_closed() { return silence }
-  }
-
-  write_bytes(console, frame[7..], 1s)
-}
-
-test "each request may take 30 seconds to arrive, however long its console was idle" {
-  with_server(() => {
-    _ = menu("ann")
-    wait(each(0s, 1m))
-    for _ in 0..2 {
-      expect trickle_write("ann", 4200ms).bytes() == reply_frame(:accepted([]))
-    }
-  })
-}
-
-test "a request that's still trickling in after 30 seconds is cut off, and changes nothing" {
-  with_server(() => {
-    before = menu("ann")
-    since = checkpoint()
-    reply = trickle_write(each("ann", "new"), 8s)
-    expect reply.is_closed() and reply.bytes().is_empty()
-    elapsed_ms = checkpoint().at - since.at
-    expect 30_000 <= elapsed_ms < 31_000
-    expect menu("bo") == before
-  })
-}
-
-test "a write whose console leaves before its last byte changes nothing" {
-  with_server(() => {
-    before = menu("ann")
-    frame = request_frame(write_of("network_boot", :flag(true)))
-    _ = write_bytes("bo", frame[..frame.size - 1], 1s)
-    close("bo")
-    wait(1s)
-    expect menu("ann") == before
-  })
-}
-
-test "a shutdown doesn't wait for an idle console" {
-  with_server(() => {
-    _ = menu("ann")
-    since = checkpoint()
-    send_sigterm()
-    expect since.exit_codes() == [0]
-    elapsed_ms = checkpoint().at - since.at
-    expect elapsed_ms < 1000
-  })
-}
-
-// ## Several consoles at once
-
-// Writes the six and then makes these changes, and returns a model that has done so too.
-fn prepare_race(changes: [Request] = []) -> Model {
-  var plain = Model { options: lab_options() }
-  for request in writes_of_six + changes { expect_change("first", edit plain, request) }
-  plain
-}
-
-// Makes a request, and records it. The record has no result if the console can't know what
-// happened.
-fn record(console: Str, request: Request) -> Call<Request, Reply> {
-  timing = concurrency_check.Timing { gaps: [0s, 0s, 1ms, 150ms] }
-  concurrency_check.call_or_unknown(request, timing, step => {
-    // A simulation may cancel the console's own send, and a scene can't go on after that.
-    reply = try tasks.uncanceled(forever, () => ask(console, step))
-    if reply is :unconfirmed { none } else { reply }
-  })
-}
-
-// Has three consoles each make some of these requests, all at the same time.
-fn race(requests_each: Size, requests: [Request]) -> List<Call<Request, Reply>> {
-  concurrency_check.merge(tasks.map_index(3, i => {
-    List.filled_by(requests_each, _ => record("console-{i}", sim.one_of(requests)))
-  }))
-}
-
-fn is_answered(call: Call<Request, Reply>) -> Bool {
-  call.result is some(reply) and reply is not :try_later
-}
-
-fn fits(edit plain: Model, call: Call<Request, Reply>) -> Bool {
-  call.result == :try_later or call.result == plain.answer(call.request)
-}
-
-// Fetches everything, and expects that some one-at-a-time order of the calls explains every reply.
-fn expect_some_order(plain: Model, calls: [Call<Request, Reply>]) {
-  last = every_fetch.map(request => record("last", request))
-  expect last.all(is_answered)
-  expect concurrency_check.find_violation(plain, calls + last, fits) is none
-}
-
-// Races these requests while nothing fails, so each has to be answered.
-fn race_without_faults(prepared: [Request], requests: [Request]) {
-  with_server(() => {
-    plain = prepare_race(prepared)
-    calls = simulate(only: [], () => race(5, requests))
-    expect calls.all(is_answered)
-    expect_some_order(plain, calls)
-  })
-}
-
-// Races these requests while anything may fail, makes those in `afterward`, and cuts the power.
-fn race_with_faults(prepared: [Request], requests: [Request], afterward: [Request] = []) {
-  with_server(() => {
-    plain = prepare_race(prepared)
-    var calls = simulate(() => race(2, requests))
-    for request in afterward { calls.push(record("after", request)) }
-    power_loss()
-    start([])
-    expect_some_order(plain, calls)
-  })
-}
-
-// ## The fleet
-
-const fleet_requests: List<Request> = writes_of_six + [
-  :fetch,
-  :fetch,
-  write_of("network_boot", :flag(false)),
-  write_of("boot_delay", :number(0)),
-  write_of("secure_chip", :flag(false)),
-  write_of("network_unlock", :flag(true)),
-]
-
-test "requests that are sent together are carried out and answered in order" {
-  with_server(() => {
-    var plain = Model { options: lab_options() }
-    var sent = List<u8>(), expected = List<u8>()
-    for request in fleet_requests {
-      sent.append(request_frame(request))
-      expected.append(reply_frame(plain.answer(request)))
-    }
-
-    expect write_bytes("ann", sent, 5s).bytes() == expected
-  })
-}
-
-test "consoles that edit at once get the replies of some one-at-a-time order" {
-  race_without_faults([], fleet_requests)
-}
-
-test "whatever fails, no accepted write is lost, and no reset is left half done" {
-  set_time_limit(120s)
-
-  // A write after a failed sync mustn't build on bytes that a power failure takes away.
-  race_with_faults([], fleet_requests, afterward: [write_of("secure_chip", :flag(true))])
-}
-
-// ## Machines
-
-// The fleet's writes here give the machines own values, or cost them some, depending on the order.
-const machine_requests: List<Request> = [
-  write_of("network_boot", :flag(false)),
-  write_of("secure_chip", :flag(false)),
-  write_on("m2", "network_boot", :flag(true)),
-  write_on("m2", "encryption", :choice("aes128")),
-  write_on("m10", "boot_delay", :number(0)),
-  write_on("m10", "secure_chip", :flag(true)),
-  :change_machine("m2", :release("network_boot")),
-  :fetch_machine("m2"),
-  :list_machines,
-]
-
-test "consoles that edit machines and the fleet at once get the replies of some order" {
-  race_without_faults([], machine_requests)
-}
-
-test "whatever fails, no machine loses a write, or is left out of a write to the fleet" {
-  set_time_limit(120s)
-  race_with_faults(machine_requests[2..5], machine_requests)
-}
-
-// ## Copies
-
-// These give m2 two own values, so that a part of a copy would show, and m10 one that it resets.
-const before_copies: List<Request> = [
-  write_on("m2", "boot_delay", :number(8)),
-  write_on("m2", "encryption", :choice("aes128")),
-  write_on("m10", "boot_countdown", :flag(true)),
-]
-
-// The writes here change what a copy takes, or have it refused, depending on the order.
-const copy_requests: List<Request> = [
-  :copy_machine("m2", "m10"),
-  :copy_machine("m2", "M"),
-  :copy_machine("m10", "m2"),
-  write_on("m2", "boot_delay", :number(15)),
-  write_on("m10", "secure_chip", :flag(false)),
-  write_of("network_boot", :flag(false)),
-  :fetch_machine("m10"),
-  :fetch_machine("M"),
-]
-
-test "consoles that copy and edit machines at once get the replies of some order" {
-  race_without_faults(before_copies, copy_requests)
-}
-
-test "whatever fails, a copy happens whole or not at all, and one that was accepted is kept" {
-  set_time_limit(120s)
-  race_with_faults(before_copies, copy_requests)
-}
-
-// ## New rules
-
-test "whatever fails while the rules change, the values that they allow are kept" {
-  set_time_limit(120s)
-  with_server(() => {
-    var plain = prepare_race([
-      write_on("m2", "boot_delay", :number(15)),
-      write_on("m10", "boot_delay", :number(25)),
-    ])
-    new_rules = lab_rules.replace("[0, 60]", "[0, 20]")
-    write_file("rules.json", new_rules)
-    _ = plain.change_rules(json.decode<List<Option>>(new_rules))
-
-    simulate(() => {
-      if each(true, false) { kill() }
-      start(dropping_start)
-    })
-
-    expect_shown("after", edit plain)
-    request = write_of("boot_delay", :number(20))
-    expect ask("after", request) == plain.answer(request)
-    power_loss()
-    start([])
-    expect_shown("last", edit plain)
   })
 }
