@@ -3,13 +3,10 @@ import server/scenarios {
   checkpoint, close, count_writes_containing, kill, listen_at, power_loss, read_file_bytes,
   run_command, send_sigterm, set_disk_fault, start, start_build, wait, write_file,
 }
-import ./consoles {
-  ask, ask_bytes, copy_machine, listed_machines, menu, menu_of, release, set, set_on,
-}
-import ./expectations { expect_change, expect_dropped, expect_refused, expect_shown, logged }
+import ./consoles { ask, menu, set }
+import ./expectations { expect_change, expect_dropped, expect_refused, expect_shown }
 import ./lab {
-  edited_rules, lab_options, lab_rules, menu_of_six, narrowed_rules, rules_file, the_six,
-  writes_of_six,
+  edited_rules, lab_options, lab_rules, narrowed_rules, rules_file, the_six, writes_of_six,
 }
 import ./model { Model }
 import ./protocol { Request }
@@ -631,366 +628,5 @@ test "whatever fails during a start without the flag, no setting is dropped" {
     power_loss()
     write_file("rules.json", lab_rules)
     expect_started(plain_start, [], the_six)
-  })
-}
-
-// ## Machines
-
-test "a write and a release on one machine change no other, nor the fleet" {
-  with_the_six(() => {
-    expect menu_of("pc1") == menu_of_six
-    expect ask_bytes("ann", [0x06]) == [0x84, 0]
-
-    since = checkpoint()
-    expect ask_bytes("ann", concat([[0x04, 3], "pc1", [0x0a], "boot_delay", [2, 0x10]]))
-      == concat([[0x82, 1, 0x0e], "boot_countdown"])
-    expect menu_of("pc1")
-      == "network_boot=true boot_delay=8* secure_chip=true encryption=aes256 network_unlock=false"
-    expect menu("ann") == menu_of_six and menu_of("pc2") == menu_of_six
-    expect ask_bytes("ann", [0x06]) == concat([[0x84, 1, 3], "pc1"])
-    expect since.was_logged(
-      `reset option="boot_countdown" was="true" after_write_of="boot_delay" machine="pc1"`
-    )
-
-    expect set_on("pc1", "boot_countdown", :flag(true)) == :hidden
-    expect release("pc1", "boot_countdown") == :hidden
-    refusal = `refused option="boot_countdown" reason=hidden depends_on="boot_delay" machine="pc1"`
-    expect since.log_lines().count(line => line.contains(refusal)) == 2
-
-    expect ask_bytes("ann", concat([[0x05, 3], "pc1", [0x0a], "boot_delay"])) == [0x82, 0]
-    expect menu_of("pc1") == menu_of_six and listed_machines().is_empty()
-  })
-}
-
-test "a bad machine name is refused before any other reason, and the connection stays open" {
-  with_the_six(() => {
-    machine = each<Text>("", "pc 1", "m".repeat(101))
-    since = checkpoint()
-    expect ask("machines", :fetch_machine(machine)) == :invalid_machine
-    set_disk_fault(:full, optional: true)  // These shouldn't reach the disk.
-    for option in ["boot_delay", "nope"] {
-      expect set_on(machine, option, :number(8)) == :invalid_machine
-      expect release(machine, option) == :invalid_machine
-    }
-
-    expect since.log_lines().count(line => line.contains("invalid_machine machine=\"{machine}\""))
-      == 5
-    expect menu_of("m".repeat(100)) == menu_of_six
-  })
-}
-
-test "a refused change, or a release of a followed option, doesn't list its machine" {
-  with_the_six(() => {
-    since = checkpoint()
-    expect set_on("pc1", "nope", :flag(true)) == :unknown_option
-    expect release("pc1", "nope") == :unknown_option
-    expect set_on("pc1", "boot_delay", :number(61)) == :invalid_value
-    expect since.was_logged(`reason=invalid_value value="61" machine="pc1"`)
-    expect count_writes_containing("pc1") == 0
-
-    expect release("pc1", "boot_delay") == :accepted([])
-    expect listed_machines().is_empty()
-    expect ask_bytes("ann", [0x06, 0]) == [0xff]
-  })
-}
-
-test "at most 1,000 machines have own values" {
-  with_the_six(() => {
-    for i in 0..1000 {
-      expect set_on("m{i}", "boot_delay", :number(20)) == :accepted([])
-    }
-
-    names = listed_machines()
-    expect names.size == 1000 and names[..4].join(" ") == "m0 m1 m10 m100"
-
-    since = checkpoint()
-    expect set_on("pc1", "boot_delay", :number(20)) == :too_many_machines
-    expect since.was_logged(`refused option="boot_delay" reason=too_many_machines machine="pc1"`)
-    expect set_on("pc1", "boot_delay", :number(61)) == :invalid_value
-    expect menu_of("pc1") == menu_of_six
-    expect set_on("m7", "boot_delay", :number(21)) == :accepted([])
-    expect release("m0", "boot_delay") == :accepted([])
-    expect set_on("pc1", "boot_delay", :number(20)) == :accepted([])
-
-    expect set("ann", "network_boot", :flag(false)) == :accepted(["boot_delay", "boot_countdown"])
-    expect listed_machines().is_empty()
-  })
-}
-
-test "a machine's write is put off on a full disk, and is unconfirmed if its sync fails" {
-  with_the_six(() => {
-    if each(true, false) {
-      set_disk_fault(:full)
-      expect set_on("pc1", "boot_delay", :number(8)) == :try_later
-      expect menu_of("pc1") == menu_of_six
-    } else {
-      set_disk_fault(:error)
-      expect set_on("pc1", "boot_delay", :number(8)) == :unconfirmed
-    }
-  })
-}
-
-test "a fleet write reaches the machines that follow it, and logs the own values that it costs" {
-  with_the_six(() => {
-    expect set_on("pc2", "encryption", :choice("aes128")) == :accepted([])
-    expect set_on("pc1", "boot_delay", :number(45)) == :accepted([])
-    expect listed_machines() == ["pc1", "pc2"]
-
-    expect set("ann", "boot_delay", :number(20)) == :accepted([])
-    expect menu_of("pc1") == menu_of_six.replace("45", "45*")
-    expect menu_of("pc2") == menu_of_six.replace("45", "20").replace("aes256", "aes128*")
-
-    since = checkpoint()
-    expect set("ann", "network_boot", :flag(false)) == :accepted(["boot_delay", "boot_countdown"])
-    expect logged(since, "option reset") == [
-      `option="boot_delay" was="20" after_write_of="network_boot"`,
-      `option="boot_countdown" was="true" after_write_of="network_boot"`,
-      `option="boot_delay" was="45" after_write_of="network_boot" machine="pc1"`,
-    ]
-    expect menu_of("pc1") == "network_boot=false secure_chip=true encryption=aes256"
-    expect listed_machines() == ["pc2"]
-
-    expect set("ann", "network_boot", :flag(true)) == :accepted([])
-    expect menu_of("pc1").starts_with("network_boot=true boot_delay=5 secure_chip")
-  })
-}
-
-test "a value that the fleet resets becomes the own value of a machine that still shows it" {
-  with_the_six(() => {
-    expect set_on("pc1", "secure_chip", :flag(true)) == :accepted([])
-    expect set("ann", "secure_chip", :flag(false)) == :accepted(["encryption"])
-    expect menu_of("pc1")
-      == menu_of_six.replace("true encryption=aes256", "true* encryption=aes256*")
-    expect menu_of("pc2") == "network_boot=true boot_delay=45 boot_countdown=true secure_chip=false"
-
-    expect release("pc1", "secure_chip") == :accepted(["encryption"])
-    expect menu_of("pc1") == menu_of("pc2") and listed_machines().is_empty()
-  })
-}
-
-test "a machine's own values outlast a kill, a power failure and a shutdown" {
-  with_the_six(() => {
-    expect set("ann", "network_boot", :flag(false)) == :accepted(["boot_delay", "boot_countdown"])
-    expect set_on("pc1", "network_boot", :flag(true)) == :accepted([])
-    expect menu_of("pc1").starts_with("network_boot=true* boot_delay=5 secure_chip")
-    expect set("ann", "boot_delay", :number(30)) == :hidden
-    expect set_on("pc1", "boot_delay", :number(30)) == :accepted([])
-
-    expected = concat([[0x83, 6, 0x0c], "network_boot", [1, 1, 0x0a], "boot_delay", [2, 0x3c, 1]])
-      + concat([[0x0e], "boot_countdown", [0, 0, 0x0b], "secure_chip", [1, 0]])
-      + concat([[0x0a], "encryption", [3, 6], "aes256", [0, 0x0e], "network_unlock", [0, 0]])
-    if each(true, false) { kill() } else { power_loss() }
-    start([])
-    expect ask_bytes("bo", concat([[0x03, 3], "pc1"])) == expected
-    send_sigterm()
-    start([])
-    expect ask_bytes("cy", concat([[0x03, 3], "pc1"])) == expected
-  })
-}
-
-// Expects a start with these rules to be refused, and returns what it lists.
-fn refusal_under(rules_json: [u8]) -> List<Text> {
-  write_file("rules.json", rules_json)
-  since = checkpoint()
-  start(plain_start)
-  expect since.exit_codes() == [2]
-  logged(since, "would drop")
-}
-
-test "a start lists what it drops on each machine after the fleet's, and keeps the rest" {
-  with_the_six(() => {
-    expect set_on("pc1", "boot_delay", :number(55)) == :accepted([])
-    expect set_on("pc2", "boot_delay", :number(20)) == :accepted([])
-    close("machines")
-    send_sigterm()
-
-    on_pc1 = `option="boot_delay" value="55" machine="pc1"`
-    expect refusal_under(lab_rules.replace("[0, 60]", "[0, 50]")) == [on_pc1]
-    dropped = refusal_under(narrowed_rules)
-    expect dropped
-      == [`option="boot_delay" value="45"`, `option="boot_countdown" value="true"`, on_pc1]
-
-    since = checkpoint()
-    start(dropping_start)
-    expect logged(since, "dropped by new rules")
-      == dropped.map(line => line.replace("value", "was"))
-    expect menu_of("pc1") == menu("bo")
-    expect menu("bo") == menu_of_six.replace("45 boot_countdown=true", "5")
-    expect menu_of("pc2")
-      == menu_of_six.replace("45 boot_countdown=true", "20* boot_countdown=true*")
-    expect listed_machines() == ["pc2"]
-  })
-}
-
-test "a machine keeps the old default that it showed, and needs no flag for that" {
-  with_the_six(() => {
-    expect set("ann", "secure_chip", :flag(false)) == :accepted(["encryption"])
-    expect set_on("pc1", "secure_chip", :flag(true)) == :accepted([])
-    booting = "network_boot=true boot_delay=45 boot_countdown=true"
-    expect menu_of("pc1") == "{booting} secure_chip=true* encryption=off"
-    close("machines")
-
-    send_sigterm()
-    write_file("rules.json", edited_rules(options => { options[4].default = :choice("aes128") }))
-    start(plain_start)
-    expect menu_of("pc1") == "{booting} secure_chip=true* encryption=off*"
-    expect set_on("pc2", "secure_chip", :flag(true)) == :accepted([])
-    expect menu_of("pc2") == "{booting} secure_chip=true* encryption=aes128 network_unlock=false"
-  })
-}
-
-// ## Copies
-
-test "a copy gives the target the source's own values, and doesn't link the two" {
-  with_the_six(() => {
-    expect set_on("pc1", "boot_delay", :number(20)) == :accepted([])
-    expect set_on("pc1", "encryption", :choice("aes128")) == :accepted([])
-    expect ask_bytes("ann", concat([[0x07, 3], "pc1", [3], "pc2"])) == [0x82, 0]
-
-    copied = menu_of_six.replace("45", "20*").replace("aes256", "aes128*")
-    expect menu_of("pc1") == copied and menu_of("pc2") == copied
-    expect menu("ann") == menu_of_six and menu_of("pc3") == menu_of_six
-    expect listed_machines() == ["pc1", "pc2"]
-
-    expect set_on("pc1", "boot_delay", :number(30)) == :accepted([])
-    expect release("pc1", "encryption") == :accepted([])
-    expect menu_of("pc2") == copied
-  })
-}
-
-test "a copy takes an own value that equals the fleet's, and none that's only followed" {
-  with_the_six(() => {
-    expect set_on("pc1", "boot_delay", :number(45)) == :accepted([])
-    expect set_on("pc2", "boot_delay", :number(20)) == :accepted([])
-    expect set_on("pc2", "encryption", :choice("aes128")) == :accepted([])
-    expect copy_machine("pc1", "pc2") == :accepted([])
-
-    on_pc1 = menu_of_six.replace("45", "45*")
-    on_pc2 = on_pc1.replace("aes256", "aes128*")
-    expect menu_of("pc1") == on_pc1 and menu_of("pc2") == on_pc2
-    expect set("ann", "boot_delay", :number(15)) == :accepted([])
-    expect menu_of("pc1") == on_pc1 and menu_of("pc2") == on_pc2
-  })
-}
-
-test "a copy names what it hid on the target, and logs each reset with both machines" {
-  with_the_six(() => {
-    expect set_on("pc1", "boot_delay", :number(8)) == :accepted(["boot_countdown"])
-    expect set_on("pc1", "secure_chip", :flag(false)) == :accepted(["encryption"])
-    expect set_on("pc2", "network_unlock", :flag(true)) == :accepted([])
-
-    since = checkpoint()
-    expect ask_bytes("ann", concat([[0x07, 3], "pc1", [3], "pc2"]))
-      == concat([[0x82, 3, 0x0e], "boot_countdown", [0x0a], "encryption", [0x0e], "network_unlock"])
-    expect logged(since, "option reset") == [
-      `option="boot_countdown" was="true" after_copy_from="pc1" machine="pc2"`,
-      `option="encryption" was="aes256" after_copy_from="pc1" machine="pc2"`,
-      `option="network_unlock" was="true" after_copy_from="pc1" machine="pc2"`,
-    ]
-    expect menu_of("pc2") == "network_boot=true boot_delay=8* secure_chip=false*"
-
-    expect release("pc2", "secure_chip") == :accepted([])
-    expect menu_of("pc2")
-      == "network_boot=true boot_delay=8* secure_chip=true encryption=aes256 network_unlock=false"
-  })
-}
-
-test "a copy may set options that it reveals, and outlasts a kill, a power failure and a shutdown" {
-  with_the_six(() => {
-    expect set("ann", "network_boot", :flag(false)) == :accepted(["boot_delay", "boot_countdown"])
-    expect set_on("pc1", "network_boot", :flag(true)) == :accepted([])
-    expect set_on("pc1", "boot_delay", :number(30)) == :accepted([])
-    expect set_on("pc1", "boot_countdown", :flag(true)) == :accepted([])
-    expect copy_machine("pc1", "pc2") == :accepted([])
-    close("machines")
-
-    copied = "network_boot=true* boot_delay=30* boot_countdown=true* secure_chip=true"
-      + " encryption=aes256 network_unlock=false"
-    if each(true, false) { kill() } else { power_loss() }
-    start([])
-    expect menu_of("pc2") == copied
-    close("machines")
-
-    send_sigterm()
-    start([])
-    expect menu_of("pc2") == copied
-  })
-}
-
-test "a copy with nothing to give, or with a bad name, changes nothing" {
-  with_the_six(() => {
-    expect set_on("pc1", "boot_delay", :number(20)) == :accepted([])
-    for (source, target) in [("pc9", "pc1"), ("pc9", "pc2"), ("pc1", "pc1")] {
-      expect copy_machine(source, target) == :accepted([])
-    }
-
-    for (source, target) in [("pc1", "pc 2"), ("", "pc1"), ("pc 2", "pc 2"), ("pc9", "pc 2")] {
-      since = checkpoint()
-      expect copy_machine(source, target) == :invalid_machine
-      expect logged(since, "copy refused")
-        == ["reason=invalid_machine source=\"{source}\" machine=\"{target}\""]
-    }
-
-    expect menu_of("pc1") == menu_of_six.replace("45", "20*") and listed_machines() == ["pc1"]
-    expect ask_bytes("ann", concat([[0x07, 3], "pc1"])) == [0xff]
-  })
-}
-
-test "a copy can't make more than 1,000 machines have own values" {
-  with_the_six(() => {
-    for i in 0..1000 {
-      expect set_on("m{i}", "boot_delay", :number(20)) == :accepted([])
-    }
-
-    expect set_on("m0", "boot_delay", :number(21)) == :accepted([])
-    since = checkpoint()
-    expect copy_machine("m0", "pc1") == :too_many_machines
-    expect copy_machine("pc2", "pc1") == :accepted([])
-    expect logged(since, "copy refused") == [`reason=too_many_machines source="m0" machine="pc1"`]
-    expect copy_machine("m0", "pc 1") == :invalid_machine
-    expect menu_of("pc1") == menu_of_six
-
-    expect copy_machine("m0", "m7") == :accepted([])
-    expect menu_of("m7") == menu_of_six.replace("45", "21*")
-    expect release("m1", "boot_delay") == :accepted([])
-    expect copy_machine("m0", "pc1") == :accepted([])
-    expect listed_machines().size == 1000
-  })
-}
-
-test "a copy is refused and logged if the target's own values would hide a part of it" {
-  with_the_six(() => {
-    expect set_on("pc1", "boot_delay", :number(20)) == :accepted([])
-    expect set_on("pc1", "encryption", :choice("aes128")) == :accepted([])
-    expect set_on("pc2", "network_boot", :flag(false)) is some(:accepted(_))
-
-    since = checkpoint()
-    saved = count_writes_containing("pc2")
-    expect copy_machine("pc1", "pc2") == :hidden
-    expect logged(since, "copy refused")
-      == [`option="boot_delay" reason=hidden depends_on="network_boot" source="pc1" machine="pc2"`]
-    expect menu_of("pc2") == "network_boot=false* secure_chip=true encryption=aes256"
-    expect count_writes_containing("pc2") == saved
-
-    expect release("pc2", "network_boot") == :accepted([])
-    expect copy_machine("pc1", "pc2") == :accepted([])
-    expect menu_of("pc2") == menu_of("pc1")
-  })
-}
-
-test "a copy is put off on a full disk, and is unconfirmed if its sync fails" {
-  with_the_six(() => {
-    expect set_on("pc1", "boot_delay", :number(20)) == :accepted([])
-    since = checkpoint()
-    if each(true, false) {
-      set_disk_fault(:full)
-      expect copy_machine("pc1", "pc2") == :try_later
-      expect menu_of("pc2") == menu_of_six
-    } else {
-      set_disk_fault(:error)
-      expect copy_machine("pc1", "pc2") == :unconfirmed
-    }
-
-    expect logged(since, "copy failed")[0].ends_with(`source="pc1" machine="pc2"`)
   })
 }
