@@ -132,6 +132,11 @@ def stop(server, timeout=60):
     assert server.wait(timeout) == 0, open("server.log").read()[-3000:]
 
 
+def log_lines(event):
+    """Returns the rest of each line of server.log that has this event."""
+    return [line.partition(event)[2].strip() for line in open("server.log") if event in line]
+
+
 def run_each(*checks):
     """Each check begins with no data."""
     for check in checks:

@@ -2,15 +2,11 @@
 """Runs the built server with 1,000 machines, whose names and values are the longest."""
 from filling import show_each_choice
 from harness import (LIST, accepted, ask, connect, connect_many, copy, exit_code, fetch_on,
-                     machine_settings, machines, release, run_each, running, spread, stop, write,
-                     write_on)
+                     log_lines, machine_settings, machines, release, run_each, running, spread,
+                     stop, write, write_on)
 from samples import FIRST, MACHINES, OTHER, SECOND, USUAL, long_names, long_option, under_first
 
 CONSOLES = 100
-
-
-def log_lines(event):
-    return [line.partition(event)[2].strip() for line in open("server.log") if event in line]
 
 
 def gain_and_lose_many_own_values():

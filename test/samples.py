@@ -1,4 +1,7 @@
 """Rules and names that several scripts use."""
+import json
+import os
+
 from harness import flag
 
 # A thousand flags that are visible when `gate` is on, and the same rules without them.
@@ -10,6 +13,11 @@ GATED = BARE + [flag(name, False, "gate") for name in GATED_NAMES]
 MACHINES = [f"m{i:099}" for i in range(1000)]
 USUAL, OTHER = "u" * 100, "o" * 100
 FIRST, SECOND = "first".ljust(100, "_"), "second".ljust(100, "_")
+
+
+def lab_rules():
+    with open(os.path.join(os.path.dirname(__file__), "../lab.json")) as file:
+        return json.load(file)
 
 
 def long_names(count):

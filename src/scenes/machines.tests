@@ -1,12 +1,13 @@
 // Machines' own values, through their writes, the fleet's writes and new rules.
 import server/scenarios {
   checkpoint, close, count_writes_containing, kill, power_loss, send_sigterm, set_disk_fault, start,
-  write_file,
+  write_bytes, write_file,
 }
 import /src/consoles { ask, ask_bytes, listed_machines, menu, menu_of, release, set, set_on }
 import /src/expectations { logged }
 import /src/lab { edited_rules, lab_rules, menu_of_six, narrowed_rules }
-import /src/main { dropping_start, plain_start, with_the_six }
+import /src/main { dropping_start, plain_start, with_server, with_the_six }
+import /src/protocol
 
 with scenarios
 
@@ -50,6 +51,23 @@ test "a bad machine name is refused before any other reason, and the connection 
     expect since.log_lines().count(line => line.contains("invalid_machine machine=\"{machine}\""))
       == 5
     expect menu_of("m".repeat(100)) == menu_of_six
+  })
+}
+
+test "a bad machine name is logged with its request, and one that isn't UTF-8 is no request" {
+  with_server(() => {
+    since = checkpoint()
+    expect ask("machines", :fetch_machine("pc 1")) == :invalid_machine
+    expect set_on("pc 1", "nope", :flag(true)) == :invalid_machine
+    expect release("pc 1", "boot_delay") == :invalid_machine
+    reply = write_bytes("machines", protocol.frame([0x03, 1, 0xff]), 1s)
+    expect reply.bytes() == protocol.frame([0xff]) and reply.is_closed()
+
+    expect since.log_lines().filter(line => line.contains("refused")) == [
+      `warn: fetch refused reason=invalid_machine machine="pc 1"`,
+      `warn: write refused option="nope" reason=invalid_machine machine="pc 1"`,
+      `warn: write refused option="boot_delay" reason=invalid_machine machine="pc 1"`,
+    ]
   })
 }
 

@@ -6,8 +6,8 @@ import server/scenarios {
 }
 import /src/consoles { ask, menu, set }
 import /src/expectations { expect_shown }
-import /src/lab { lab_options, rules_file, writes_of_six }
-import /src/main { plain_start, with_files, with_server }
+import /src/lab { lab_options, lab_rules, rules_file, writes_of_six }
+import /src/main { plain_start, with_files, with_rules, with_server }
 import /src/model { Model }
 import /src/protocol { Request }
 import /src/random_rules { random_change, random_rules, random_setting }
@@ -47,6 +47,20 @@ test "each data folder has settings of its own" {
     expect set("ann", "secure_chip", :flag(true)) == :accepted([])
     start(["--listen", "127.0.0.1:8090", "--rules", "rules.json", "--data", "other"])
     expect menu("bo") == "network_boot=false secure_chip=false"
+  })
+}
+
+test "with DATA_THERE=1, a start exits with 2 until its folder has a store" {
+  with_rules(lab_rules, autostart: false, () => {
+    since = checkpoint()
+    start(["DATA_THERE=1"])
+    expect since.exit_codes() == [2] and since.output().is_empty()
+
+    start(["DATA_THERE="])
+    expect set("ann", "secure_chip", :flag(true)) == :accepted([])
+    send_sigterm()
+    start(["DATA_THERE=1"])
+    expect menu("bo") == "network_boot=false secure_chip=true encryption=off"
   })
 }
 
