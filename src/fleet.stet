@@ -22,8 +22,9 @@ pub type Fleet { pub readonly setup: Setup, pub readonly machines: Map<Name, Mac
 
 // The values that a command took from options, by resetting or dropping them.
 pub data Lost {
-  settings: List<Setting>,              // on the fleet, or on the machine that the command was for
-  on_machines: List<MachineLoss> = [],  // on the machines that it reached, in the list's order
+  machine: Name? = none,                // the machine that the command was for, or else the fleet
+  settings: List<Setting>,              // what that machine, or the fleet, lost
+  on_machines: List<MachineLoss> = [],  // what a change to the fleet cost machines, in their order
 }
 
 pub data MachineLoss { machine: Name, settings: List<Setting> }
@@ -34,9 +35,9 @@ pub fn Lost.is_empty(self) -> Bool {
   @settings.is_empty() and @on_machines.is_empty()
 }
 
-// Visits each setting in order, with the machine that it reached, if any.
+// Visits each setting in order, with the machine that lost it, or none for the fleet.
 pub fn Lost.each(self, visit: fn(Str?, Setting)) {
-  for setting in @settings { visit(none, setting) }
+  for setting in @settings { visit(@machine, setting) }
   for loss in @on_machines {
     for setting in loss.settings { visit(loss.machine, setting) }
   }
@@ -84,6 +85,7 @@ pub fn Fleet.change_machine(edit self, name: Name, change: Change) -> Lost {
   claim if succeeds {
     is_changed(@setup, own_values(old self, name), own_values(self, name), change)
       and result.settings == resets(setup_on(old self, name), setup_on(self, name))
+      and result.machine == name
       and result.on_machines.is_empty()
   }
 
@@ -106,7 +108,7 @@ pub fn Fleet.change_machine(edit self, name: Name, change: Change) -> Lost {
   }
 
   if machine.own.is_empty() { @machines.swap_remove(name) } else { @machines[name] = machine }
-  Lost { settings: lost }
+  Lost { machine: name, settings: lost }
 }
 
 fn Fleet.has_room_for(self, name: Name, change: Change) -> Bool {
@@ -145,6 +147,7 @@ pub fn Fleet.copy_machine(edit self, source: Name, target: Name) -> Lost {
       own_values(self, target),
     )
       and result.settings == resets(setup_on(old self, target), setup_on(self, target))
+      and result.machine == target
       and result.on_machines.is_empty()
   }
 
@@ -154,14 +157,14 @@ pub fn Fleet.copy_machine(edit self, source: Name, target: Name) -> Lost {
     other == target or identical(own_values(self, other), own_values(old self, other))
   }
 
-  if source == target or not @machines.has(source) { return Lost { settings: [] } }
+  if source == target or not @machines.has(source) { return Lost { machine: target, settings: [] } }
 
   var machine = @machine(target)
   lost = machine.copy_from(@setup, @machine(source))
   if not @has_room_for_copy(source, target) { fail Refusal.too_many_machines }
 
   @machines[target] = machine
-  Lost { settings: lost }
+  Lost { machine: target, settings: lost }
 }
 
 fn Fleet.has_room_for_copy(self, source: Name, target: Name) -> Bool {
@@ -178,6 +181,7 @@ pub fn Fleet.write(edit self, setting: Setting) -> Lost {
   claim if succeeds {
     @setup.values.get(setting.name) == setting.value
       and one_machine.is_after_write(old @setup, @setup, setting.name)
+      and result.machine is none
       and result.settings
         == @setup.rule_set.options
           .filter(
@@ -275,6 +279,7 @@ pub fn Fleet.write(edit self, setting: Setting) -> Lost {
 pub fn Fleet.change_rules(edit self, take rule_set: RuleSet) -> Lost {
   // Machines make no difference to what new rules do for the fleet.
   claim identical(@setup.rule_set.value, rule_set) and setup.is_carried_over(old @setup, @setup)
+  claim result.machine is none
   claim result.settings == shown(old @setup).filter(setting => not shown(@setup).has(setting))
 
   // **New rules** reach every machine, and report just the settings that are to be listed for it.

@@ -45,6 +45,16 @@ test "a fleet write or new rules report each machine's losses in the list's orde
   expect fleet.machine_names().is_empty()
 }
 
+test "each lost setting is given with the machine that lost it" {
+  var fleet = fleet_of(["written", "follows"]), owners = List<Text>()
+  _ = fleet.write(b_on)
+  for lost in [fleet.change_machine("written", :write(a_off)), fleet.write(a_off)] {
+    lost.each((machine, _) => owners.push(machine else "the fleet"))
+  }
+
+  expect owners == ["written", "the fleet", "follows"]
+}
+
 test "only a write that would make machine 1,001, and is otherwise acceptable, is refused for that" {
   var fleet = fleet_of(List.filled_by(1000, i => Name("m{i}")))
   expect fleet.change_machine("new", :write(b_on)) fails :too_many_machines
@@ -81,7 +91,7 @@ test "a copy may be refused one way, and reset a value the other way" {
   expect fleet.copy_machine("shows", "hides") fails :hidden_after_copy("b", ["a"])
 
   expect fleet.copy_refusal("hides", "shows") is none
-  expect fleet.copy_machine("hides", "shows") == Lost { settings: [b_on] }
+  expect fleet.copy_machine("hides", "shows") == Lost { machine: "shows", settings: [b_on] }
 }
 
 test "only a copy that would make machine 1,001 is refused for that" {

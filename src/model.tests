@@ -29,11 +29,11 @@ pub fn Model.answer_and_log(edit self, request: Request) -> (Reply, Lost) {
     }
     :change_machine(machine, change) => {
       if @machine_refusal(machine, change) is some(reply) { return (reply, nothing) }
-      accepted(Lost { settings: @change_machine(machine, change) })
+      accepted(Lost { machine: Name(machine), settings: @change_machine(machine, change) })
     }
     :copy_machine(source, target) => {
       if @copy_refusal(source, target) is some(reply) { return (reply, nothing) }
-      accepted(Lost { settings: @copy_machine(source, target) })
+      accepted(Lost { machine: Name(target), settings: @copy_machine(source, target) })
     }
   }
 }

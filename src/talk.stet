@@ -140,7 +140,7 @@ fn answer_write(setting: Setting) -> Reply {
     }
   }
 
-  accept(none, ("after_write_of", "{setting.name}"), lost)
+  accept(("after_write_of", "{setting.name}"), lost)
 }
 
 fn answer_machine_change(machine: Name, change: Change) -> Reply {
@@ -161,7 +161,7 @@ fn answer_machine_change(machine: Name, change: Change) -> Reply {
     }
   }
 
-  accept(machine, ("after_write_of", "{change.option()}"), lost)
+  accept(("after_write_of", "{change.option()}"), lost)
 }
 
 spec fn is_acceptance(reply: Reply, lost: Lost) -> Bool {
@@ -179,8 +179,8 @@ spec fn is_reply_to(reply: Reply, refusal: Refusal) -> Bool {
 
 // These log what became of a change, and return its reply. `machine` is none for the fleet.
 
-fn accept(machine: Str?, cause: (LogLine, LogLine), lost: Lost) -> Reply {
-  log_resets(machine, cause, lost.settings)
+fn accept(cause: (LogLine, LogLine), lost: Lost) -> Reply {
+  log_resets(lost.machine, cause, lost.settings)
   for loss in lost.on_machines {
     log_resets(loss.machine, cause, loss.settings)
 
@@ -271,7 +271,7 @@ fn answer_copy(source: Name, target: Name) -> Reply {
     }
   }
 
-  accept(target, ("after_copy_from", "{source}"), lost)
+  accept(("after_copy_from", "{source}"), lost)
 }
 
 fn refuse_copy(source: Str, target: Str, refusal: Refusal) -> Reply {
