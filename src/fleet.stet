@@ -4,11 +4,11 @@ must only panic explicitly
 import bytes { Bytes }
 import server/state_machine
 import ./machine as one_machine {
-  Machine, are_lost, dropped_settings, follows_rules, follows_write, is_changed, is_copied,
-  is_copy_reason, is_sound, is_verdict, keeps_other_values, resets, shown_on,
+  HiddenCopy, Machine, are_lost, dropped_settings, follows_rules, follows_write, is_changed,
+  is_copied, is_copy_reason, is_sound, is_verdict, keeps_other_values, resets, shown_on,
 }
 import ./rules { RuleSet }
-import ./setup { Refusal, Setup, has_changed, is_shown, on_machine, setting_of, shown }
+import ./setup { Setup, WriteRefusal, has_changed, is_shown, on_machine, setting_of, shown }
 import ./values { Change, MachineSetting, Name, Setting, Value }
 
 pub const max_machines = 1000
@@ -19,6 +19,9 @@ pub type Fleet { pub readonly setup: Setup, pub readonly machines: Map<Name, Mac
   claim every _, machine in @machines {
     not machine.own.is_empty() and is_sound(@setup, machine.own)
   }
+
+// Why a write, a release or a copy is refused.
+pub type Refusal = bad_write(WriteRefusal) | bad_copy(HiddenCopy) | too_many_machines
 
 // The values that a command took from options, by resetting or dropping them.
 pub data Lost {
@@ -71,7 +74,7 @@ pub fn Fleet.machine_settings(self, name: Name) -> List<MachineSetting> {
 pub fn Fleet.machine_refusal(self, name: Name, change: Change) -> Refusal? {
   claim is_right_verdict(result, self, name, change)
 
-  if @machine(name).refusal(@setup, change) is some(refusal) { return refusal }
+  if @machine(name).refusal(@setup, change) is some(reason) { return :bad_write(reason) }
   if @has_room_for(name, change) { none } else { :too_many_machines }
 }
 
@@ -99,7 +102,7 @@ pub fn Fleet.change_machine(edit self, name: Name, change: Change) -> Lost {
   claim keeps_other_values(setup_on(old self, name), setup_on(self, name), change.option())
 
   var machine = @machine(name)
-  lost = machine.change(@setup, change)
+  lost = machine.change(@setup, change) catch reason { fail Refusal.bad_write(reason) }
   if not @has_room_for(name, change) { fail Refusal.too_many_machines }
 
   // Without this, the search is slow: a release gives no machine its first own value.
@@ -123,7 +126,10 @@ fn Fleet.machine(self, name: Name) -> Machine { @machines.get(name) else Machine
 pub fn Fleet.copy_refusal(self, source: Name, target: Name) -> Refusal? {
   claim if result is some(refusal) { is_right_copy_refusal(refusal, self, source, target) }
 
-  if @machine(target).copy_refusal(@setup, @machine(source)) is some(refusal) { return refusal }
+  if @machine(target).copy_refusal(@setup, @machine(source)) is some(reason) {
+    return :bad_copy(reason)
+  }
+
   if @has_room_for_copy(source, target) { none } else { :too_many_machines }
 }
 
@@ -160,7 +166,7 @@ pub fn Fleet.copy_machine(edit self, source: Name, target: Name) -> Lost {
   if source == target or not @machines.has(source) { return Lost { machine: target, settings: [] } }
 
   var machine = @machine(target)
-  lost = machine.copy_from(@setup, @machine(source))
+  lost = machine.copy_from(@setup, @machine(source)) catch reason { fail Refusal.bad_copy(reason) }
   if not @has_room_for_copy(source, target) { fail Refusal.too_many_machines }
 
   @machines[target] = machine
@@ -177,7 +183,7 @@ pub fn Fleet.write(edit self, setting: Setting) -> Lost {
   // Machines make no difference to what a write does for the fleet.
   claim succeeds == setup.accepts(old @setup, setting)
   claim if fails { identical(self, old self) }
-  claim if fails Refusal(refusal) { setup.is_reason(refusal, old @setup, setting) }
+  claim if fails WriteRefusal(refusal) { setup.is_reason(refusal, old @setup, setting) }
   claim if succeeds {
     @setup.values.get(setting.name) == setting.value
       and one_machine.is_after_write(old @setup, @setup, setting.name)
@@ -500,19 +506,20 @@ spec fn names_machine(losses: [MachineLoss], name: Name) -> Bool {
 spec fn is_right_verdict(refusal: Refusal?, fleet: Fleet, name: Name, change: Change) -> Bool {
   own = own_values(fleet, name)
   makes_too_many = change is :write(_) and own.is_empty() and fleet.machines.size == 1000
-  if refusal is some(:too_many_machines) {
-    makes_too_many and is_verdict(none, fleet.setup, own, change)
-  } else {
-    is_verdict(refusal, fleet.setup, own, change) and (refusal is not none or not makes_too_many)
+  match refusal {
+    none => is_verdict(none, fleet.setup, own, change) and not makes_too_many
+    some(:too_many_machines) => is_verdict(none, fleet.setup, own, change) and makes_too_many
+    some(:bad_write(reason)) => is_verdict(reason, fleet.setup, own, change)
+    some(:bad_copy(_)) => false
   }
 }
 
 spec fn is_right_copy_refusal(refusal: Refusal, fleet: Fleet, source: Name, target: Name) -> Bool {
   own = own_values(fleet, target)
   copied = own_values(fleet, source)
-  if refusal is :too_many_machines {
-    own.is_empty() and not copied.is_empty() and fleet.machines.size == 1000
-  } else {
-    is_copy_reason(refusal, fleet.setup, own, copied)
+  match refusal {
+    :too_many_machines => own.is_empty() and not copied.is_empty() and fleet.machines.size == 1000
+    :bad_copy(reason) => is_copy_reason(reason, fleet.setup, own, copied)
+    :bad_write(_) => false
   }
 }

@@ -26,7 +26,7 @@ test "a machine is listed, in byte order, for as long as it has an own value" {
 
   _ = fleet.change_machine("m10", :release("b"))
   _ = fleet.change_machine("other", :release("b"))
-  expect fleet.change_machine("other", :release("c")) fails :unknown_option
+  expect fleet.change_machine("other", :release("c")) fails :bad_write(:unknown_option)
   expect fleet.machine_names() == ["M2", "m1", "m2"]
 }
 
@@ -61,7 +61,7 @@ test "only a write that would make machine 1,001, and is otherwise acceptable, i
   expect fleet.change_machine("new", :write(Setting {
     name: "b",
     value: :number(1),
-  })) fails :invalid_value
+  })) fails :bad_write(:invalid_value)
 
   expect fleet.change_machine("new", :release("b")).is_empty()
   expect fleet.change_machine("m0", :write(a_off)).settings == [b_on]
@@ -87,8 +87,12 @@ test "a copy lists its target, unless the source has no own values" {
 test "a copy may be refused one way, and reset a value the other way" {
   var fleet = fleet_of(["shows"])
   _ = fleet.change_machine("hides", :write(a_off))
-  expect fleet.copy_refusal("shows", "hides") == :hidden_after_copy("b", ["a"])
-  expect fleet.copy_machine("shows", "hides") fails :hidden_after_copy("b", ["a"])
+  refusal = Refusal.bad_copy(HiddenCopy { option: "b", depends_on: ["a"] })
+  expect fleet.copy_refusal("shows", "hides") == refusal
+  expect fleet.copy_machine("shows", "hides") fails :bad_copy(HiddenCopy {
+    option: "b",
+    depends_on: ["a"],
+  })
 
   expect fleet.copy_refusal("hides", "shows") is none
   expect fleet.copy_machine("hides", "shows") == Lost { machine: "shows", settings: [b_on] }
@@ -137,7 +141,7 @@ fn expect_same(fleet: Fleet, plain: Model) {
 
 fn Fleet.apply(edit self, request: Request) -> Lost {
   match request {
-    :write(setting) => @write(setting)
+    :write(setting) => @write(setting) catch reason { fail Refusal.bad_write(reason) }
     :change_machine(name, change) => @change_machine(Name(name), change)
     :copy_machine(source, target) => @copy_machine(Name(source), Name(target))
     else => panic("not a change")
@@ -156,11 +160,10 @@ fn expect_change(edit fleet: Fleet, edit plain: Model, request: Request) {
 
   match reply {
     :accepted(_) => expect fleet.apply(request) == lost
-    :hidden if request is :copy_machine(_, _) =>
-      expect fleet.apply(request) fails :hidden_after_copy(_, _)
-    :hidden => expect fleet.apply(request) fails :hidden(_)
-    :unknown_option => expect fleet.apply(request) fails :unknown_option
-    :invalid_value => expect fleet.apply(request) fails :invalid_value
+    :hidden if request is :copy_machine(_, _) => expect fleet.apply(request) fails :bad_copy(_)
+    :hidden => expect fleet.apply(request) fails :bad_write(:hidden(_))
+    :unknown_option => expect fleet.apply(request) fails :bad_write(:unknown_option)
+    :invalid_value => expect fleet.apply(request) fails :bad_write(:invalid_value)
     else => panic("not a reply to a change")
   }
 

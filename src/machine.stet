@@ -8,7 +8,8 @@ import bytes { Bytes }
 import ./conditions
 import ./rules { Option }
 import ./setup {
-  Refusal, Setup, accepts, is_alike, is_reason, is_shown, is_visible, on_machine, setting_of, shown,
+  WriteRefusal, Setup, accepts, is_alike, is_reason, is_shown, is_visible, on_machine, setting_of,
+  shown,
 }
 import ./values { Change, MachineSetting, Setting, Value, is_allowed }
 
@@ -16,6 +17,9 @@ import ./values { Change, MachineSetting, Setting, Value, is_allowed }
 pub type Machine { pub readonly own: Map<Text, Value> = Map() }
 
 pub Machine is Bytes
+
+// Why a copy is refused: its target would hide this one of its options.
+pub data HiddenCopy { option: Text, depends_on: List<Text> }
 
 pub fn Machine.new() -> Machine { Machine {} }
 
@@ -35,14 +39,14 @@ pub fn Machine.visible_settings(self, fleet: Setup) -> List<MachineSetting> {
 }
 
 // Returns why this change would be refused, or none if it would be accepted.
-pub fn Machine.refusal(self, fleet: Setup, change: Change) -> Refusal? {
+pub fn Machine.refusal(self, fleet: Setup, change: Change) -> WriteRefusal? {
   claim is_verdict(result, fleet, @own, change)
 
   refusal_of(change, fleet, fleet.with_own_values(@own))
 }
 
 // A release is judged as a write of the fleet's value would be.
-fn refusal_of(change: Change, fleet: Setup, here: Setup) -> Refusal? {
+fn refusal_of(change: Change, fleet: Setup, here: Setup) -> WriteRefusal? {
   value = match change {
     :write(setting) => setting.value
     :release(option) => fleet.values.get(option) else return :unknown_option
@@ -62,7 +66,7 @@ pub fn Machine.change(edit self, fleet: Setup, change: Change) -> List<Setting> 
   }
 
   claim if fails { identical(self, old self) }
-  claim if fails Refusal(refusal) { is_verdict(refusal, fleet, old @own, change) }
+  claim if fails WriteRefusal(refusal) { is_verdict(refusal, fleet, old @own, change) }
   claim keeps_other_values(on_machine(fleet, old @own), on_machine(fleet, @own), change.option())
 
   before = fleet.with_own_values(@own)
@@ -84,7 +88,7 @@ pub fn Machine.change(edit self, fleet: Setup, change: Change) -> List<Setting> 
 
 // Returns why a copy from `source` would be refused, or none if it would be accepted. It's judged
 // with all of its values in place, since one of them may reveal another.
-pub fn Machine.copy_refusal(self, fleet: Setup, source: Machine) -> Refusal? {
+pub fn Machine.copy_refusal(self, fleet: Setup, source: Machine) -> HiddenCopy? {
   claim if result is some(refusal) { is_copy_reason(refusal, fleet, @own, source.own) }
 
   both = merged(@own, source.own)
@@ -93,11 +97,11 @@ pub fn Machine.copy_refusal(self, fleet: Setup, source: Machine) -> Refusal? {
 }
 
 // `here` is the setup that the copy would give its target.
-fn refusal_of_copy(source: Machine, here: Setup) -> Refusal? {
+fn refusal_of_copy(source: Machine, here: Setup) -> HiddenCopy? {
   option = try here.rule_set.options.first_where(
     each => source.own.has(each.name) and not each.visible_when.is_met(here.values)
   )
-  :hidden_after_copy(option.name, option.visible_when.names())
+  HiddenCopy { option: option.name, depends_on: option.visible_when.names() }
 }
 
 // Gives this machine all of the source's own values in one step. Returns the options that were
@@ -111,7 +115,7 @@ pub fn Machine.copy_from(edit self, fleet: Setup, source: Machine) -> List<Setti
   }
 
   claim if fails { identical(self, old self) }
-  claim if fails Refusal(refusal) { is_copy_reason(refusal, fleet, old @own, source.own) }
+  claim if fails HiddenCopy(refusal) { is_copy_reason(refusal, fleet, old @own, source.own) }
 
   var copied = Machine { own: merged(@own, source.own) }
   proof has_one_copy(fleet, @own, source.own, copied.own)
@@ -329,7 +333,7 @@ pub spec fn as_write(change: Change, fleet: Setup) -> Setting {
 
 // Whether this is the right reason to refuse a change, or else it's right to accept it.
 pub spec fn is_verdict(
-  refusal: Refusal?,
+  refusal: WriteRefusal?,
   fleet: Setup,
   own: Map<Text, Value>,
   change: Change,
@@ -386,13 +390,12 @@ pub spec fn is_copied(
 
 // A copy is only refused as hidden if no own values at all would be a right outcome of it.
 pub spec fn is_copy_reason(
-  refusal: Refusal,
+  refusal: HiddenCopy,
   fleet: Setup,
   own: Map<Text, Value>,
   copied: Map<Text, Value>,
 ) -> Bool {
-  refusal is :hidden_after_copy(option, _)
-    and copied.has(option)
+  copied.has(refusal.option)
     and every outcome: Map<Text, Value> { not is_copied(fleet, own, copied, outcome) }
 }
 

@@ -149,8 +149,8 @@ test "an own value that would only be hidden partway through a copy is kept" {
 test "a copy is refused whole if the target would hide any of it, even a default" {
   fleet = fleet_with(chain + [flag("d", false)], "+a +b")
   var machine = machine_with(fleet, "-a")
-  expect machine.copy_of(fleet, "+d +c +b") fails :hidden_after_copy("b", ["a"])
-  expect machine.copy_of(fleet, "+d -c") fails :hidden_after_copy("c", ["b"])
+  expect machine.copy_of(fleet, "+d +c +b") fails HiddenCopy { option: "b", depends_on: ["a"] }
+  expect machine.copy_of(fleet, "+d -c") fails HiddenCopy { option: "c", depends_on: ["b"] }
   expect machine.menu(fleet) == "-a* -d"
 }
 
@@ -158,7 +158,7 @@ test "a copy is refused if it would hide one of its own options, which both mach
   options = [flag("a", false), flag("b", false), flag("c", false, :any_of([off("a"), off("b")]))]
   fleet = fleet_with(options, "")
   var machine = machine_with(fleet, "+a")
-  expect machine.copy_of(fleet, "+b +c") fails :hidden_after_copy("c", ["a", "b"])
+  expect machine.copy_of(fleet, "+b +c") fails HiddenCopy { option: "c", depends_on: ["a", "b"] }
   expect machine.menu(fleet) == "+a* -b -c"
 }
 

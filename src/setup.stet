@@ -62,12 +62,7 @@ pub proof fn snapshot_reads_back(setup: Setup) {
   }
 }
 
-pub type Refusal =
-  | unknown_option
-  | hidden(depends_on: List<Text>)
-  | invalid_value
-  | too_many_machines  // This is only for a write on a machine, or a copy.
-  | hidden_after_copy(option: Text, depends_on: List<Text>)
+pub type WriteRefusal = unknown_option | hidden(depends_on: List<Text>) | invalid_value
 
 // Gives each option its wanted value if the rules allow that, and otherwise its default.
 pub fn Setup.new(take rule_set: RuleSet, wanted: [Setting] = []) -> Setup {
@@ -159,7 +154,7 @@ pub fn Setup.visible_settings(self) -> List<Setting> {
 }
 
 // Returns why this write would be refused, or none if it would be accepted.
-pub fn Setup.refusal(self, setting: Setting) -> Refusal? {
+pub fn Setup.refusal(self, setting: Setting) -> WriteRefusal? {
   claim (result is none) == accepts(self, setting)
   claim if result is some(refusal) { is_reason(refusal, self, setting) }
 
@@ -175,7 +170,7 @@ pub fn Setup.write(edit self, setting: Setting) -> List<Setting> {
   // that's refused changes nothing.
   claim succeeds == accepts(old self, setting)
   claim if fails { identical(self, old self) }
-  claim if fails Refusal(refusal) { is_reason(refusal, old self, setting) }
+  claim if fails WriteRefusal(refusal) { is_reason(refusal, old self, setting) }
 
   // **Resets.** It returns just the other options whose values it changed, in the order of a fetch.
   claim if succeeds {
@@ -358,7 +353,7 @@ pub spec fn accepts(setup: Setup, setting: Setting) -> Bool {
 }
 
 // Whether this is the right reason to refuse a write. No write has two.
-pub spec fn is_reason(refusal: Refusal, setup: Setup, setting: Setting) -> Bool {
+pub spec fn is_reason(refusal: WriteRefusal, setup: Setup, setting: Setting) -> Bool {
   options = setup.rule_set.options
   match refusal {
     :unknown_option => every option in options { option.name != setting.name }
@@ -372,7 +367,6 @@ pub spec fn is_reason(refusal: Refusal, setup: Setup, setting: Setting) -> Bool 
         and is_visible(option, setup.values)
         and not is_allowed(option.kind, setting.value)
     }
-    :too_many_machines | :hidden_after_copy(_, _) => false
   }
 }
 

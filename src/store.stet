@@ -9,9 +9,9 @@ import tasks
 import unix { Stderr }
 import server/state_machine
 import ./budget
-import ./fleet { Fleet, Lost }
+import ./fleet { Fleet, Lost, Refusal }
 import ./rules { RuleSet }
-import ./setup { Refusal, Setup }
+import ./setup { Setup }
 import ./values { Change, MachineSetting, Name, Setting }
 
 // A change of rules is logged too, so a restart replays each write under the rules of its time.
@@ -159,7 +159,7 @@ fn has_rules(rule_set: RuleSet) -> Bool {
 
 fn execute(edit fleet: Fleet, command: Command) -> Lost {
   match command {
-    :write(setting) => fleet.write(setting)
+    :write(setting) => fleet.write(setting) catch reason { fail Refusal.bad_write(reason) }
     :change_machine(machine, change) => fleet.change_machine(machine, change)
     :change_rules(rule_set) => fleet.change_rules(rule_set)
     :copy_machine(source, target) => fleet.copy_machine(source, target)
@@ -173,7 +173,7 @@ fn may_grow(command: Command) -> Bool { command is not :change_machine(_, :relea
 // rest whatever memory it has.
 fn precheck(fleet: Fleet, command: Command, max_own_values: Int) {
   refusal = match command {
-    :write(setting) => fleet.setup.refusal(setting)
+    :write(setting) => fleet.setup.refusal(setting).map(reason => Refusal.bad_write(reason))
     :change_machine(machine, change) => fleet.machine_refusal(machine, change)
     :change_rules(_) => none
     :copy_machine(source, target) => fleet.copy_refusal(source, target)

@@ -5,9 +5,9 @@ import net
 import semaphore
 import tasks
 import server/listener
-import ./fleet { Lost }
+import ./fleet { Lost, Refusal }
+import ./machine { HiddenCopy }
 import ./protocol { Reply, Request }
-import ./setup { Refusal }
 import ./store
 import ./values { Change, Name, Setting }
 
@@ -170,9 +170,9 @@ spec fn is_acceptance(reply: Reply, lost: Lost) -> Bool {
 
 spec fn is_reply_to(reply: Reply, refusal: Refusal) -> Bool {
   match refusal {
-    :unknown_option => reply is :unknown_option
-    :hidden(_) | :hidden_after_copy(_, _) => reply is :hidden
-    :invalid_value => reply is :invalid_value
+    :bad_write(:unknown_option) => reply is :unknown_option
+    :bad_write(:hidden(_)) | :bad_copy(_) => reply is :hidden
+    :bad_write(:invalid_value) => reply is :invalid_value
     :too_many_machines => reply is :too_many_machines
   }
 }
@@ -195,7 +195,7 @@ fn accept(cause: (LogLine, LogLine), lost: Lost) -> Reply {
 fn refuse(machine: Str?, change: Change, refusal: Refusal) -> Reply {
   var fields: List<(LogLine, LogLine)> = [("option", "{change.option()}")]
   reply = explain(refusal, edit fields)
-  if refusal is :invalid_value and change is :write(setting) {
+  if refusal is :bad_write(:invalid_value) and change is :write(setting) {
     fields.push(("value", "{setting.value}"))
   }
 
@@ -206,15 +206,15 @@ fn refuse(machine: Str?, change: Change, refusal: Refusal) -> Reply {
 // Adds a refusal's reason to a log line's fields, and returns its reply.
 fn explain(refusal: Refusal, edit fields: List<(LogLine, LogLine)>) -> Reply {
   match refusal {
-    :unknown_option => {
+    :bad_write(:unknown_option) => {
       fields.push(("reason", "unknown_option"))
       :unknown_option
     }
-    :hidden(depends_on) | :hidden_after_copy(_, depends_on) => {
+    :bad_write(:hidden(depends_on)) | :bad_copy(HiddenCopy { depends_on, .. }) => {
       fields.append([("reason", "hidden"), ("depends_on", "{depends_on.join(",")}")])
       :hidden
     }
-    :invalid_value => {
+    :bad_write(:invalid_value) => {
       fields.push(("reason", "invalid_value"))
       :invalid_value
     }
@@ -276,7 +276,7 @@ fn answer_copy(source: Name, target: Name) -> Reply {
 
 fn refuse_copy(source: Str, target: Str, refusal: Refusal) -> Reply {
   var fields: List<(LogLine, LogLine)> = []
-  if refusal is :hidden_after_copy(option, _) { fields.push(("option", "{option}")) }
+  if refusal is :bad_copy(hidden) { fields.push(("option", "{hidden.option}")) }
   reply = explain(refusal, edit fields)
   logging.warn("copy refused", copy_fields(source, target, fields))
   reply
