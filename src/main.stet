@@ -84,7 +84,7 @@ fn serve(address: net.Address, rule_set: RuleSet, max_consoles: Int) {
     talk.listener_options(max_consoles),
     () => Net.accept(socket),
     connection => talk.handle_connection(edit connection, gates),
-    talk.send_goodbye,
+    on_end: (_, _) => {},  // The protocol has no message for a console that's cut off.
   )
 }
 

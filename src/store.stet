@@ -23,6 +23,12 @@ pub type Command =
 
 pub Command is Bytes
 
+// The commands that a console may give. Only a start can change the rules.
+pub type Update =
+  | write(Setting)
+  | change_machine(Name, Change)
+  | copy_machine(source: Name, target: Name)
+
 pub type Query =
   | visible_settings
   | machine_settings(Name)
@@ -59,19 +65,19 @@ pub fn run(folder: Path, max_own_values: Int, serve: concurrent fn() fails error
   )
 }
 
-pub fn write(setting: Setting) -> Lost { submit(:write(setting)) }
+pub fn apply(update: Update) -> Lost {
+  submit(match update {
+    :write(setting) => :write(setting)
+    :change_machine(machine, change) => :change_machine(machine, change)
+    :copy_machine(source, target) => :copy_machine(source, target)
+  })
+}
 
 pub fn visible_settings() -> List<Setting> {
   :visible_settings(settings) = state_machine.look_up(Store, :visible_settings)
     else panic("a query gets its own kind of result")
   settings
 }
-
-pub fn change_machine(machine: Name, change: Change) -> Lost {
-  submit(:change_machine(machine, change))
-}
-
-pub fn copy_machine(source: Name, target: Name) -> Lost { submit(:copy_machine(source, target)) }
 
 pub fn machine_settings(machine: Name) -> List<MachineSetting> {
   :machine_settings(settings) = state_machine.look_up(Store, :machine_settings(machine))

@@ -1,15 +1,13 @@
 // Handles one console's connection: it reads each request, and sends the reply.
 import error
-import logging
-import net
 import semaphore
 import tasks
 import server/listener
+import ./events
 import ./fleet { Lost, Refusal }
-import ./machine { HiddenCopy }
 import ./protocol { Reply, Request }
-import ./store
-import ./values { Change, Name, Setting }
+import ./store { Update }
+import ./values { Name, Setting }
 
 const max_request_size = 1024
 
@@ -59,28 +57,27 @@ fn send(edit connection: listener.Connection, reply: Reply) {
 fn answer(request: Request, gates: Set<Text>) -> Reply {
   match request {
     :fetch => answer_fetch()
-    :write(setting) if gates.has(setting.name) => semaphore.with_permit(
-      Turns,
-      () => answer_write(setting),
-    ) catch _ {
-      :try_later
-    }
-    :write(setting) => answer_write(setting)
+    :write(setting) => answer_fleet_write(request, setting, gates)
     :fetch_machine(machine) => {
-      name = Name.of(machine) else return refuse_name("fetch refused", machine)
+      name = Name.of(machine) else return refuse_machine_name(request)
       answer_machine_fetch(name)
     }
     :change_machine(machine, change) => {
-      name = Name.of(machine) else return refuse_name("write refused", machine, change.option())
-      answer_machine_change(name, change)
+      name = Name.of(machine) else return refuse_machine_name(request)
+      answer_update(request, :change_machine(name, change))
     }
     :list_machines => answer_list()
     :copy_machine(source, target) => {
-      from = Name.of(source) else return refuse_copy_names(source, target)
-      to = Name.of(target) else return refuse_copy_names(source, target)
-      answer_copy(from, to)
+      from = Name.of(source) else return refuse_machine_name(request)
+      to = Name.of(target) else return refuse_machine_name(request)
+      answer_update(request, :copy_machine(from, to))
     }
   }
+}
+
+fn refuse_machine_name(request: Request) -> Reply {
+  events.log_invalid_machine(request)
+  :invalid_machine
 }
 
 // ## Fetches
@@ -114,55 +111,63 @@ fn answer_list() -> Reply {
 }
 
 fn put_off_fetch(failure: error.Error) -> Reply {
-  logging.error("fetch failed", [("error", "{failure}")])
+  events.log_failure(:fetch, failure)  // The line is the same for every kind of fetch.
   :try_later
 }
 
-// ## Writes and releases
+// ## Writes, releases and copies
 
-fn answer_write(setting: Setting) -> Reply {
-  claim store.write.calls.size == 1
-  claim before store.write(asked) { asked == setting }
+fn answer_fleet_write(request: Request, setting: Setting, gates: Set<Text>) -> Reply {
+  update = Update.write(setting)
+  if not gates.has(setting.name) { return answer_update(request, update) }
 
-  // **Replies.** A console is told just what the store made of its write.
-  claim every store.write(_) returned lost { is_acceptance(result, lost) }
-  claim every store.write(_) failed failure {
+  semaphore.with_permit(Turns, () => answer_update(request, update)) catch tasks.CancelReason(_) {
+    // The wait for a turn was canceled, as by a shutdown, so the store never saw the write.
+    :try_later
+  }
+}
+
+// `request` is what the console sent, for the log.
+fn answer_update(request: Request, update: Update) -> Reply {
+  claim store.apply.calls.size == 1
+  claim before store.apply(asked) { asked == update }
+
+  // **Replies.** A console is told just what the store made of its write, release or copy.
+  claim every store.apply(_) returned lost { is_acceptance(result, lost) }
+  claim every store.apply(_) failed failure {
     match failure {
       Refusal(refusal) => is_reply_to(result, refusal)
       error.Error(cause) => result == if cause.had_no_effect() { :try_later } else { :unconfirmed }
     }
   }
 
-  lost = store.write(setting) catch failure {
+  lost = store.apply(update) catch failure {
     match failure {
-      Refusal(refusal) => return refuse(none, :write(setting), refusal)
-      error.Error(cause) => return report_failure(none, setting.name, cause)
+      Refusal(refusal) => {
+        events.log_refusal(request, refusal)
+        return reply_to(refusal)
+      }
+      error.Error(cause) => {
+        events.log_failure(request, cause)
+        return if cause.had_no_effect() { :try_later } else { :unconfirmed }
+      }
     }
   }
 
-  accept(("after_write_of", "{setting.name}"), lost)
+  events.log_resets(update, lost)
+  :accepted(lost.settings.map(reset => reset.name))
 }
 
-fn answer_machine_change(machine: Name, change: Change) -> Reply {
-  claim store.change_machine.calls.size == 1
-  claim before store.change_machine(name, asked) { name == machine and asked == change }
-  claim every store.change_machine(_, _) returned lost { is_acceptance(result, lost) }
-  claim every store.change_machine(_, _) failed failure {
-    match failure {
-      Refusal(refusal) => is_reply_to(result, refusal)
-      error.Error(cause) => result == if cause.had_no_effect() { :try_later } else { :unconfirmed }
-    }
+fn reply_to(refusal: Refusal) -> Reply {
+  match refusal {
+    :bad_write(:unknown_option) => :unknown_option
+    :bad_write(:hidden(_)) | :bad_copy(_) => :hidden
+    :bad_write(:invalid_value) => :invalid_value
+    :too_many_machines => :too_many_machines
   }
-
-  lost = store.change_machine(machine, change) catch failure {
-    match failure {
-      Refusal(refusal) => return refuse(machine, change, refusal)
-      error.Error(cause) => return report_failure(machine, change.option(), cause)
-    }
-  }
-
-  accept(("after_write_of", "{change.option()}"), lost)
 }
+
+// ## Terms for claims
 
 spec fn is_acceptance(reply: Reply, lost: Lost) -> Bool {
   reply is :accepted(names) and names == lost.settings.map(reset => reset.name)
@@ -176,129 +181,3 @@ spec fn is_reply_to(reply: Reply, refusal: Refusal) -> Bool {
     :too_many_machines => reply is :too_many_machines
   }
 }
-
-// These log what became of a change, and return its reply. `machine` is none for the fleet.
-
-fn accept(cause: (LogLine, LogLine), lost: Lost) -> Reply {
-  log_resets(lost.machine, cause, lost.settings)
-  for loss in lost.on_machines {
-    log_resets(loss.machine, cause, loss.settings)
-
-    // All of these at once could take longer than a console may hold the core. The write is saved,
-    // so the logging goes on during a shutdown.
-    _ = tasks.yield_now()
-  }
-
-  :accepted(lost.settings.map(reset => reset.name))
-}
-
-fn refuse(machine: Str?, change: Change, refusal: Refusal) -> Reply {
-  var fields: List<(LogLine, LogLine)> = [("option", "{change.option()}")]
-  reply = explain(refusal, edit fields)
-  if refusal is :bad_write(:invalid_value) and change is :write(setting) {
-    fields.push(("value", "{setting.value}"))
-  }
-
-  logging.warn("write refused", store.log_fields(machine, fields))
-  reply
-}
-
-// Adds a refusal's reason to a log line's fields, and returns its reply.
-fn explain(refusal: Refusal, edit fields: List<(LogLine, LogLine)>) -> Reply {
-  match refusal {
-    :bad_write(:unknown_option) => {
-      fields.push(("reason", "unknown_option"))
-      :unknown_option
-    }
-    :bad_write(:hidden(depends_on)) | :bad_copy(HiddenCopy { depends_on, .. }) => {
-      fields.append([("reason", "hidden"), ("depends_on", "{depends_on.join(",")}")])
-      :hidden
-    }
-    :bad_write(:invalid_value) => {
-      fields.push(("reason", "invalid_value"))
-      :invalid_value
-    }
-    :too_many_machines => {
-      fields.push(("reason", "too_many_machines"))
-      :too_many_machines
-    }
-  }
-}
-
-fn refuse_name(message: LogLine, machine: Str, option: Str? = none) -> Reply {
-  var fields: List<(LogLine, LogLine)> = []
-  if option is some(name) { fields.push(("option", "{name}")) }
-  fields.push(("reason", "invalid_machine"))
-  logging.warn(message, store.log_fields(machine, fields))
-  :invalid_machine
-}
-
-fn report_failure(machine: Str?, option: Str, cause: error.Error) -> Reply {
-  logging.error("write failed", store.log_fields(machine, [
-    ("option", "{option}"),
-    ("error", "{cause}"),
-  ]))
-  if cause.had_no_effect() { :try_later } else { :unconfirmed }
-}
-
-fn log_resets(machine: Str?, cause: (LogLine, LogLine), resets: [Setting]) {
-  for reset in resets {
-    logging.info("option reset", store.log_fields(machine, [
-      ("option", "{reset.name}"),
-      ("was", "{reset.value}"),
-      cause,
-    ]))
-  }
-}
-
-// ## Copies
-
-fn answer_copy(source: Name, target: Name) -> Reply {
-  claim store.copy_machine.calls.size == 1
-  claim before store.copy_machine(from, to) { from == source and to == target }
-  claim every store.copy_machine(_, _) returned lost { is_acceptance(result, lost) }
-  claim every store.copy_machine(_, _) failed failure {
-    match failure {
-      Refusal(refusal) => is_reply_to(result, refusal)
-      error.Error(cause) => result == if cause.had_no_effect() { :try_later } else { :unconfirmed }
-    }
-  }
-
-  lost = store.copy_machine(source, target) catch failure {
-    match failure {
-      Refusal(refusal) => return refuse_copy(source, target, refusal)
-      error.Error(cause) => return report_copy_failure(source, target, cause)
-    }
-  }
-
-  accept(("after_copy_from", "{source}"), lost)
-}
-
-fn refuse_copy(source: Str, target: Str, refusal: Refusal) -> Reply {
-  var fields: List<(LogLine, LogLine)> = []
-  if refusal is :bad_copy(hidden) { fields.push(("option", "{hidden.option}")) }
-  reply = explain(refusal, edit fields)
-  logging.warn("copy refused", copy_fields(source, target, fields))
-  reply
-}
-
-fn refuse_copy_names(source: Str, target: Str) -> Reply {
-  logging.warn("copy refused", copy_fields(source, target, [("reason", "invalid_machine")]))
-  :invalid_machine
-}
-
-fn report_copy_failure(source: Str, target: Str, cause: error.Error) -> Reply {
-  logging.error("copy failed", copy_fields(source, target, [("error", "{cause}")]))
-  if cause.had_no_effect() { :try_later } else { :unconfirmed }
-}
-
-fn copy_fields(
-  source: Str,
-  target: Str,
-  take fields: List<(LogLine, LogLine)>,
-) -> List<(LogLine, LogLine)> {
-  store.log_fields(target, fields + [("source", "{source}")])
-}
-
-// The listener calls this whenever a connection ends, unless handle_connection returned normally.
-pub fn send_goodbye(_socket: net.Conn, _reason: listener.EndReason) {}
