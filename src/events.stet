@@ -65,7 +65,7 @@ fn invalid_value_fields(request: Request) -> List<Field> {
   fields
 }
 
-// ## Settings that are lost
+// ## Resets
 
 pub fn log_resets(update: Update, lost: Lost) {
   cause: Field = match update {
@@ -89,6 +89,24 @@ fn log_resets_on(machine: Str?, resets: [Setting], cause: Field) {
     fields: List<Field> = [option_field(reset.name), ("was", "{reset.value}"), cause]
     logging.info("option reset", with_machine(fields, machine))
   }
+}
+
+// ## New rules
+
+pub fn log_would_drop(dropped: Lost) {
+  each_dropped(dropped, "value", fields => logging.error("new rules would drop", fields))
+}
+
+pub fn log_changed_rules(dropped: Lost) {
+  logging.info("rules changed")
+  each_dropped(dropped, "was", fields => logging.warn("value dropped by new rules", fields))
+}
+
+// Gives each setting's fields to `log`, with its value under this label.
+fn each_dropped(dropped: Lost, label: LogLine, log: fn([Field])) {
+  dropped.each((machine, setting) => {
+    log(with_machine([option_field(setting.name), (label, "{setting.value}")], machine))
+  })
 }
 
 // ## Fields

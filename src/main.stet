@@ -4,7 +4,6 @@
 // describes the rules file and the protocol.
 
 import cli
-import logging
 import net { LocalPort, Net }
 import runtime
 import semaphore
@@ -15,6 +14,7 @@ import server/config
 import server/listener
 import server/state_machine
 import ./budget { Costs }
+import ./new_rules
 import ./rules { Option, RuleSet }
 import ./store { Store }
 import ./talk { Turns }
@@ -23,7 +23,7 @@ import ./talk { Turns }
 claim before state_machine.execute(_, _) { net.listen returned _ }
 
 // **Without --drop-values,** the rules only change once the store has said that they drop nothing.
-claim before store.use_rules(rule_set) {
+claim before store.change_rules(rule_set) {
   (any cli.read<Flags>(_, _, _, _, _) returned flags { flags.drop_values })
     or any store.dropped_by(tried) returned dropped {
       identical(tried, rule_set) and dropped.is_empty()
@@ -54,26 +54,11 @@ fn check_memory(rule_set: RuleSet, limit: Size) {
   )
 }
 
-// Fails if these rules would drop any setting, once it has listed them all.
-fn check_nothing_is_dropped(rule_set: RuleSet) {
-  dropped = store.dropped_by(rule_set)
-  if dropped.is_empty() { return }
-
-  dropped.each((machine, setting) => {
-    logging.error("new rules would drop", store.log_fields(machine, [
-      ("option", "{setting.name}"),
-      ("value", "{setting.value}"),
-    ]))
-  })
-
-  fail config.exit_error(2, "nothing was changed. --drop-values would allow this start")
-}
-
 fn serve(address: net.Address, rule_set: RuleSet, max_consoles: Int) {
   // New rules may drop values for good, so they wait until the store has its address.
   socket = net.listen(address.host, address.port)
   port = LocalPort.of_conn(socket) else panic("a TCP listener has a port")
-  store.use_rules(rule_set)
+  new_rules.put_to_use(rule_set)
   gates = rule_set.gates()
 
   // From here on, log lines are dropped if they aren't read in time.
@@ -100,7 +85,7 @@ fn main() {
   with Store = state_machine.new(), Turns = turns {
     store.run(folder, costs.max_own_values(memory_limit), () => {
       check_memory(rule_set, memory_limit)
-      if not flags.drop_values { check_nothing_is_dropped(rule_set) }
+      if not flags.drop_values { new_rules.check_nothing_is_dropped(rule_set) }
       serve(flags.listen, rule_set, costs.max_consoles(memory_limit))
     })
   }

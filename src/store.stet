@@ -2,11 +2,6 @@
 // time, and nobody is told of a change until it's on disk.
 import bytes { Bytes }
 import error
-import logging
-import net { Signal }
-import system
-import tasks
-import unix { Stderr }
 import server/state_machine
 import ./budget
 import ./fleet { Fleet, Lost, Refusal }
@@ -50,8 +45,8 @@ pub type Objection = refused(Refusal) | no_room
 
 pub shared port Store = state_machine.Machine<Fleet, Command, Query, Lost, Objection, Found>
 
-// Loads what was saved in `folder`, and keeps the store open while `serve` runs. Until `use_rules`
-// is called, it has the rules that were saved, and a new store has no options.
+// Loads what was saved in `folder`, and keeps the store open while `serve` runs. Until
+// `change_rules` is called, it has the rules that were saved, and a new store has no options.
 pub fn run(folder: Path, max_own_values: Int, serve: concurrent fn() fails error.Error) {
   state_machine.run(
     Store,
@@ -99,7 +94,7 @@ pub fn memory_wanted(rule_set: RuleSet, limit: Size) -> Int? {
   wanted
 }
 
-// Returns the settings that `use_rules` would drop, and changes nothing.
+// Returns the settings that `change_rules` would drop, and changes nothing.
 pub fn dropped_by(rule_set: RuleSet) -> Lost {
   if has_rules(rule_set) { return Lost { settings: [] } }
 
@@ -108,45 +103,9 @@ pub fn dropped_by(rule_set: RuleSet) -> Lost {
   lost
 }
 
-// If the rules haven't changed this writes nothing, so the store can start on a full disk.
-pub fn use_rules(rule_set: RuleSet) {
-  if has_rules(rule_set) { return }
-
-  // SIGTERM mustn't end the process between saving the rules and logging what they drop. Once it
-  // has been waited for, it's caught, and the listener acts on it later.
-  _ = tasks.limit_waits(0s, () => Signal.wait_for_term())
-
-  lost = submit(:change_rules(rule_set)) catch Refusal(_) { panic("only a write can be refused") }
-
-  with Log = PatientLog {} {
-    logging.info("rules changed")
-    lost.each((machine, setting) => {
-      logging.warn("value dropped by new rules", log_fields(machine, [
-        ("option", "{setting.name}"),
-        ("was", "{setting.value}"),
-      ]))
-    })
-  }
-}
-
-// Waits for as long as standard error's reader takes. After SIGTERM, the usual log would drop its
-// lines once it had waited for five seconds.
-data PatientLog {}
-
-PatientLog is Log {
-  forward is_enabled
-
-  fn line(self, line: LogLine) { _ = Stderr.write(line.unquoted() + "\n") }
-
-  fn record(self, record: system.LogRecord) { @line(record.text()) }
-}
-
-// Adds a machine's name to a log line's fields, unless the line is about the fleet.
-pub fn log_fields(
-  machine: Str?,
-  take fields: List<(LogLine, LogLine)>,
-) -> List<(LogLine, LogLine)> {
-  if machine is some(name) { fields + [("machine", "{name}")] } else { fields }
+// Returns the settings that were dropped.
+pub fn change_rules(rule_set: RuleSet) -> Lost {
+  submit(:change_rules(rule_set)) catch Refusal(_) { panic("only a write can be refused") }
 }
 
 // Fails with a Refusal, or with an error if the command has no room or can't be saved.
@@ -159,7 +118,7 @@ fn submit(take command: Command) -> Lost {
   }
 }
 
-fn has_rules(rule_set: RuleSet) -> Bool {
+pub fn has_rules(rule_set: RuleSet) -> Bool {
   state_machine.look_up(Store, :rule_set) == :rule_set(rule_set)
 }
 
