@@ -41,7 +41,7 @@ pub type Found =
   | memory_wanted(Int?)
 
 // Why a command isn't run.
-pub type Objection = refused(Refusal) | no_room
+pub type Objection = refused(Refusal) | memory_is_full
 
 pub shared port Store = state_machine.Machine<Fleet, Command, Query, Lost, Objection, Found>
 
@@ -60,6 +60,8 @@ pub fn run(folder: Path, max_own_values: Int, serve: concurrent fn() fails error
   )
 }
 
+// ## Commands
+
 pub fn apply(update: Update) -> Lost {
   submit(match update {
     :write(setting) => :write(setting)
@@ -68,59 +70,53 @@ pub fn apply(update: Update) -> Lost {
   })
 }
 
-pub fn visible_settings() -> List<Setting> {
-  :visible_settings(settings) = state_machine.look_up(Store, :visible_settings)
-    else panic("a query gets its own kind of result")
-  settings
-}
-
-pub fn machine_settings(machine: Name) -> List<MachineSetting> {
-  :machine_settings(settings) = state_machine.look_up(Store, :machine_settings(machine))
-    else panic("a query gets its own kind of result")
-  settings
-}
-
-pub fn machine_names() -> List<Name> {
-  :machine_names(names) =
-    state_machine.look_up(Store, :machine_names) else panic("a query gets its own kind of result")
-  names
-}
-
-// Returns the memory that it takes to serve the saved data under these rules, if that's over the
-// limit.
-pub fn memory_wanted(rule_set: RuleSet, limit: Size) -> Int? {
-  :memory_wanted(wanted) = state_machine.look_up(Store, :memory_wanted(rule_set, limit))
-    else panic("a query gets its own kind of result")
-  wanted
-}
-
-// Returns the settings that `change_rules` would drop, and changes nothing.
-pub fn dropped_by(rule_set: RuleSet) -> Lost {
-  if has_rules(rule_set) { return Lost { settings: [] } }
-
-  :dropped(lost) = state_machine.look_up(Store, :dropped_by(rule_set))
-    else panic("a query gets its own kind of result")
-  lost
-}
-
 // Returns the settings that were dropped.
 pub fn change_rules(rule_set: RuleSet) -> Lost {
   submit(:change_rules(rule_set)) catch Refusal(_) { panic("only a write can be refused") }
 }
 
-// Fails with a Refusal, or with an error if the command has no room or can't be saved.
+// An error has an HTTP status, though no console sees it. This one is Insufficient Storage, which
+// state_machine also gives for a full disk, and it counts as having had no effect.
+const insufficient_storage = 507
+
+// Fails with a Refusal, or with an error if the command doesn't fit in memory or can't be saved.
 fn submit(take command: Command) -> Lost {
   state_machine.execute(Store, command) catch Objection(objection) {
     match objection {
       :refused(refusal) => fail refusal
-      :no_room => fail error.new(507, "memory is full, so nothing was saved")
+      :memory_is_full =>
+        fail error.new(insufficient_storage, "memory is full, so nothing was saved")
     }
   }
 }
 
-pub fn has_rules(rule_set: RuleSet) -> Bool {
-  state_machine.look_up(Store, :rule_set) == :rule_set(rule_set)
+// Keeps writes that are refused, or don't fit, out of the log on disk. So a restart replays the
+// rest whatever memory it has.
+fn precheck(fleet: Fleet, command: Command, max_own_values: Int) {
+  if refusal_of(fleet, command) is some(refusal) { fail Objection.refused(refusal) }
+  if not has_memory_for(fleet, command, max_own_values) { fail Objection.memory_is_full }
 }
+
+fn refusal_of(fleet: Fleet, command: Command) -> Refusal? {
+  match command {
+    :write(setting) => :bad_write(try fleet.setup.refusal(setting))
+    :change_machine(machine, change) => fleet.machine_refusal(machine, change)
+    :change_rules(_) => none
+    :copy_machine(source, target) => fleet.copy_refusal(source, target)
+  }
+}
+
+// A release adds nothing, and a start has checked the memory for its rules already.
+fn has_memory_for(fleet: Fleet, command: Command, max_own_values: Int) -> Bool {
+  match command {
+    :write(setting) => budget.has_room_for_write(fleet, setting, max_own_values)
+    :change_machine(_, :write(_)) | :copy_machine(_, _) => budget.has_room(fleet, max_own_values)
+    :change_machine(_, :release(_)) | :change_rules(_) => true
+  }
+}
+
+// When memory is short, a release is still accepted, so that a console can make room.
+fn may_grow(command: Command) -> Bool { command is not :change_machine(_, :release(_)) }
 
 fn execute(edit fleet: Fleet, command: Command) -> Lost {
   match command {
@@ -131,29 +127,43 @@ fn execute(edit fleet: Fleet, command: Command) -> Lost {
   }
 }
 
-// When memory is short, a release is still accepted, so that a console can make room.
-fn may_grow(command: Command) -> Bool { command is not :change_machine(_, :release(_)) }
+// ## Queries
 
-// Keeps writes that are refused, or don't fit, out of the log on disk. So a restart replays the
-// rest whatever memory it has.
-fn precheck(fleet: Fleet, command: Command, max_own_values: Int) {
-  refusal = match command {
-    :write(setting) => fleet.setup.refusal(setting).map(reason => Refusal.bad_write(reason))
-    :change_machine(machine, change) => fleet.machine_refusal(machine, change)
-    :change_rules(_) => none
-    :copy_machine(source, target) => fleet.copy_refusal(source, target)
-  }
-
-  if refusal is some(reason) { fail Objection.refused(reason) }
-
-  has_room = match command {
-    :write(setting) => budget.has_room_for_write(fleet, setting, max_own_values)
-    :change_machine(_, :write(_)) | :copy_machine(_, _) => budget.has_room(fleet, max_own_values)
-    :change_machine(_, :release(_)) | :change_rules(_) => true
-  }
-
-  if not has_room { fail Objection.no_room }
+pub fn visible_settings() -> List<Setting> {
+  :visible_settings(settings) = ask(:visible_settings) else wrong_kind()
+  settings
 }
+
+pub fn machine_settings(machine: Name) -> List<MachineSetting> {
+  :machine_settings(settings) = ask(:machine_settings(machine)) else wrong_kind()
+  settings
+}
+
+pub fn machine_names() -> List<Name> {
+  :machine_names(names) = ask(:machine_names) else wrong_kind()
+  names
+}
+
+pub fn has_rules(rule_set: RuleSet) -> Bool { ask(:rule_set) == :rule_set(rule_set) }
+
+// Returns the settings that `change_rules` would drop, and changes nothing.
+pub fn dropped_by(rule_set: RuleSet) -> Lost {
+  if has_rules(rule_set) { return Lost { settings: [] } }
+
+  :dropped(lost) = ask(:dropped_by(rule_set)) else wrong_kind()
+  lost
+}
+
+// Returns the memory that it takes to serve the saved data under these rules, if that's over the
+// limit.
+pub fn memory_wanted(rule_set: RuleSet, limit: Size) -> Int? {
+  :memory_wanted(wanted) = ask(:memory_wanted(rule_set, limit)) else wrong_kind()
+  wanted
+}
+
+fn ask(take query: Query) -> Found { state_machine.look_up(Store, query) }
+
+fn wrong_kind() -> never { panic("a query gets its own kind of result") }
 
 fn look_up(fleet: Fleet, query: Query) -> Found {
   match query {
