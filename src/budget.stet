@@ -11,12 +11,40 @@ import ./rules { RuleSet }
 import ./setup { Setup }
 import ./values { Setting, Value }
 
-// ## What the rules allow
+// ## Shares of the limit
+
+data Share { parts: Int, out_of: Int } where 0 < parts <= out_of
+
+const data_share = Share { parts: 3, out_of: 5 }     // for the rules and the own values
+const console_share = Share { parts: 1, out_of: 8 }  // for all the consoles
+
+fn Share.size_in(self, limit: Size) -> Int { limit / @out_of * @parts }
+
+// Returns the least limit in which this share has that size.
+fn Share.limit_for(self, size: Int) -> Int { size.ceil_div(@parts) * @out_of }
+
+// ## What each thing counts as
 //
-// These sizes are in bytes. They were measured, and test/any_memory.py tries them.
+// These costs are in bytes. They were measured, and test/any_memory.py tries them.
 
 // This is for the runtime, its buffers, and what 1,000 machines take apart from their own values.
 const fixed_cost = 4 << 20
+
+// A word is a name or a choice, and it counts each time that the rules have it.
+const cost_per_option = 1024
+const cost_per_condition = 512  // for each comparison or list, or for an option with no rule
+const cost_per_word = 220
+const cost_per_letter = 10
+
+const cost_per_setting = 128        // apart from the letters of its name and its choice
+const cost_per_console = 512 << 10  // apart from the settings in its reply
+
+// An own value may also be in a snapshot that's being written, and among a fleet write's losses.
+const settings_per_own_value = 3
+
+// A console that doesn't read its reply keeps it in memory. That may be a fetch, which counts as
+// this many settings for each option, or the list of 1,000 machines, which is in a console's cost.
+const settings_per_fetched_option = 2
 
 pub data Costs {
   option_count: Size,
@@ -30,7 +58,7 @@ pub data Costs {
 pub fn Costs.new(rule_set: RuleSet) -> Costs {
   var base = fixed_cost, longest_name = 0, longest_choice = 0
   for option in rule_set.options {
-    base += 1024 + word_cost(option.name) + value_cost(option.default)
+    base += cost_per_option + word_cost(option.name) + value_cost(option.default)
     base += condition_cost(option.visible_when)
     longest_name = max(longest_name, option.name.size)
     if option.kind is :choice(choices) {
@@ -41,38 +69,42 @@ pub fn Costs.new(rule_set: RuleSet) -> Costs {
     }
   }
 
-  Costs { option_count: rule_set.options.size, base, setting: 128 + longest_name + longest_choice }
+  setting = cost_per_setting + longest_name + longest_choice
+  Costs { option_count: rule_set.options.size, base, setting }
 }
 
-fn word_cost(word: Str) -> Int { 220 + 10 * word.size }
+fn word_cost(word: Str) -> Int { cost_per_word + cost_per_letter * word.size }
 
 fn value_cost(value: Value) -> Int {
   if value is :choice(choice) { word_cost(choice) } else { 0 }
 }
 
 fn condition_cost(condition: Condition) -> Int {
-  512 + match condition {
+  cost_per_condition + match condition {
     :equals(option, value) => word_cost(option) + value_cost(value)
     :at_least(option, _) | :at_most(option, _) => word_cost(option)
     :all_of(parts) | :any_of(parts) | :none_of(parts) => parts.sum(condition_cost)
   }
 }
 
-// An own value may also be in a snapshot that's being written, and among a fleet write's losses.
-fn Costs.own_value(self) -> Int { 3 * @setting }
+fn Costs.own_value(self) -> Int { settings_per_own_value * @setting }
 
-pub fn Costs.max_own_values(self, limit: Size) -> Int { (limit / 5 * 3 - @base) / @own_value() }
+fn Costs.console(self) -> Int {
+  cost_per_console + settings_per_fetched_option * @setting * @option_count
+}
+
+// ## What the limit allows
+
+pub fn Costs.max_own_values(self, limit: Size) -> Int {
+  (data_share.size_in(limit) - @base) / @own_value()
+}
 
 // There's room for as many losses as own values. So this many fleet writes may be holding theirs.
 pub fn Costs.max_hiding_writes(self, limit: Size) -> Int {
   max(@max_own_values(limit) / max(max_machines * @option_count, 1), 1)
 }
 
-// A console that doesn't read its reply keeps it in memory. That may be a fetch, or the list of
-// 1,000 machines.
-fn Costs.console(self) -> Int { (512 << 10) + 2 * @setting * @option_count }
-
-pub fn Costs.max_consoles(self, limit: Size) -> Int { limit / 8 / @console() }
+pub fn Costs.max_consoles(self, limit: Size) -> Int { console_share.size_in(limit) / @console() }
 
 // Returns the least memory in which a store with this many own values may start.
 fn Costs.least_limit(self, own_values: Size) -> Int {
@@ -85,7 +117,7 @@ fn Costs.least_limit(self, own_values: Size) -> Int {
   }
 
   data = @base + max(own_values, max(@option_count, 1)) * @own_value()
-  max(data.ceil_div(3) * 5, @console() * 8)
+  max(data_share.limit_for(data), console_share.limit_for(@console()))
 }
 
 // ## Whether a start fits
@@ -126,14 +158,14 @@ fn kept_or_dropped(fleet: Fleet, rule_set: RuleSet) -> Int {
 
 // ## Whether a change fits
 
-// Whether there's room for any write on a machine, and for any copy.
-pub fn has_room(fleet: Fleet, max_own_values: Int) -> Bool {
+// A write on a machine, or a copy, adds at most one own value for each option.
+pub fn has_memory_for_machine_change(fleet: Fleet, max_own_values: Int) -> Bool {
   own_value_count(fleet) + fleet.setup.rule_set.options.size <= max_own_values
 }
 
 // A fleet write may need more than that, since each machine may keep the values that it resets.
-pub fn has_room_for_write(fleet: Fleet, setting: Setting, max_own_values: Int) -> Bool {
-  if not has_room(fleet, max_own_values) { return false }
+pub fn has_memory_for_fleet_write(fleet: Fleet, setting: Setting, max_own_values: Int) -> Bool {
+  if not has_memory_for_machine_change(fleet, max_own_values) { return false }
   if fleet.machines.size * fleet.setup.rule_set.options.size <= max_own_values { return true }
 
   var written = copy fleet.setup

@@ -36,17 +36,18 @@ fn fleet_of_five(is_on: Bool) -> Fleet {
 
 test "a store is full once it has no room for one more machine with every option as its own" {
   var fleet = fleet_of_five(true)
-  expect has_room(fleet, 8) and not has_room(fleet, 7)
-  expect not has_room_for_write(fleet, flag_of("b", false), 7)
+  expect has_memory_for_machine_change(fleet, 8) and not has_memory_for_machine_change(fleet, 7)
+  expect not has_memory_for_fleet_write(fleet, flag_of("b", false), 7)
 
   _ = fleet.change_machine("m0", :release("a"))
-  expect has_room(fleet, 7) and has_room_for_write(fleet, flag_of("b", false), 7)
+  expect has_memory_for_machine_change(fleet, 7)
+    and has_memory_for_fleet_write(fleet, flag_of("b", false), 7)
 }
 
 test "a fleet write needs room for the values that machines would keep, and for no others" {
-  expect has_room_for_write(fleet_of_five(true), flag_of("a", false), 15)
-  expect not has_room_for_write(fleet_of_five(true), flag_of("a", false), 14)
-  expect has_room_for_write(fleet_of_five(false), flag_of("a", false), 8)
+  expect has_memory_for_fleet_write(fleet_of_five(true), flag_of("a", false), 15)
+  expect not has_memory_for_fleet_write(fleet_of_five(true), flag_of("a", false), 14)
+  expect has_memory_for_fleet_write(fleet_of_five(false), flag_of("a", false), 8)
 }
 
 // Returns a fleet under random rules, in which many machines are alike.
@@ -83,8 +84,8 @@ test "a fleet write has room exactly when the values that it really adds would f
       now = own_counts(fleet, names)
       added = List.filled_by(names.size, i => max(now[i] - was[i], 0)).sum()
       needed = was.sum() + max(added, options.size)
-      expect has_room_for_write(before, setting, needed)
-      expect not has_room_for_write(before, setting, needed - 1)
+      expect has_memory_for_fleet_write(before, setting, needed)
+      expect not has_memory_for_fleet_write(before, setting, needed - 1)
     }
   }
 }
@@ -108,10 +109,10 @@ test "a store that has taken all the changes that fit starts again with the same
   for i in 0..300 {
     setting = random_setting(edit rng, rule_set.options)
     if i % 4 == 0 {
-      if has_room_for_write(fleet, setting, max_own_values) {
+      if has_memory_for_fleet_write(fleet, setting, max_own_values) {
         _ = fleet.write(setting) catch _ { continue }
       }
-    } else if has_room(fleet, max_own_values) {
+    } else if has_memory_for_machine_change(fleet, max_own_values) {
       _ = fleet.change_machine(Name("new-{i}"), :write(setting)) catch _ { continue }
     }
 

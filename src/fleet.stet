@@ -75,7 +75,7 @@ pub fn Fleet.machine_refusal(self, name: Name, change: Change) -> Refusal? {
   claim is_right_verdict(result, self, name, change)
 
   if @machine(name).refusal(@setup, change) is some(reason) { return :bad_write(reason) }
-  if @has_room_for(name, change) { none } else { :too_many_machines }
+  if @exceeds_max_machines(name, change) { :too_many_machines } else { none }
 }
 
 pub fn Fleet.change_machine(edit self, name: Name, change: Change) -> Lost {
@@ -103,7 +103,7 @@ pub fn Fleet.change_machine(edit self, name: Name, change: Change) -> Lost {
 
   var machine = @machine(name)
   lost = machine.change(@setup, change) catch reason { fail Refusal.bad_write(reason) }
-  if not @has_room_for(name, change) { fail Refusal.too_many_machines }
+  if @exceeds_max_machines(name, change) { fail Refusal.too_many_machines }
 
   // Without this, the search is slow: a release gives no machine its first own value.
   prove if change is :release(_) and not @machines.has(name) {
@@ -114,8 +114,8 @@ pub fn Fleet.change_machine(edit self, name: Name, change: Change) -> Lost {
   Lost { machine: name, settings: lost }
 }
 
-fn Fleet.has_room_for(self, name: Name, change: Change) -> Bool {
-  @machines.size < max_machines or @machines.has(name) or change is :release(_)
+fn Fleet.exceeds_max_machines(self, name: Name, change: Change) -> Bool {
+  @machines.size >= max_machines and not @machines.has(name) and change is :write(_)
 }
 
 fn Fleet.machine(self, name: Name) -> Machine { @machines.get(name) else Machine() }
@@ -130,7 +130,7 @@ pub fn Fleet.copy_refusal(self, source: Name, target: Name) -> Refusal? {
     return :bad_copy(reason)
   }
 
-  if @has_room_for_copy(source, target) { none } else { :too_many_machines }
+  if @copy_exceeds_max_machines(source, target) { :too_many_machines } else { none }
 }
 
 // Gives the target each of the source's own values as its own.
@@ -167,14 +167,14 @@ pub fn Fleet.copy_machine(edit self, source: Name, target: Name) -> Lost {
 
   var machine = @machine(target)
   lost = machine.copy_from(@setup, @machine(source)) catch reason { fail Refusal.bad_copy(reason) }
-  if not @has_room_for_copy(source, target) { fail Refusal.too_many_machines }
+  if @copy_exceeds_max_machines(source, target) { fail Refusal.too_many_machines }
 
   @machines[target] = machine
   Lost { machine: target, settings: lost }
 }
 
-fn Fleet.has_room_for_copy(self, source: Name, target: Name) -> Bool {
-  @machines.size < max_machines or @machines.has(target) or not @machines.has(source)
+fn Fleet.copy_exceeds_max_machines(self, source: Name, target: Name) -> Bool {
+  @machines.size >= max_machines and not @machines.has(target) and @machines.has(source)
 }
 
 // ## The whole fleet
@@ -501,6 +501,9 @@ spec fn lists_on(lost: Lost, name: Name, setting: Setting) -> Bool {
 spec fn names_machine(losses: [MachineLoss], name: Name) -> Bool {
   any loss in losses { loss.machine == name }
 }
+
+// The next two have README.md's 1,000 in place of max_machines. Otherwise a slip in that constant
+// would change the claims along with the code, and they'd still be proved.
 
 // Whether this is the right reason to refuse a change, or else it's right to accept it.
 spec fn is_right_verdict(refusal: Refusal?, fleet: Fleet, name: Name, change: Change) -> Bool {

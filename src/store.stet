@@ -109,8 +109,9 @@ fn refusal_of(fleet: Fleet, command: Command) -> Refusal? {
 // A release adds nothing, and a start has checked the memory for its rules already.
 fn has_memory_for(fleet: Fleet, command: Command, max_own_values: Int) -> Bool {
   match command {
-    :write(setting) => budget.has_room_for_write(fleet, setting, max_own_values)
-    :change_machine(_, :write(_)) | :copy_machine(_, _) => budget.has_room(fleet, max_own_values)
+    :write(setting) => budget.has_memory_for_fleet_write(fleet, setting, max_own_values)
+    :change_machine(_, :write(_)) | :copy_machine(_, _) =>
+      budget.has_memory_for_machine_change(fleet, max_own_values)
     :change_machine(_, :release(_)) | :change_rules(_) => true
   }
 }
