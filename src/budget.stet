@@ -6,7 +6,6 @@
 // what the store holds, so a restart comes to the same answers.
 import ./conditions { Condition }
 import ./fleet { Fleet, max_machines }
-import ./machine as one_machine
 import ./rules { RuleSet }
 import ./setup { Setup }
 import ./values { Setting, Value }
@@ -165,28 +164,14 @@ pub fn has_memory_for_machine_change(fleet: Fleet, max_own_values: Int) -> Bool 
 
 // A fleet write may need more than that, since each machine may keep the values that it resets.
 pub fn has_memory_for_fleet_write(fleet: Fleet, setting: Setting, max_own_values: Int) -> Bool {
-  if not has_memory_for_machine_change(fleet, max_own_values) { return false }
-  if fleet.machines.size * fleet.setup.rule_set.options.size <= max_own_values { return true }
+  has_memory_for_machine_change(fleet, max_own_values)
+    and (has_memory_for_every_option(fleet, max_own_values)
+      or fleet.write_adds_at_most(setting, max_own_values - own_value_count(fleet)))
+}
 
-  var written = copy fleet.setup
-  resets = written.write(setting) catch _ { return true }  // One that's refused adds nothing.
-  var spare = max_own_values - own_value_count(fleet)
-  if fleet.machines.size * resets.size <= spare { return true }
-
-  // It's tried on one machine at a time. Those that it would leave with fewer may come last, so
-  // they make no room.
-  related = Frozen.of(fleet.setup.rule_set.around(setting.name))
-  before = fleet.setup.limited_to(related)
-  after = written.limited_to(related)
-  for _, machine in fleet.machines {
-    var trial = copy machine
-    proof one_machine.part_agrees(before, fleet.setup, trial.own)
-    _ = trial.follow_write(before, after, setting.name)
-    spare -= max(trial.own.size - machine.own.size, 0)
-    if spare < 0 { return false }
-  }
-
-  true
+// If each machine could have every option as its own, a fleet write needn't be tried first.
+fn has_memory_for_every_option(fleet: Fleet, max_own_values: Int) -> Bool {
+  fleet.machines.size * fleet.setup.rule_set.options.size <= max_own_values
 }
 
 fn own_value_count(fleet: Fleet) -> Int {

@@ -179,6 +179,18 @@ fn Fleet.copy_exceeds_max_machines(self, source: Name, target: Name) -> Bool {
 
 // ## The whole fleet
 
+// A fleet write as machines follow it, with only the options that it can affect. Each machine's
+// values have to be worked out, which for every option could take seconds.
+data NarrowWrite { option: Text, before: Setup, after: Setup }
+
+// `before` is the part around that option, and `written` is the fleet's whole setup afterward.
+fn NarrowWrite.new(option: Str, take before: Setup, written: Setup) -> NarrowWrite {
+  proved require setup.has_options_of(written, before)
+
+  after = written.limited_to(before.rule_set)
+  NarrowWrite { option, before, after }
+}
+
 pub fn Fleet.write(edit self, setting: Setting) -> Lost {
   // Machines make no difference to what a write does for the fleet.
   claim succeeds == setup.accepts(old @setup, setting)
@@ -229,11 +241,9 @@ pub fn Fleet.write(edit self, setting: Setting) -> Lost {
     return Lost { settings: fleet_resets }
   }
 
-  // Each machine's values have to be worked out, which for every option could take seconds.
-  related = Frozen.of(@setup.rule_set.around(setting.name))
-  before = @setup.limited_to(related)
+  part = @setup.around(setting.name)
   fleet_resets = @setup.write(setting)
-  after = @setup.limited_to(related)
+  write = NarrowWrite(setting.name, part, @setup)
 
   var losses = List<MachineLoss>()
   for name, edit machine in @machines {
@@ -256,13 +266,13 @@ pub fn Fleet.write(edit self, setting: Setting) -> Lost {
     }
 
     spec old_own = machine.own
-    proof one_machine.part_agrees(before, old @setup, old_own)
-    lost = machine.follow_write(before, after, setting.name)
+    proof one_machine.part_agrees(write.before, old @setup, old_own)
+    lost = machine.follow_write(write.before, write.after, write.option)
     proof one_machine.follows_everywhere(
       old @setup,
       @setup,
-      before,
-      after,
+      write.before,
+      write.after,
       setting.name,
       old_own,
       machine.own,
@@ -280,6 +290,28 @@ pub fn Fleet.write(edit self, setting: Setting) -> Lost {
   losses.sort_by(loss => loss.machine[..])
   proof one_machine.follows_write_unaided(old @setup, @setup, setting.name)
   Lost { settings: fleet_resets, on_machines: losses }
+}
+
+// Whether a write would add at most this many own values. Machines that it would leave with fewer
+// may come last, so they don't make up for the others.
+pub fn Fleet.write_adds_at_most(self, setting: Setting, most: Int) -> Bool {
+  var written = copy @setup
+  fleet_resets = written.write(setting) catch _ { return true }  // One that's refused adds nothing.
+
+  // A machine can only gain the values that the fleet resets.
+  if @machines.size * fleet_resets.size <= most { return true }
+
+  write = NarrowWrite(setting.name, @setup.around(setting.name), written)
+  var added = 0
+  for _, machine in @machines {
+    var trial = copy machine
+    proof one_machine.part_agrees(write.before, @setup, trial.own)
+    _ = trial.follow_write(write.before, write.after, write.option)
+    added += max(trial.own.size - machine.own.size, 0)
+    if added > most { return false }
+  }
+
+  true
 }
 
 pub fn Fleet.change_rules(edit self, take rule_set: RuleSet) -> Lost {

@@ -139,6 +139,9 @@ pub fn Setup.limited_to(self, rule_set: Frozen<RuleSet>) -> Setup {
   Setup { rule_set, values }
 }
 
+// Returns just the part of this setup that a write of `name` can affect.
+pub fn Setup.around(self, name: Str) -> Setup { @limited_to(Frozen.of(@rule_set.around(name))) }
+
 pub fn Setup.visible_settings(self) -> List<Setting> {
   // **Fetching** gives exactly the visible options, with their values.
   claim result == shown(self)
