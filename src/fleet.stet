@@ -243,52 +243,8 @@ pub fn Fleet.write(edit self, setting: Setting) -> Lost {
 
   part = @setup.around(setting.name)
   fleet_resets = @setup.write(setting)
-  write = NarrowWrite(setting.name, part, @setup)
-
-  var losses = List<MachineLoss>()
-  for name, edit machine in @machines {
-    invariant every each: Name { @machines.has(each) == (old @machines).has(each) }
-    invariant every each, done in @machines {
-      was = (old @machines)[each]
-      if _rest.has(each) {
-        identical(done, was)
-      } else {
-        is_sound(@setup, done.own)
-          and follows_write(old @setup, @setup, setting.name, was.own, done.own)
-          and (names_machine(losses, each) or are_lost([], was.own, done.own))
-      }
-    }
-
-    invariant every loss in losses {
-      @machines.has(loss.machine)
-        and not _rest.has(loss.machine)
-        and are_lost(loss.settings, (old @machines)[loss.machine].own, @machines[loss.machine].own)
-    }
-
-    spec old_own = machine.own
-    proof one_machine.part_agrees(write.before, old @setup, old_own)
-    lost = machine.follow_write(write.before, write.after, write.option)
-    proof one_machine.follows_everywhere(
-      old @setup,
-      @setup,
-      write.before,
-      write.after,
-      setting.name,
-      old_own,
-      machine.own,
-    )
-    if not lost.is_empty() { losses.push(MachineLoss { machine: name, settings: lost }) }
-  }
-
-  spec followed = @machines
-  @machines.retain((_, machine) => not machine.own.is_empty())
-  prove every name, machine in followed {
-    own_values(self, name) == machine.own
-      and identical(setup_on(self, name), on_machine(@setup, machine.own))
-  }
-
-  losses.sort_by(loss => loss.machine[..])
-  proof one_machine.follows_write_unaided(old @setup, @setup, setting.name)
+  change = FleetChange.write(NarrowWrite(setting.name, part, @setup))
+  losses = follow_on_all(edit @machines, change, proof_only(old @setup), @setup)
   Lost { settings: fleet_resets, on_machines: losses }
 }
 
@@ -333,47 +289,9 @@ pub fn Fleet.change_rules(edit self, take rule_set: RuleSet) -> Lost {
     names_machine(result.on_machines, name) or dropped_on(old self, self, name).is_empty()
   }
 
-  before = copy @setup
+  change = FleetChange.rules(copy @setup)
   dropped = @setup.change_rules(rule_set)
-  var losses = List<MachineLoss>()
-  for name, edit machine in @machines {
-    invariant every each: Name { @machines.has(each) == (old @machines).has(each) }
-    invariant every each, done in @machines {
-      was = (old @machines)[each]
-      if _rest.has(each) {
-        identical(done, was)
-      } else {
-        is_sound(@setup, done.own)
-          and follows_rules(before, @setup, was.own, done.own)
-          and (names_machine(losses, each)
-            or dropped_settings(before, @setup, was.own, on_machine(@setup, done.own)).is_empty())
-      }
-    }
-
-    invariant every loss in losses {
-      @machines.has(loss.machine)
-        and not _rest.has(loss.machine)
-        and loss.settings == dropped_settings(
-          before,
-          @setup,
-          (old @machines)[loss.machine].own,
-          on_machine(@setup, @machines[loss.machine].own),
-        )
-    }
-
-    lost = machine.follow_rules(before, @setup)
-    if not lost.is_empty() { losses.push(MachineLoss { machine: name, settings: lost }) }
-  }
-
-  spec followed = @machines
-  @machines.retain((_, machine) => not machine.own.is_empty())
-  prove every name, machine in followed {
-    own_values(self, name) == machine.own
-      and identical(setup_on(self, name), on_machine(@setup, machine.own))
-  }
-
-  losses.sort_by(loss => loss.machine[..])
-  proof one_machine.follows_rules_unaided(before, @setup)
+  losses = follow_on_all(edit @machines, change, proof_only(old @setup), @setup)
   Lost { settings: dropped, on_machines: losses }
 }
 
@@ -381,6 +299,124 @@ pub fn Fleet.change_rules(edit self, take rule_set: RuleSet) -> Lost {
 pub fn Fleet.dropped_by(self, take rule_set: RuleSet) -> Lost {
   var trial = copy self
   trial.change_rules(rule_set)
+}
+
+// ## Following the fleet
+
+type FleetChange = write(NarrowWrite) | rules(before: Setup)
+
+// Has every machine follow a change that took the fleet from `before` to `after`, and returns their
+// losses in the list's order.
+fn follow_on_all(
+  edit machines: Map<Name, Machine>,
+  change: FleetChange,
+  before: ProofOnly<Setup>,
+  after: Setup,
+) -> List<MachineLoss> {
+  proved require leads_to(change, before, after)
+  proved require every _, machine in machines { is_sound(before, machine.own) }
+  claim machines.size <= (old machines).size
+  claim every _, machine in machines { not machine.own.is_empty() and is_sound(after, machine.own) }
+  claim every loss in result {
+    name = loss.machine
+    has_followed(
+      change,
+      before,
+      after,
+      own_in(old machines, name),
+      own_in(machines, name),
+      loss.settings,
+    )
+  }
+
+  claim every name: Name {
+    names_machine(result, name)
+      or has_followed(change, before, after, own_in(old machines, name), own_in(machines, name), [])
+  }
+
+  var losses = List<MachineLoss>()
+  for name, edit machine in machines {
+    invariant every each: Name { machines.has(each) == (old machines).has(each) }
+    invariant every each, done in machines {
+      was = (old machines)[each]
+      if _rest.has(each) {
+        identical(done, was)
+      } else {
+        is_sound(after, done.own)
+          and (names_machine(losses, each)
+            or has_followed(change, before, after, was.own, done.own, []))
+      }
+    }
+
+    invariant every loss in losses {
+      each = loss.machine
+      machines.has(each)
+        and not _rest.has(each)
+        and has_followed(
+          change,
+          before,
+          after,
+          (old machines)[each].own,
+          machines[each].own,
+          loss.settings,
+        )
+    }
+
+    lost = follow(edit machine, change, before, after)
+    if not lost.is_empty() { losses.push(MachineLoss { machine: name, settings: lost }) }
+  }
+
+  spec followed = machines
+  machines.retain((_, machine) => not machine.own.is_empty())
+  prove every name, machine in followed {
+    every lost: [Setting] {
+      was = (old machines)[name].own
+      has_followed(change, before, after, was, own_in(machines, name), lost)
+        == has_followed(change, before, after, was, machine.own, lost)
+    }
+  } by {
+    prove own_in(machines, name) == machine.own
+      and identical(on_machine(after, own_in(machines, name)), on_machine(after, machine.own))
+  }
+
+  losses.sort_by(loss => loss.machine[..])
+  prove has_followed(change, before, after, Map(), Map(), []) by {
+    match change {
+      :write(write) => one_machine.follows_write_unaided(before, after, write.option)
+      :rules(_) => one_machine.follows_rules_unaided(before, after)
+    }
+  }
+
+  losses
+}
+
+fn follow(
+  edit machine: Machine,
+  change: FleetChange,
+  before: ProofOnly<Setup>,
+  after: Setup,
+) -> List<Setting> {
+  proved require leads_to(change, before, after), is_sound(before, machine.own)
+  claim is_sound(after, machine.own)
+  claim has_followed(change, before, after, old machine.own, machine.own, result)
+
+  match change {
+    :write(write) => {
+      proof one_machine.part_agrees(write.before, before, machine.own)
+      lost = machine.follow_write(write.before, write.after, write.option)
+      proof one_machine.follows_everywhere(
+        before,
+        after,
+        write.before,
+        write.after,
+        write.option,
+        old machine.own,
+        machine.own,
+      )
+      lost
+    }
+    :rules(saved) => machine.follow_rules(saved, after)
+  }
 }
 
 // ## Harm that never happens
@@ -514,8 +550,39 @@ pub Fleet is state_machine.InRows {
 
 // ## Terms for claims
 
-spec fn own_values(fleet: Fleet, name: Name) -> Map<Text, Value> {
-  if fleet.machines.get(name) is some(machine) { machine.own } else { Map() }
+spec fn own_values(fleet: Fleet, name: Name) -> Map<Text, Value> { own_in(fleet.machines, name) }
+
+spec fn own_in(machines: Map<Name, Machine>, name: Name) -> Map<Text, Value> {
+  if machines.get(name) is some(machine) { machine.own } else { Map() }
+}
+
+spec fn leads_to(change: FleetChange, before: Setup, after: Setup) -> Bool {
+  match change {
+    :write(write) => one_machine.is_after_write(before, after, write.option)
+      and one_machine.is_part(write.before, before)
+      and one_machine.is_part(write.after, after)
+      and identical(write.before.rule_set, write.after.rule_set)
+      and rules.is_around(write.after.rule_set, after.rule_set, write.option)
+    :rules(saved) => identical(saved, before) and setup.is_carried_over(before, after)
+  }
+}
+
+// Whether these are a machine's right own values after the change, and just what it lost.
+spec fn has_followed(
+  change: FleetChange,
+  before: Setup,
+  after: Setup,
+  old_own: Map<Text, Value>,
+  own: Map<Text, Value>,
+  lost: [Setting],
+) -> Bool {
+  opaque
+  match change {
+    :write(write) =>
+      follows_write(before, after, write.option, old_own, own) and are_lost(lost, old_own, own)
+    :rules(_) => follows_rules(before, after, old_own, own)
+      and lost == dropped_settings(before, after, old_own, on_machine(after, own))
+  }
 }
 
 spec fn setup_on(fleet: Fleet, name: Name) -> Setup {
