@@ -183,7 +183,7 @@ fn Fleet.copy_exceeds_max_machines(self, source: Name, target: Name) -> Bool {
 // values have to be worked out, which for every option could take seconds.
 data NarrowWrite { option: Text, before: Setup, after: Setup }
 
-// `before` is the part around that option, and `written` is the fleet's whole setup afterward.
+// `before` is what Setup.around gave for the option, and `written` is the whole setup afterward.
 fn NarrowWrite.new(option: Str, take before: Setup, written: Setup) -> NarrowWrite {
   proved require setup.has_options_of(written, before)
 
@@ -237,7 +237,6 @@ pub fn Fleet.write(edit self, setting: Setting) -> Lost {
 
   if @machines.is_empty() {
     fleet_resets = @setup.write(setting)
-    proof one_machine.follows_write_unaided(old @setup, @setup, setting.name)
     return Lost { settings: fleet_resets }
   }
 
@@ -368,6 +367,8 @@ fn follow_on_all(
 
   spec followed = machines
   machines.retain((_, machine) => not machine.own.is_empty())
+
+  // A machine that's left with no own values is the same as one that isn't listed.
   prove every name, machine in followed {
     every lost: [Setting] {
       was = (old machines)[name].own
@@ -380,6 +381,8 @@ fn follow_on_all(
   }
 
   losses.sort_by(loss => loss.machine[..])
+
+  // One that wasn't listed follows the fleet with no help, and loses nothing.
   prove has_followed(change, before, after, Map(), Map(), []) by {
     match change {
       :write(write) => one_machine.follows_write_unaided(before, after, write.option)
@@ -390,6 +393,7 @@ fn follow_on_all(
   losses
 }
 
+// Returns what the machine lost.
 fn follow(
   edit machine: Machine,
   change: FleetChange,
