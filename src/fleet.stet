@@ -169,6 +169,9 @@ pub fn Fleet.copy_machine(edit self, source: Name, target: Name) -> Lost {
   lost = machine.copy_from(@setup, @machine(source)) catch reason { fail Refusal.bad_copy(reason) }
   if @copy_exceeds_max_machines(source, target) { fail Refusal.too_many_machines }
 
+  // Without this, the search is slow: the target has the source's own values, so it has some.
+  prove every option, _ in @machines[source].own { machine.own.has(option) }
+
   @machines[target] = machine
   Lost { machine: target, settings: lost }
 }
